@@ -1,0 +1,116 @@
+// The conversion from marks to scores, and the ways in which it can be reshaped.
+import json { Json }
+import ./units { FullMarks, Mark, Score, max_score }
+
+pub data Handle { mark: Mark, score: Score }
+pub Handle is Json
+
+// Straight lines between handles, which run from no marks to full marks and never fall.
+pub type Curve { pub readonly handles: List<Handle> }
+  claim is_curve(@handles)
+
+pub Curve is Json
+
+fn is_curve(handles: [Handle]) -> Bool {
+  handles.size >= 2 and handles[0].mark == 0 and every later in 0..handles.size {
+    every earlier in 0..later {
+      handles[earlier].mark < handles[later].mark and handles[earlier].score <= handles[later].score
+    }
+  }
+}
+
+pub fn Curve.through(handles: [Handle]) -> Curve? {
+  if is_curve(handles) { Curve { handles } } else { none }
+}
+
+pub fn Curve.percentages(full_marks: FullMarks) -> Curve {
+  claim result.full_marks() == full_marks
+
+  Curve { handles: [Handle { mark: 0, score: 0 }, Handle { mark: full_marks, score: max_score }] }
+}
+
+pub fn Curve.full_marks(self) -> FullMarks { @handles[@handles.size - 1].mark }
+
+pub fn Curve.is_end(self, mark: Int) -> Bool { mark == 0 or mark == @full_marks() }
+
+pub fn Curve.score(self, mark: Mark) -> Score {
+  require mark <= @full_marks()
+
+  at = @line_at(mark)
+  score_between(@handles[at], @handles[at + 1], mark)
+}
+
+// The conversion table, in which a mark is the position of its score.
+pub fn Curve.scores(self) -> List<Score> {
+  // Every possible mark has exactly one whole score.
+  claim result.size == @full_marks() + 1
+  claim every mark in 0..result.size { result[mark] == @score(mark) }
+
+  List.filled_by(@full_marks() + 1, mark => @score(mark))
+}
+
+pub proof fn higher_mark_never_scores_lower(curve: Curve, lower: Mark, higher: Mark) {
+  require lower <= higher <= curve.full_marks()
+  claim curve.score(lower) <= curve.score(higher)
+
+  (first, second) = (curve.line_at(lower), curve.line_at(higher))
+  prove first <= second
+  if first == second {
+    line_rises(curve.handles[first], curve.handles[first + 1], lower, higher)
+  }
+}
+
+proof fn line_rises(left: Handle, right: Handle, lower: Mark, higher: Mark) {
+  require left.mark <= lower <= higher <= right.mark
+  require left.mark < right.mark and left.score <= right.score
+  claim score_between(left, right, lower) <= score_between(left, right, higher)
+}
+
+// Puts a handle at `to`. Any handle that's in the way is pushed along, so the curve can't fall.
+pub fn Curve.pulled(self, to: Handle) -> Curve {
+  require to.mark <= @full_marks()
+  claim result.full_marks() == @full_marks()
+  claim result.score(to.mark) == to.score
+
+  var handles = @handles.map(handle => handle.pushed_by(to))
+  at = handles.find_where(handle => handle.mark >= to.mark) else panic("one is at full marks")
+  if handles[at].mark != to.mark { handles.insert(at, to) }
+  Curve { handles }
+}
+
+fn Handle.pushed_by(self, pulled: Handle) -> Handle {
+  if @mark < pulled.mark { return Handle { ..self, score: min(@score, pulled.score) } }
+  if @mark > pulled.mark { return Handle { ..self, score: max(@score, pulled.score) } }
+  pulled
+}
+
+// Takes out the handle at a mark. The two at the ends always stay.
+pub fn Curve.without(self, mark: Mark) -> Curve {
+  claim result.full_marks() == @full_marks()
+
+  if @is_end(mark) { return self }
+  at = @handles.find_where(handle => handle.mark == mark) else return self
+  var handles = @handles
+  _ = handles.remove(at)
+  Curve { handles }
+}
+
+// The position of the handle that starts the line over this mark.
+fn Curve.line_at(self, mark: Mark) -> Size {
+  require mark <= @full_marks()
+  claim result + 1 < @handles.size
+  claim @handles[result].mark <= mark <= @handles[result + 1].mark
+
+  var at = 0
+  while @handles[at + 1].mark < mark { at += 1 }
+  at
+}
+
+// A half is rounded up, in the learner's favor.
+fn score_between(left: Handle, right: Handle, mark: Mark) -> Score {
+  require left.mark <= mark <= right.mark and left.mark < right.mark and left.score <= right.score
+  claim left.score <= result <= right.score
+
+  (run, rise) = (right.mark - left.mark, right.score - left.score)
+  left.score + (2 * rise * (mark - left.mark) + run) / (2 * run)
+}
