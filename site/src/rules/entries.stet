@@ -1,0 +1,86 @@
+// Decides what a learner's two cells mean. This is where an absence is kept apart from a zero.
+import unicode
+import ./units { FullMarks, Mark }
+
+pub data Paper { full_marks: FullMarks, shared_marks: FullMarks }
+
+pub type Entry =
+  | sat(mark: Mark, shared: Mark?)
+  | absent
+  // A spreadsheet adds up an absent learner's empty cells to 0, so a 0 waits for the teacher's
+  // word.
+  | unconfirmed_zero
+  | unreadable(Fault)
+
+pub table Fault       | message: Str {
+  no_columns          | "Put a tab or a comma between the name, the total and the subtotal."
+  extra_columns       | "There are too many columns. Keep three, or head them Name, Total and Shared."
+  bad_total           | "The total has to be a whole number, or “absent”."
+  bad_subtotal        | "The shared subtotal has to be a whole number, or blank."
+  no_total            | "There's a shared subtotal but no total."
+  partly_absent       | "There's a total, but the shared questions are marked absent."
+  total_too_high      | "The total is more than the exam is out of."
+  subtotal_too_high   | "The subtotal is more than the shared questions are out of."
+  subtotal_over_total | "The shared subtotal is more than the total."
+}
+
+pub type Cell = blank | absence | number(Int) | other
+
+const absence_words: List<Text> = [
+  "absent", "abs", "a", "ab", "dns", "dna", "no show", "sick", "ill", "excused", "n/a", "#n/a",
+  "na", "x", "-", "–", "—",
+]
+
+pub fn read_cell(text: Str) -> Cell {
+  if text.is_empty() { return :blank }
+  word = unicode.lower(text.strip_suffix(".") else text)
+  if absence_words.has(word) { return :absence }
+
+  // A spreadsheet may show a whole number as 34.0 or 34,00.
+  number = word.replace(",", ".")
+  (whole, fraction) = number.cut('.')
+  if (fraction else "0") is not "0" | "00" { return :other }
+  :number(whole.to_int() else return :other)
+}
+
+pub fn read_entry(total: Cell, shared: Cell, paper: Paper, is_zero_confirmed: Bool) -> Entry {
+  // Nobody gets a mark but the one that's written for them, and a 0 only once it's confirmed.
+  claim if result is :sat(mark, _) {
+    total == :number(mark) and mark <= paper.full_marks and (mark > 0 or is_zero_confirmed)
+  }
+
+  claim if result is :sat(_, some(subtotal)) { shared == :number(subtotal) }
+  claim if total is :absence or shared is :absence { result is not :sat(_, _) }
+  claim if total is :number(mark)
+      and shared is :number(subtotal)
+      and 0 < mark <= paper.full_marks
+      and 0 <= subtotal <= min(mark, paper.shared_marks) {
+    result is :sat(_, some(_))
+  }
+
+  match (total, shared) {
+    (:other, _) => :unreadable(:bad_total)
+    (_, :other) => :unreadable(:bad_subtotal)
+    (:blank | :absence, :blank | :absence | :number(0)) => :absent
+    (:blank | :absence, :number(_)) => :unreadable(:no_total)
+    (:number(0), :absence) => :absent
+    (:number(_), :absence) => :unreadable(:partly_absent)
+    (:number(0), :blank | :number(0)) if not is_zero_confirmed => :unconfirmed_zero
+    (:number(mark), :blank) => check_marks(mark, none, paper)
+    (:number(mark), :number(subtotal)) => check_marks(mark, subtotal, paper)
+  }
+}
+
+fn check_marks(mark: Int, shared: Int?, paper: Paper) -> Entry {
+  if mark < 0 { return :unreadable(:bad_total) }
+  if mark > paper.full_marks { return :unreadable(:total_too_high) }
+  subtotal = shared else return :sat(mark, none)
+  if subtotal < 0 { return :unreadable(:bad_subtotal) }
+  if subtotal > paper.shared_marks { return :unreadable(:subtotal_too_high) }
+  if subtotal > mark { return :unreadable(:subtotal_over_total) }
+  :sat(mark, Mark(subtotal))
+}
+
+pub fn Entry.mark(self) -> Mark? {
+  if self is :sat(mark, _) { mark } else { none }
+}

@@ -1,0 +1,34 @@
+const paper = Paper { full_marks: 60, shared_marks: 20 }
+
+fn entry(total: Str, shared: Str, is_zero_confirmed: Bool = false) -> Entry {
+  read_entry(read_cell(total), read_cell(shared), paper, is_zero_confirmed)
+}
+
+test "whole marks are read, however a spreadsheet shows them" {
+  expect entry(each("34", "34.0", "34,00", "034"), "12") == :sat(34, 12)
+  expect entry("60", "20") == :sat(60, 20)
+  expect entry("5", "0") == :sat(5, 0)
+}
+
+test "a blank subtotal isn't a subtotal of zero" { expect entry("34", "") == :sat(34, none) }
+
+test "the usual ways of writing an absence are all absences" {
+  expect entry(each("", "absent", "ABS", "Abs.", "-", "—", "#N/A"), each("", "abs", "0")) == :absent
+  expect entry("0", "absent", is_zero_confirmed: each(true, false)) == :absent
+}
+
+test "a total of zero only counts once it's confirmed" {
+  expect entry("0", each("", "0")) == :unconfirmed_zero
+  expect entry("0", "0", is_zero_confirmed: true) == :sat(0, 0)
+}
+
+test "anything else is a fault, and not a guess" {
+  expect entry(each("34.5", "3O", "-4", "55%", "1,000", "99999999999999999999"), "1")
+    == :unreadable(:bad_total)
+  expect entry("34", each("ten", "-1")) == :unreadable(:bad_subtotal)
+  expect entry(each("", "abs"), "12") == :unreadable(:no_total)
+  expect entry("34", "abs") == :unreadable(:partly_absent)
+  expect entry("61", "12") == :unreadable(:total_too_high)
+  expect entry("34", "21") == :unreadable(:subtotal_too_high)
+  expect entry("11", "12") == :unreadable(:subtotal_over_total)
+}
