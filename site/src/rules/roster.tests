@@ -1,0 +1,52 @@
+const paper = Paper { full_marks: 60, shared_marks: 20 }
+
+fn entries(text: Str) -> List<(Text, Entry)> {
+  read(text, paper).map(learner => (learner.name, learner.entry))
+}
+
+test "tabs, commas and semicolons can be mixed, and a name can hold a comma" {
+  text = "Lee, Ann\t34\t12\r\n\"Roy, Bo\", 20 ,7\nCy;41,0;15\n\"Di\" Wu\t9\t3"
+  expect entries(text) == [
+    ("Lee, Ann", :sat(34, 12)), ("Roy, Bo", :sat(20, 7)), ("Cy", :sat(41, 15)),
+    ("\"Di\" Wu", :sat(9, 3)),
+  ]
+}
+
+test "headings say which column is which" {
+  text = "\u{feff}First name,Surname,Shared total,Reading total,Total\nAnn,Lee,12,19,34"
+  expect entries(text) == [("Ann Lee", :sat(34, 12))]
+  expect entries("Learner\tAnchor\tRaw mark\nAnn\t12\t34") == [("Ann", :sat(34, 12))]
+}
+
+test "headings that leave the total in doubt aren't trusted" {
+  text = "Name,Reading total,Writing total,Shared\nAnn,19,15,12"
+  expect entries(text)[1] == ("Ann", :unreadable(:extra_columns))
+}
+
+test "a first learner isn't mistaken for headings" {
+  expect entries("Mark Commons,34,12") == [("Mark Commons", :sat(34, 12))]
+}
+
+test "empty rows are skipped, and the others keep their line numbers" {
+  expect entries("").is_empty()
+  expect read("\nAnn,34,12\n\t\t\nBo\t\t\n", paper).map(learner => learner.line) == [2, 4]
+}
+
+test "a name with empty cells is absent, but a row with no columns is a fault" {
+  expect entries("Bo\t\t") == [("Bo", :absent)]
+  expect entries("Ann 34 12") == [("Ann 34 12", :unreadable(:no_columns))]
+}
+
+test "a decimal comma doesn't shift the columns" {
+  expect entries("Ann,34,5,12") == [("Ann", :unreadable(:extra_columns))]
+}
+
+test "confirming a zero doesn't confirm a namesake's" {
+  learners = read("Ann,0,0\nann,0,0\n,3,1", paper, real_zeros: ["Ann"])
+  expect learners.map(learner => learner.name) == ["Ann", "ann (2)", "Unnamed"]
+  expect learners.map(learner => learner.entry) == [:sat(0, 0), :unconfirmed_zero, :sat(3, 1)]
+}
+
+test "any text can be read" (text: Text) {
+  expect read(text, paper).size >= pasted.rows(text).size - 1
+}
