@@ -1,4 +1,7 @@
+import random
 import ./curve { Curve, Handle }
+import ./entries { Paper }
+import ./equating { Group, Script }
 
 pub fn handles_of(points: [(Int, Int)]) -> List<Handle> {
   points.map(((mark, score)) => Handle { mark, score })
@@ -6,4 +9,24 @@ pub fn handles_of(points: [(Int, Int)]) -> List<Handle> {
 
 pub fn curve_of(points: [(Int, Int)]) -> Curve {
   Curve.through(handles_of(points)) else panic("those points don't make a curve")
+}
+
+pub fn group_of(full_marks: Int, shared_marks: Int, pairs: [(Int, Int)]) -> Group {
+  Group {
+    paper: Paper { full_marks, shared_marks },
+    scripts: pairs.map(((mark, shared)) => Script { mark, shared }),
+  }
+}
+
+// A group for which the truth is known: on an exam out of 100, `handicap` marks were taken off
+// everyone, and the shared questions, which are out of 30, were left alone.
+pub fn simulated_group(seed: Int, size: Size, ability: F64, handicap: F64) -> Group {
+  var rng = random.new(seed), pairs = List<(Int, Int)>()
+  for _ in 0..size {
+    own = ability + 11.0 * rng.normal()
+    mark = (own - handicap + 3.0 * rng.normal()).round().to_int_clamped(0, 100)
+    pairs.push((mark, (0.3 * own + rng.normal()).round().to_int_clamped(0, 30)))
+  }
+
+  group_of(100, 30, pairs)
 }
