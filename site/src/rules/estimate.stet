@@ -1,0 +1,97 @@
+// What two terms' marks say about the exams, and how sure that is.
+import random
+import ./equating { Group, equivalent_marks }
+import ./statistics { correlation, interpolate, mean }
+import ./support { Stretch, thin_stretches }
+import ./units { Mark }
+
+pub const least_group_size = 10
+const resample_count = 400
+
+// Below this, the shared questions are a poor miniature of the whole exam.
+const least_correlation = 0.7
+
+pub table Term | label: Str {
+  last         | "Last term"
+  this         | "This term"
+}
+
+pub type NoEstimate = too_few(Term, count: Int) | all_alike(Term) | shared_over_total(Term)
+
+// The best guess, and the range that holds the middle 90% of the resamples.
+pub data Range { low: F64, best: F64, high: F64 }
+
+pub data Estimate {
+  // Last term's equivalent for each of this term's marks.
+  equivalents: List<Range>,
+  // The percentage of the paper that this exam cost its average learner. It's negative if the exam
+  // was easier.
+  harder_by: Range,
+  thin: List<Stretch>,
+  is_weakly_linked: Bool,
+}
+
+pub type Verdict = harder | easier | unclear
+
+pub fn Estimate.new(this: Group, last: Group) -> Estimate {
+  check(last, :last)
+  check(this, :this)
+  best = equivalent_marks(this, last)
+  others = resampled_equivalents(this, last)
+  nearest = best.map(mark => Mark(mark.round().to_int_clamped(0, last.paper.full_marks)))
+  Estimate {
+    equivalents: List.filled_by(
+      best.size,
+      mark => range_of(best[mark], others.map(it => it[mark])),
+    ),
+    harder_by: range_of(cost(best, this, last), others.map(it => cost(it, this, last))),
+    thin: thin_stretches(this, last, nearest),
+    is_weakly_linked: is_weakly_linked(this) or is_weakly_linked(last),
+  }
+}
+
+pub fn Estimate.verdict(self) -> Verdict {
+  if @harder_by.low > 0.0 { :harder } else if @harder_by.high < 0.0 { :easier } else { :unclear }
+}
+
+pub fn Estimate.is_thin(self, mark: Int) -> Bool { @thin.any(stretch => stretch.has(mark)) }
+
+fn check(group: Group, term: Term) {
+  if group.paper.shared_marks > group.paper.full_marks { fail NoEstimate.shared_over_total(term) }
+  if group.scripts.size < least_group_size { fail NoEstimate.too_few(term, group.scripts.size) }
+  if Set.of(group.marks()).size == 1 or Set.of(group.subtotals()).size == 1 {
+    fail NoEstimate.all_alike(term)
+  }
+}
+
+fn is_weakly_linked(group: Group) -> Bool {
+  correlation(group.marks(), group.subtotals()) < least_correlation
+}
+
+fn cost(equivalents: [F64], this: Group, last: Group) -> F64 {
+  average = mean(this.marks())
+  last_share = interpolate(equivalents, average) / F64(last.paper.full_marks)
+  100.0 * (last_share - average / F64(this.paper.full_marks))
+}
+
+// This is the bootstrap. Its seed is fixed, so the same marks always give the same band.
+fn resampled_equivalents(this: Group, last: Group) -> List<List<F64>> {
+  var rng = random.new(1), found = List<List<F64>>()
+  for _ in 0..resample_count {
+    found.push(equivalent_marks(resample(this, edit rng), resample(last, edit rng)))
+  }
+
+  found
+}
+
+// Sorting first keeps the order of the pasted rows from changing the band.
+fn resample(group: Group, edit rng: random.Rng) -> Group {
+  scripts = group.scripts.sorted_by(script => (script.mark, script.shared))
+  Group { paper: group.paper, scripts: scripts.map(_ => scripts[rng.below(scripts.size)]) }
+}
+
+fn range_of(best: F64, take others: List<F64>) -> Range {
+  others.sort_with((a, b) => a < b)
+  tail = others.size / 20
+  Range { low: min(others[tail], best), best, high: max(others[others.size - 1 - tail], best) }
+}
