@@ -1,0 +1,44 @@
+// What a conversion gives each learner, and whose level differs between two conversions.
+import ./curve { Curve }
+import ./levels { Levels }
+import ./roster { Learner }
+import ./units { Mark, Score }
+
+pub data Award { mark: Mark, score: Score, rank: Size }
+pub data Move { key line: Int, name: Text, before: Award, after: Award }
+
+pub fn Move.is_up(self) -> Bool { @after.rank > @before.rank }
+
+pub fn award(learner: Learner, curve: Curve, levels: Levels) -> Award? {
+  // Whoever has no mark gets no score and no level. Everyone else gets those of their own mark.
+  claim match learner.entry {
+    :sat(mark, _) => result
+      == Award { mark, score: curve.score(mark), rank: levels.rank(curve.score(mark)) }
+    else => result is none
+  }
+
+  mark = try learner.entry.mark()
+  score = curve.score(mark)
+  Award { mark, score, rank: levels.rank(score) }
+}
+
+pub fn moves(learners: [Learner], before: Curve, after: Curve, levels: Levels) -> List<Move> {
+  // Everyone whose level changes is listed, and nobody else is.
+  claim result.size == learners.count(learner => changes_level(learner, before, after, levels))
+  claim every learner in learners {
+    if changes_level(learner, before, after, levels) {
+      any move in result { move.line == learner.line and move.name == learner.name }
+    }
+  }
+
+  learners.filter_map(learner => {
+    (was, now) = (try award(learner, before, levels), try award(learner, after, levels))
+    if was.rank == now.rank { return none }
+    Move { line: learner.line, name: learner.name, before: was, after: now }
+  })
+}
+
+spec fn changes_level(learner: Learner, before: Curve, after: Curve, levels: Levels) -> Bool {
+  learner.entry is :sat(mark, _)
+    and levels.rank(before.score(mark)) != levels.rank(after.score(mark))
+}
