@@ -1,0 +1,19 @@
+// Two invented terms, in which a slightly weaker group sat a harder exam.
+import ./workbook { Evidence, Sheet, Workbook }
+
+const autumn: Str = embed "example_autumn.csv"
+const spring: Str = embed "example_spring.csv"
+
+pub fn workbook() -> Workbook {
+  Workbook {
+    evidence: Evidence {
+      last: Sheet { name: "Autumn B1", full_marks: 60, pasted: autumn },
+      this: Sheet { name: "Spring B1", full_marks: 60, pasted: spring },
+      shared_marks: 20,
+    },
+  }
+}
+
+pub fn is_in(evidence: Evidence) -> Bool {
+  [evidence.last, evidence.this].any(sheet => sheet.pasted == autumn or sheet.pasted == spring)
+}
