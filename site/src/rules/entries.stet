@@ -84,3 +84,5 @@ fn check_marks(mark: Int, shared: Int?, paper: Paper) -> Entry {
 pub fn Entry.mark(self) -> Mark? {
   if self is :sat(mark, _) { mark } else { none }
 }
+
+pub fn Entry.needs_checking(self) -> Bool { self is :unconfirmed_zero | :unreadable(_) }

@@ -1,0 +1,23 @@
+// The saved workbook, and all that follows from it.
+import storage
+import ./rules/advice { Advice }
+import ./rules/estimate { Term }
+import ./rules/example
+import ./rules/units { FullMarks }
+import ./rules/workbook { Sheet }
+
+live saved = storage.slot("workbook", example.workbook())
+
+pub live evidence = @saved.value.evidence
+pub live levels = @saved.value.levels
+pub live learners = @evidence.learners(:this)
+pub live analysis = @evidence.analysis()
+pub live advice: Advice? = if @analysis is :ready(found) { found } else { none }
+
+pub fn set_sheet(term: Term, sheet: Sheet) {
+  @saved.change(it => it.evidence.sheet(term) = copy sheet)
+}
+
+pub fn set_shared_marks(marks: FullMarks) { @saved.change(it => it.evidence.shared_marks = marks) }
+
+pub fn set_last_table(text: Str) { @saved.change(it => it.evidence.last_table = text) }

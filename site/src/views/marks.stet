@@ -1,0 +1,53 @@
+// The screen on which both terms' marks are entered.
+import icons { Icon }
+import ../desk
+import ./term_card { TermCard }
+import ./wording
+
+pub view MarksScreen(on.done) {
+  <div class="intro">
+    <hgroup>
+      <h2>"Paste two terms of marks"</h2>
+      <p>
+        "Copy three columns from your spreadsheet: the name, the total, and the subtotal on the questions that both exams share. They stay in this browser."
+      </p>
+    </hgroup>
+    <label>
+      "Shared questions out of"
+      <input
+        inputmode="numeric"
+        value={desk.evidence.shared_marks}
+        on.change={desk.set_shared_marks(value)}
+      />
+    </label>
+  </div>
+  <div class="terms">
+    <TermCard term={:last}><LastTable/></TermCard>
+    <TermCard term={:this}/>
+  </div>
+  <div class="row">
+    if wording.obstacle(desk.analysis) is some(obstacle) {
+      <p class="alert warning obstacle" role="status">{obstacle}</p>
+    }
+    <button class="primary end" on.click={on.done()}>
+      "Shape the curve" <Icon name={icons.arrow_right}/>
+    </button>
+  </div>
+}
+
+view LastTable() {
+  <label>
+    "Last term's conversion"
+    <textarea
+      aria-label="Last term's conversion"
+      on.paste={event.stop_propagation()}
+      placeholder="Plain percentages"
+      spellcheck="false"
+      value={desk.evidence.last_table}
+      on.input={desk.set_last_table(value)}
+    ></textarea>
+    <small>
+      "If last term's scores weren't percentages, paste its marks and scores. A few lines will do, such as “33, 50” for the pass mark."
+    </small>
+  </label>
+}

@@ -1,0 +1,69 @@
+import test_tabs { BrowserTab, css, open_tab }
+
+with test_tabs
+
+fn open_marks() -> BrowserTab { open_tab("/") }
+
+fn tally(tab: BrowserTab, term: Str = "this") -> List<Text> {
+  tab.texts(css(".term-{term} .badge"))
+}
+
+test "each term counts those who sat and those who were absent" {
+  tab = open_marks()
+  expect tally(tab, term: "last") == ["90 sat", "2 absent"]
+  expect tally(tab) == ["84 sat", "3 absent"]
+  expect tab.count(css(".obstacle")) == 0
+}
+
+test "each doubtful row is named, with its line" {
+  tab = open_marks()
+  tab.type("This term's marks", "Ann,34,12\nBo,61,3\nCy,20\nAnn,abs")
+  expect tally(tab) == ["2 sat", "1 absent", "1 left out until checked"]
+  expect tab.texts(css(".queries li")) == [
+    "Line 2, Bo: The total is more than the exam is out of.",
+    "Line 3, Cy: There's no shared subtotal, so this mark gets a score but doesn't shape the estimate.",
+    "Line 4, Ann (2): This name is on an earlier line too. They count as different people.",
+  ]
+  expect tab.has_text(css(".obstacle"), "This term has 1 learner with a total")
+
+  tab.type("This term's exam out of", "70")
+  tab.press("enter")
+  expect tally(tab) == ["3 sat", "1 absent"]
+  tab.type("Shared questions out of", "11")
+  tab.press("enter")
+  tab.reload()
+  expect tally(open_marks()) == ["2 sat", "1 absent", "1 left out until checked"]
+}
+
+test "a zero is left out until it's ticked" {
+  tab = open_marks()
+  tab.type("This term's marks", "Di,0,0")
+  expect tally(tab) == ["0 sat", "0 absent", "1 left out until checked"]
+  tab.click("Di sat the exam and earned 0")
+  expect tally(tab) == ["1 sat", "0 absent"]
+  tab.click("Di sat the exam and earned 0")
+  expect tally(tab)[0] == "0 sat"
+}
+
+test "full marks that make no sense aren't kept" {
+  tab = open_marks()
+  tab.type("This term's exam out of", each("0", "501", "sixty", ""))
+  tab.press("tab")
+  expect open_marks().value("This term's exam out of") == "60"
+}
+
+test "a file can be dropped on a term, unless it isn't text" {
+  tab = open_marks()
+  tab.add_file("autumn.csv", "text/csv", "Name;Shared;Total\nAnn;12;34\nBo;;".bytes)
+  tab.add_file("autumn.xlsx", "application/zip", [0x50, 0x4b, 0xff, 0xfe])
+  tab.drop_files(css(".term-last"), ["autumn.csv"])
+  tab.drop_files(css(".term-last"), ["autumn.xlsx"])
+  expect tally(tab, term: "last") == ["1 sat", "1 absent"]
+  expect tab.has_text(css(".toast"), "isn't plain text")
+}
+
+test "a mistake in last term's conversion is explained" {
+  tab = open_marks()
+  tab.type("Last term's conversion", "30, 50\n31, 49")
+  expect tab.has_text(css(".obstacle"), "gives a higher mark a lower score")
+}

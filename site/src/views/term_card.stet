@@ -1,0 +1,126 @@
+// One term's marks, and what the page made of them.
+import icons { Icon }
+import uploads
+import widgets/toasts
+import ../desk
+import ../rules/estimate { Term }
+import ../rules/roster { Learner }
+import ../rules/workbook { Sheet }
+
+pub view TermCard(term: Term, children: view()) {
+  live sheet = desk.evidence.sheet(term)
+  live learners = desk.evidence.learners(term)
+
+  <uploads.DropZone class="card stack term-{term.name}" on.files={open_file(term, value)}>
+    <div class="row">
+      <h3>{term.label}</h3>
+      <uploads.FileButton
+        class="ghost small end"
+        accept=".csv,.tsv,.txt"
+        multiple={false}
+        on.files={open_file(term, value)}
+      >
+        <Icon name={icons.file_up}/>"Open a CSV file"
+      </uploads.FileButton>
+    </div>
+    <div class="fields">
+      <label>
+        "Name"
+        <input
+          aria-label="{term.label}'s name"
+          placeholder={term.label}
+          value={@sheet.name}
+          on.input={desk.set_sheet(term, Sheet { ..@sheet, name: value })}
+        />
+      </label>
+      <label>
+        "Exam out of"
+        <input
+          aria-label="{term.label}'s exam out of"
+          inputmode="numeric"
+          value={@sheet.full_marks}
+          on.change={desk.set_sheet(term, Sheet { ..@sheet, full_marks: value })}
+        />
+      </label>
+    </div>
+    // Some spreadsheets copy a picture of the cells too, which the drop zone mustn't take for a
+    // file.
+    <textarea
+      on.paste={event.stop_propagation()}
+      aria-label="{term.label}'s marks"
+      placeholder="Name, Total, Shared\nAna Costa, 41, 13\nWei Lin, absent"
+      spellcheck="false"
+      value={@sheet.pasted}
+      on.input={desk.set_sheet(term, Sheet { ..@sheet, pasted: value })}
+    ></textarea>
+    <Tally learners={@learners}/>
+    <ul class="queries">
+      for learner in @learners { <Queries term={term} learner={learner}/> }
+    </ul>
+    children()
+  </uploads.DropZone>
+}
+
+view Tally(learners: [Learner]) {
+  waiting = learners.count(learner => learner.entry.needs_checking())
+
+  <p class="row tally">
+    <span class="badge primary">
+      "{learners.count(learner => learner.entry is :sat(_, _))} sat"
+    </span>
+    <span class="badge">"{learners.count(learner => learner.entry is :absent)} absent"</span>
+    if waiting > 0 {
+      <span class="badge danger">"{waiting} left out until checked"</span>
+    }
+  </p>
+}
+
+view Queries(term: Term, learner: Learner) {
+  place = "Line {learner.line}, {learner.name}: "
+
+  match learner.entry {
+    :unreadable(fault) => <li class="fault"><b>{place}</b>{fault.message}</li>
+    :unconfirmed_zero | :sat(0, _) => {
+      <li>
+        <b>{place}</b>"A total of 0 may be an absence, so it only counts if you tick this."
+        <label>
+          <input
+            type="checkbox"
+            checked={learner.entry is :sat(_, _)}
+            on.change={confirm_zero(term, learner.name, checked)}
+          />
+          "{learner.name} sat the exam and earned 0"
+        </label>
+      </li>
+    }
+    :sat(_, none) => <li>
+      <b>{place}</b>
+      "There's no shared subtotal, so this mark gets a score but doesn't shape the estimate."
+    </li>
+    :sat(_, some(_)) | :absent => {}
+  }
+  if learner.has_repeated_name {
+    <li><b>{place}</b>"This name is on an earlier line too. They count as different people."</li>
+  }
+}
+
+fn confirm_zero(term: Term, name: Str, is_real: Bool) {
+  var sheet = copy desk.evidence.sheet(term)
+  sheet.real_zeros.retain(other => other != name)
+  if is_real { sheet.real_zeros.push(name) }
+  desk.set_sheet(term, sheet)
+}
+
+action open_file(term: Term, files: List<File>) {
+  queue if running
+
+  file = files.first() else return
+  if await Files.read_text(file) is some(text) {
+    desk.set_sheet(term, Sheet { ..desk.evidence.sheet(term), pasted: text, real_zeros: [] })
+  } else {
+    toasts.show(
+      "That file isn't plain text. Save it as “CSV UTF-8”, or paste its cells.",
+      kind: :error,
+    )
+  }
+}

@@ -1,0 +1,29 @@
+// Sentences that several views share.
+import ../rules/estimate { NoEstimate, least_group_size }
+import ../rules/table_text { TableError }
+import ../rules/workbook { Analysis }
+
+pub fn obstacle(analysis: Analysis) -> Text? {
+  match analysis {
+    :ready(_) => none
+    :no_estimate(reason) => no_estimate(reason)
+    :bad_last_table(error) => bad_table(error)
+  }
+}
+
+fn no_estimate(reason: NoEstimate) -> Text {
+  match reason {
+    :too_few(term, count) => "{term.label} has {count.with_noun("learner", "learners")} with a total and a shared subtotal, and an estimate needs {least_group_size}."
+    :all_alike(term) =>
+      "{term.label}'s totals or subtotals are all the same, so they can't link the exams."
+    :shared_over_total(term) =>
+      "{term.label}'s whole exam is out of less than the shared questions are."
+  }
+}
+
+fn bad_table(error: TableError) -> Text {
+  match error {
+    :bad_row(line) => "Line {line} of last term's conversion needs a mark on that exam, a comma, and a score from 0 to 100."
+    :not_rising => "Last term's conversion repeats a mark, or gives a higher mark a lower score."
+  }
+}
