@@ -5,7 +5,19 @@
 :root {
   --font-heading: "Iowan Old Style", "Palatino Linotype", Charter, Georgia, serif;
   --paper: light-dark(#f6f3ec, #161513);
+  --estimate: light-dark(#2b6cd4, #78a9ff);
+  --hatch: light-dark(#3a2f1c26, #ffffff24);
+  --hatching: repeating-linear-gradient(135deg, var(--hatch) 0 1.5px, transparent 1.5px 5px);
 }
+
+/* Whatever belongs to a level takes its color from the level's rank. */
+.rank-0 { --level: light-dark(#bd4530, #f28b78); }
+.rank-1 { --level: light-dark(#96690a, #e3b54c); }
+.rank-2 { --level: light-dark(#227a52, #62c797); }
+.rank-3 { --level: light-dark(#7a4bb5, #bb9af0); }
+.rank-4 { --level: light-dark(#0e7686, #58c5d6); }
+.rank-5 { --level: light-dark(#b23a7e, #f08cc2); }
+.rank-6 { --level: light-dark(#5c7012, #b3cc5a); }
 
 body { background: var(--paper); }
 h1, h2, h3, p { margin: 0; }

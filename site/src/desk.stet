@@ -10,6 +10,7 @@ live saved = storage.slot("workbook", example.workbook())
 
 pub live evidence = @saved.value.evidence
 pub live levels = @saved.value.levels
+pub live curve = @saved.value.curve()
 pub live learners = @evidence.learners(:this)
 pub live analysis = @evidence.analysis()
 pub live advice: Advice? = if @analysis is :ready(found) { found } else { none }

@@ -2,7 +2,11 @@ import test_tabs { BrowserTab, css, open_tab }
 
 with test_tabs
 
-fn open_marks() -> BrowserTab { open_tab("/") }
+fn open_marks() -> BrowserTab {
+  tab = open_tab("/")
+  tab.click("Marks")
+  tab
+}
 
 fn tally(tab: BrowserTab, term: Str = "this") -> List<Text> {
   tab.texts(css(".term-{term} .badge"))

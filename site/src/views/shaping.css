@@ -1,0 +1,6 @@
+.workbench { display: grid; grid-template-columns: minmax(0, 1fr); gap: 1rem; }
+.card { --gap: 0.6rem; padding: clamp(0.6rem, 2vw, 1rem); }
+
+@media (min-width: 62rem) {
+  .workbench { grid-template-columns: minmax(0, 1fr) 22rem; }
+}
