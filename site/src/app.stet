@@ -1,6 +1,9 @@
 import icons { Icon }
+import widgets/shortcuts { Command }
 import widgets/tabs
 import widgets/toasts
+import widgets/tooltips
+import ./pulls
 import ./views/marks { MarksScreen }
 import ./views/shaping { CurveScreen }
 
@@ -9,10 +12,34 @@ table Screen | label: Str {
   curve      | "Curve"
 }
 
+type Shortcut = undo | redo | let_go
+
+const curve_shortcuts = [
+  Command { id: Shortcut.undo, label: "Undo", keys: "mod+z" },
+  Command { id: Shortcut.redo, label: "Redo", keys: "mod+shift+z" },
+  Command { id: Shortcut.let_go, label: "Cancel this pull", keys: "escape" },
+]
+
 var screen = Screen.curve
+var listener = shortcuts.Listener()
+
+fn show(next: Screen) {
+  pulls.cancel()
+  @screen = next
+}
+
+fn press(event: KeyEvent) {
+  if @screen != :curve { return }
+  shortcut = @listener.press(event, curve_shortcuts) else return
+  match shortcut {
+    :undo => pulls.step_back()
+    :redo => pulls.step_forward()
+    :let_go => pulls.cancel()
+  }
+}
 
 view Page() {
-  <div class="app">
+  <div class="app" on.keydown={press(event)}>
     <header class="masthead">
       <h1><Icon name={icons.spline}/>"Fair Exam Conversion"</h1>
       <tabs.Tabs
@@ -20,7 +47,7 @@ view Page() {
         aria-label="Steps"
         items={Screen.all}
         selected={@screen}
-        on.select={@screen = value}
+        on.select={show(value)}
       >
         view label(tab) { {tab.label} }
       </tabs.Tabs>
@@ -28,11 +55,12 @@ view Page() {
     <main>
       <tabs.Panel id="screens" class="stack">
         match @screen {
-          :marks => <MarksScreen on.done={@screen = :curve}/>
+          :marks => <MarksScreen on.done={show(:curve)}/>
           :curve => <CurveScreen/>
         }
       </tabs.Panel>
     </main>
     <toasts.ToastList/>
+    <tooltips.Tooltips/>
   </div>
 }

@@ -1,12 +1,14 @@
 // The saved workbook, and all that follows from it.
 import storage
+import ./pulls
 import ./rules/advice { Advice }
+import ./rules/curve { Curve }
 import ./rules/estimate { Term }
 import ./rules/example
 import ./rules/units { FullMarks }
 import ./rules/workbook { Sheet }
 
-live saved = storage.slot("workbook", example.workbook())
+live saved = storage.slot("workbook", example.workbook(), on.outside_change: pulls.forget())
 
 pub live evidence = @saved.value.evidence
 pub live levels = @saved.value.levels
@@ -15,7 +17,10 @@ pub live learners = @evidence.learners(:this)
 pub live analysis = @evidence.analysis()
 pub live advice: Advice? = if @analysis is :ready(found) { found } else { none }
 
+pub fn set_curve(drawn: Curve) { @saved.change(it => it.drawn = copy drawn) }
+
 pub fn set_sheet(term: Term, sheet: Sheet) {
+  if term == :this and sheet.full_marks != @evidence.this.full_marks { pulls.forget() }
   @saved.change(it => it.evidence.sheet(term) = copy sheet)
 }
 

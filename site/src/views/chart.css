@@ -1,4 +1,7 @@
-.chart { display: block; width: 100%; user-select: none; }
+.chart { display: block; width: 100%; user-select: none; touch-action: none; }
+.can-grab { cursor: grab; }
+.grabbing { cursor: grabbing; }
+.can-grab .curve, .grabbing .curve { stroke-width: 4; }
 .curve { fill: none; stroke: var(--foreground); stroke-width: 3; stroke-linejoin: round; }
 
 .legend { display: flex; flex-wrap: wrap; gap: 0.2rem 1.25rem; margin: 0; padding: 0; color: var(--muted-foreground); font-size: 0.8rem; }

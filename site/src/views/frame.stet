@@ -1,7 +1,7 @@
 // Where marks and scores go in the chart, in the units of its viewBox.
-import ../rules/curve { Curve }
+import ../rules/curve { Curve, Handle }
 import ../rules/estimate { Range }
-import ../rules/units { FullMarks, max_score }
+import ../rules/units { FullMarks, Mark, max_score }
 
 pub const left = 44.0
 pub const top = 14.0
@@ -10,6 +10,8 @@ pub const bottom = 394.0
 // The learners are stacked on this line, under the curve.
 pub const floor = 474.0
 pub const height = 514.0
+
+const handle_reach = 18.0
 
 pub data Frame { width: F64, full_marks: FullMarks }
 
@@ -49,4 +51,21 @@ pub fn Frame.outline(self, band: [Range]) -> Text {
 
 fn Frame.point(self, mark: Int, score: F64) -> Text {
   "{@x(mark).to_fixed(1)},{@exact_y(score).to_fixed(1)}"
+}
+
+// The mark that a press here takes hold of. A handle nearby is preferred to the bare line.
+pub fn Frame.mark_under(self, curve: Curve, x: F64, y: F64) -> Mark? {
+  if @nearest(curve.handles, x, y, handle_reach) is some(mark) { return mark }
+  points = List.filled_by(@full_marks + 1, mark => Handle { mark, score: curve.score(mark) })
+  @nearest(points, x, y, handle_reach + @mark_width())
+}
+
+fn Frame.nearest(self, points: [Handle], x: F64, y: F64, reach: F64) -> Mark? {
+  var found: Mark? = none, least = reach
+  for point in points {
+    distance = (@x(point.mark) - x).hypot(@y(point.score) - y)
+    if distance < least { (found, least) = (point.mark, distance) }
+  }
+
+  found
 }

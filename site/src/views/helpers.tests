@@ -1,4 +1,4 @@
-import test_tabs { BrowserTab, open_tab }
+import test_tabs { BrowserTab, css, open_tab }
 
 const names = ["Ann", "Bo", "Cy", "Di", "Ed", "Flo", "Gus", "Hal", "Ida", "Jo", "Kim", "Lou"]
 
@@ -21,4 +21,24 @@ pub fn open_small_school() -> BrowserTab {
 pub fn replace_text(tab: BrowserTab, field: Str, text: Str) {
   tab.type(field, "")
   tab.paste(field, text)
+}
+
+// These are for an exam out of 60, in a wide window.
+pub fn x_of(mark: Int) -> F64 { 44.0 + 14.0 * F64(mark) }
+pub fn y_of(score: Int) -> F64 { 394.0 - 3.8 * F64(score) }
+
+pub fn point_at(tab: BrowserTab, mark: Int, score: Int) {
+  tab.point_at(css(".chart"), x_of(mark), y_of(score))
+}
+
+// Each point is a mark and a score.
+pub fn begin_pull(tab: BrowserTab, from: (Int, Int), to: (Int, Int)) {
+  point_at(tab, from.0, from.1)
+  tab.pointer_down()
+  point_at(tab, to.0, to.1)
+}
+
+pub fn pull(tab: BrowserTab, from: (Int, Int), to: (Int, Int)) {
+  begin_pull(tab, from, to)
+  tab.pointer_up()
 }

@@ -1,4 +1,8 @@
 // The screen on which the curve is shaped.
+import icons { Icon }
+import ../desk
+import ../pulls
+import ../rules/curve { Curve }
 import ./chart { Chart, Legend }
 import ./verdict { Verdict }
 
@@ -6,8 +10,46 @@ pub view CurveScreen() {
   <Verdict/>
   <div class="workbench">
     <section class="card stack">
+      <Toolbar/>
       <Chart/>
       <Legend/>
     </section>
   </div>
+}
+
+view Toolbar() {
+  <div class="row toolbar">
+    <button class="primary small" disabled={desk.advice is none} on.click={follow_estimate()}>
+      <Icon name={icons.magnet}/>"Follow the estimate"
+    </button>
+    <button class="ghost small" on.click={straighten()}>"Plain percentages"</button>
+    <span class="muted end wide-only">"Arrow keys nudge a handle. A double click removes it."</span>
+    <button
+      class="ghost small icon"
+      aria-label="Undo"
+      data-tip="Undo"
+      disabled={not pulls.can_undo}
+      on.click={pulls.step_back()}
+    >
+      <Icon name={icons.undo_2}/>
+    </button>
+    <button
+      class="ghost small icon"
+      aria-label="Redo"
+      data-tip="Redo"
+      disabled={not pulls.can_redo}
+      on.click={pulls.step_forward()}
+    >
+      <Icon name={icons.redo_2}/>
+    </button>
+  </div>
+}
+
+fn follow_estimate() {
+  advice = desk.advice else return
+  pulls.reshape(advice.suggestion(desk.levels), "Followed the estimate")
+}
+
+fn straighten() {
+  pulls.reshape(Curve.percentages(desk.curve.full_marks()), "Back to plain percentages")
 }

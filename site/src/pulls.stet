@@ -1,0 +1,80 @@
+// The pull that's under way, and those that have been made since the page was opened.
+import extra/undo
+import ./desk
+import ./rules/curve { Curve, Handle }
+import ./rules/grip { Grip }
+import ./rules/units { Mark }
+
+pub data Pull { key number: Int, label: Text, before: Curve, after: Curve }
+data Step { curve: Curve, made: List<Pull> }
+
+const max_steps = 100
+
+pub var grip: Grip? = none
+var made = List<Pull>()
+var history = undo.History<Step>.new(max_steps: max_steps)
+
+// The curve as it's drawn, which is only saved when the grip is released.
+pub live curve = @grip?.curve() else desk.curve
+pub live can_undo = @history.can_undo()
+pub live can_redo = @history.can_redo()
+
+pub fn take_hold(mark: Mark) { @grip = Grip(desk.curve, mark) }
+
+pub fn move(marks: Int, scores: Int) { @grip = @grip?.moved(marks, scores) }
+
+pub fn cancel() { @grip = none }
+
+pub fn release() {
+  held = @grip else return
+  reshape(held.curve(), label_for(held.to))
+}
+
+// While a key is held down, its repeats add to one pull.
+pub fn nudge(mark: Mark, marks: Int, scores: Int, is_repeat: Bool) {
+  nudged = Grip(desk.curve, mark).moved(marks, scores)
+  if nudged.to == nudged.from { return }
+  if is_repeat { step_back() }
+  reshape(nudged.curve(), label_for(nudged.to))
+}
+
+pub fn remove_handle(mark: Mark) {
+  reshape(desk.curve.without(mark), "Handle at mark {mark} removed")
+}
+
+pub fn reshape(after: Curve, label: Str) {
+  cancel()
+  before = desk.curve
+  if after == before { return }
+  @history.record(Step { curve: before, made: @made })
+  @made.insert(0, Pull { number: next_number(), label, before, after })
+  @made.truncate(max_steps)
+  desk.set_curve(after)
+}
+
+pub fn step_back() {
+  var step = Step { curve: desk.curve, made: @made }
+  if @history.undo(edit step) { restore(step) }
+}
+
+pub fn step_forward() {
+  var step = Step { curve: desk.curve, made: @made }
+  if @history.redo(edit step) { restore(step) }
+}
+
+// This is for when the earlier curves no longer belong to what's on the desk.
+pub fn forget() {
+  cancel()
+  @made.clear()
+  @history.clear()
+}
+
+fn restore(step: Step) {
+  cancel()
+  @made = step.made
+  desk.set_curve(step.curve)
+}
+
+fn next_number() -> Int { 1 + (@made.first()?.number else 0) }
+
+fn label_for(handle: Handle) -> Text { "Mark {handle.mark} pulled to {handle.score}" }
