@@ -16,6 +16,7 @@ pub live curve = @saved.value.curve()
 pub live learners = @evidence.learners(:this)
 pub live analysis = @evidence.analysis()
 pub live advice: Advice? = if @analysis is :ready(found) { found } else { none }
+pub live suggestion = @advice?.suggestion(@levels)
 
 pub fn set_curve(drawn: Curve) { @saved.change(it => it.drawn = copy drawn) }
 

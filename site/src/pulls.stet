@@ -19,6 +19,14 @@ pub live curve = @grip?.curve() else desk.curve
 pub live can_undo = @history.can_undo()
 pub live can_redo = @history.can_redo()
 
+// The newest is first, and may still be under way.
+pub live log: List<Pull> = if @grip is some(held) and held.to != held.from {
+  [Pull { number: next_number(), label: label_for(held.to), before: held.start, after: @curve }]
+    + @made
+} else {
+  @made
+}
+
 pub fn take_hold(mark: Mark) { @grip = Grip(desk.curve, mark) }
 
 pub fn move(marks: Int, scores: Int) { @grip = @grip?.moved(marks, scores) }

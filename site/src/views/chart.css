@@ -8,6 +8,7 @@
 .legend li { display: flex; align-items: center; gap: 0.45rem; margin: 0; }
 .legend li::before { content: ""; width: 1.4rem; height: 0.8rem; border-radius: 2px; }
 .legend .for-curve::before { height: 3px; background: var(--foreground); }
+.legend .for-moved::before { width: 0.6rem; height: 0.6rem; border: 2px solid; border-radius: 50%; }
 .for-thin::before { background: var(--hatching); box-shadow: 0 0 0 1px var(--hatch); }
 
 .for-band::before {

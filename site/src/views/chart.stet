@@ -89,5 +89,6 @@ pub view Legend() {
     <li class="for-curve">"Your conversion"</li>
     <li class="for-band">"Same standard as last term, with its 90% band"</li>
     <li class="for-thin">"Too few learners to trust"</li>
+    <li class="for-moved">"Just changed level"</li>
   </ul>
 }

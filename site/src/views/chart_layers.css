@@ -12,3 +12,4 @@ text { fill: var(--muted-foreground); font-size: 12px; }
 .best { fill: none; stroke: var(--estimate); stroke-width: 1.8; }
 
 .dot { fill: var(--level); transition: fill 150ms; }
+.dot.moved { fill: var(--card); stroke: var(--level); stroke-width: 2; }

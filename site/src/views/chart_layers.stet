@@ -1,7 +1,8 @@
 // What's drawn behind and beneath the teacher's curve.
 import ../desk
+import ../pulls
 import ../rules/advice { Advice }
-import ../rules/awards { award }
+import ../rules/awards { award, moves }
 import ../rules/curve { Curve }
 import ../rules/units { max_score }
 import ./frame { Frame, bottom, floor, height, left, top }
@@ -111,14 +112,21 @@ fn dots(curve: Curve) -> List<Dot> {
   found
 }
 
+fn moved_by_latest_pull() -> Set<Int> {
+  pull = pulls.log.first() else return Set()
+  Set.of(moves(desk.learners, pull.before, pull.after, desk.levels).map(move => move.line))
+}
+
 pub view LearnerDots(frame: Frame, curve: Curve) {
   live all = dots(curve)
+  live moved = moved_by_latest_pull()
   live tallest = 1 + (@all.map(dot => dot.stacked_on).max() else 0)
   live spacing = min(frame.mark_width().clamp(5.0, 10.0), (floor - bottom - 6.0) / F64(@tallest))
 
   for dot in @all {
     <circle
       class="dot rank-{dot.rank}"
+      class.moved={@moved.has(dot.line)}
       cx={frame.x(dot.mark)}
       cy={floor - 1.0 - (F64(dot.stacked_on) + 0.5) * @spacing}
       r={max(@spacing * 0.44, 1.5)}

@@ -4,6 +4,7 @@ import ../desk
 import ../pulls
 import ../rules/curve { Curve }
 import ./chart { Chart, Legend }
+import ./moves { Moves }
 import ./verdict { Verdict }
 
 pub view CurveScreen() {
@@ -14,6 +15,9 @@ pub view CurveScreen() {
       <Chart/>
       <Legend/>
     </section>
+    <aside>
+      <section class="card stack"><Moves/></section>
+    </aside>
   </div>
 }
 
@@ -46,8 +50,7 @@ view Toolbar() {
 }
 
 fn follow_estimate() {
-  advice = desk.advice else return
-  pulls.reshape(advice.suggestion(desk.levels), "Followed the estimate")
+  pulls.reshape(desk.suggestion else return, "Followed the estimate")
 }
 
 fn straighten() {

@@ -1,0 +1,36 @@
+import test_tabs { css }
+import ./helpers { begin_pull, open_small_school, pull }
+
+with test_tabs
+
+test "each pull names those whose level it changes, even before it's released" {
+  tab = open_small_school()
+  begin_pull(tab, (30, 50), (28, 50))
+  expect tab.texts(css(".change li"))
+    == ["Ida mark 28, score 47 → 50 Repeat ↗ Pass", "Jo mark 29, score 48 → 52 Repeat ↗ Pass"]
+  expect tab.count(css(".dot.moved")) == 2
+  tab.pointer_up()
+
+  pull(tab, (28, 50), (28, 49))
+  expect tab.texts(css(".change:first-child li")) == ["Ida mark 28, score 50 → 49 Pass ↘ Repeat"]
+  pull(tab, (0, 0), (0, 10))
+  expect tab.texts(css(".change h4")) == [
+    "Mark 0 pulled to 10 nobody moves",
+    "Mark 28 pulled to 49 1 down",
+    "Mark 28 pulled to 50 2 up",
+  ]
+
+  tab.click("Undo")
+  expect tab.count(css(".change")) == 2
+  tab.click("vs percentages")
+  expect tab.texts(css(".change li")) == ["Jo mark 29, score 48 → 51 Repeat ↗ Pass"]
+  tab.click("vs estimate")
+  expect tab.texts(css(".change h4")) == ["From the estimate to your curve 5 down"]
+}
+
+test "lifting a mark of 0 to a pass doesn't pass the absent" {
+  tab = open_small_school()
+  pull(tab, (0, 0), (0, 50))
+  expect tab.count(css(".change li")) == 12
+  expect tab.has_text(css(".change"), "Ann") and not tab.has_text(css(".change"), "Zed")
+}
