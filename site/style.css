@@ -19,8 +19,9 @@
 .rank-5 { --level: light-dark(#b23a7e, #f08cc2); }
 .rank-6 { --level: light-dark(#5c7012, #b3cc5a); }
 
-body { background: var(--paper); }
+html, body { background: var(--paper); }
 h1, h2, h3, p { margin: 0; }
+h2, h3 { font-family: var(--font-heading); }
 h2 { font-size: 1.6rem; line-height: 1.2; }
 h3 { font-size: 1.1rem; }
 

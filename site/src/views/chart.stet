@@ -26,7 +26,7 @@ fn drawing_width() -> F64 {
   if Window.size().0 < 640 { 390.0 } else { 900.0 }
 }
 
-pub view Chart() {
+pub view Chart(edit pointed: Mark?) {
   var width = drawing_width()
   var pressed = Pointer {}
   var is_over_curve = false
@@ -48,6 +48,7 @@ pub view Chart() {
 
   fn follow(event: PointerEvent) {
     pointer = Pointer.of(event, @frame)
+    @pointed = @frame.mark_at(pointer.x)
     @is_over_curve = mark_under(event, @frame) is not none
     if pointer.id != @pressed.id { return }
     marks = steps(pointer.x - @pressed.x, @frame.mark_width())
@@ -70,6 +71,7 @@ pub view Chart() {
     aria-label="Conversion curve"
     on.pointerdown={press(event)}
     on.pointermove={follow(event)}
+    on.pointerleave={@pointed = none}
     on.pointerup={release(event)}
     on.pointercancel={if event.id == @pressed.id { pulls.cancel() }}
     on.dblclick={if mark_under(event, @frame) is some(mark) { pulls.remove_handle(mark) }}

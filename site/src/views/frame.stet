@@ -23,6 +23,10 @@ pub fn Frame.x(self, mark: Int) -> F64 { left + F64(mark) * @mark_width() }
 pub fn Frame.y(self, score: Int) -> F64 { @exact_y(F64(score)) }
 fn Frame.exact_y(self, score: F64) -> F64 { bottom - score * @score_height() }
 
+pub fn Frame.mark_at(self, x: F64) -> Mark {
+  ((x - left) / @mark_width()).round().to_int_clamped(0, @full_marks)
+}
+
 // The boundary between a mark and the one before it.
 pub fn Frame.edge(self, mark: Int) -> F64 { (@x(mark) - @mark_width() / 2.0).clamp(left, @right()) }
 

@@ -1,5 +1,6 @@
 .workbench { display: grid; grid-template-columns: minmax(0, 1fr); gap: 1rem; }
 .card { --gap: 0.6rem; padding: clamp(0.6rem, 2vw, 1rem); }
+.plot { position: relative; }
 aside { display: flex; flex-direction: column; gap: 1rem; }
 aside > :last-child { display: flex; flex: 1; flex-direction: column; }
 .toolbar { --gap: 0.25rem; }

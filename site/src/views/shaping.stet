@@ -3,19 +3,31 @@ import icons { Icon }
 import ../desk
 import ../pulls
 import ../rules/curve { Curve }
+import ../rules/units { Mark }
 import ./chart { Chart, Legend }
+import ./cuts { Cuts }
 import ./moves { Moves }
+import ./readout { Readout }
 import ./verdict { Verdict }
 
 pub view CurveScreen() {
+  var pointed: Mark? = none
+
   <Verdict/>
   <div class="workbench">
     <section class="card stack">
       <Toolbar/>
-      <Chart/>
+      <div class="plot">
+        <Chart pointed={edit @pointed}/>
+        <Readout pointed={if pulls.grip is some(held) { held.to.mark } else { @pointed }}/>
+      </div>
       <Legend/>
     </section>
     <aside>
+      <section class="card stack">
+        <h3>"Where each level begins"</h3>
+        <Cuts/>
+      </section>
       <section class="card stack"><Moves/></section>
     </aside>
   </div>

@@ -1,0 +1,38 @@
+import test_tabs { css, open_tab }
+import ./helpers { begin_pull, open_small_school, point_at, pull }
+
+with test_tabs
+
+test "each level shows where it begins, how many have it, and whether that's fair" {
+  tab = open_tab("/")
+  expect tab.texts(css(".cuts b"))
+    == ["from mark 51", "from mark 42", "from mark 30", "from mark 0"]
+  expect tab.texts(css(".cuts .count")) == ["1 learner", "8 learners", "25 learners", "50 learners"]
+  expect tab.texts(css(".fairness")) == ["Harsher", "Harsher", "Harsher"]
+
+  tab.click("Follow the estimate")
+  expect tab.texts(css(".cuts b"))
+    == ["from mark 45", "from mark 34", "from mark 24", "from mark 0"]
+  expect tab.texts(css(".cuts li"))[2]
+    == "Pass from mark 24 32 learners Estimate 24 (22–25) In the band"
+}
+
+test "a level that the curve can't reach, or that rests on few learners, says so" {
+  tab = open_small_school()
+  pull(tab, (60, 100), (60, 80))
+  expect tab.texts(css(".cuts b"))[0] == "out of reach"
+  cautions = tab.texts(css(".cuts li")).map(row => row.contains("too few learners"))
+  expect cautions == [true, true, false, false]
+}
+
+test "the readout follows the pointer, and then the pull" {
+  tab = open_small_school()
+  point_at(tab, 12, 90)
+  expect tab.texts(css(".readout b")) == ["Mark 12 scores 20 Repeat"]
+  expect tab.has_text(css(".readout"), "Too few learners")
+  begin_pull(tab, (24, 40), (24, 72))
+  expect tab.texts(css(".readout b")) == ["Mark 24 scores 72 Merit"]
+  [worth, estimated] = tab.texts(css(".readout p")) else panic("this mark has enough learners")
+  expect worth == "Worth 30.0 of last term's marks"
+    and estimated.starts_with("Estimated score 50 (")
+}
