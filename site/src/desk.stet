@@ -5,6 +5,7 @@ import ./rules/advice { Advice }
 import ./rules/curve { Curve }
 import ./rules/estimate { Term }
 import ./rules/example
+import ./rules/levels { Levels }
 import ./rules/units { FullMarks }
 import ./rules/workbook { Sheet }
 
@@ -19,6 +20,8 @@ pub live advice: Advice? = if @analysis is :ready(found) { found } else { none }
 pub live suggestion = @advice?.suggestion(@levels)
 
 pub fn set_curve(drawn: Curve) { @saved.change(it => it.drawn = copy drawn) }
+
+pub fn set_levels(chosen: Levels) { @saved.change(it => it.levels = copy chosen) }
 
 pub fn set_sheet(term: Term, sheet: Sheet) {
   if term == :this and sheet.full_marks != @evidence.this.full_marks { pulls.forget() }

@@ -6,12 +6,14 @@ import ../rules/curve { Curve }
 import ../rules/units { Mark }
 import ./chart { Chart, Legend }
 import ./cuts { Cuts }
+import ./levels_dialog { LevelsDialog }
 import ./moves { Moves }
 import ./readout { Readout }
 import ./verdict { Verdict }
 
 pub view CurveScreen() {
   var pointed: Mark? = none
+  var is_editing_levels = false
 
   <Verdict/>
   <div class="workbench">
@@ -25,12 +27,16 @@ pub view CurveScreen() {
     </section>
     <aside>
       <section class="card stack">
-        <h3>"Where each level begins"</h3>
+        <div class="row">
+          <h3>"Where each level begins"</h3>
+          <button class="link end" on.click={@is_editing_levels = true}>"Edit levels"</button>
+        </div>
         <Cuts/>
       </section>
       <section class="card stack"><Moves/></section>
     </aside>
   </div>
+  if @is_editing_levels { <LevelsDialog on.close={@is_editing_levels = false}/> }
 }
 
 view Toolbar() {
