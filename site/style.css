@@ -35,3 +35,12 @@ h3 { font-size: 1.1rem; }
 .intro { display: flex; flex-wrap: wrap; align-items: end; justify-content: space-between; gap: 0.75rem 2rem; }
 .intro hgroup { flex: 1 1 22rem; max-width: 46rem; }
 .intro hgroup p { margin-top: 0.3rem; color: var(--muted-foreground); }
+
+/* A screen that's laid out as the sheet that it prints. */
+.paper { width: 100%; max-width: 60rem; margin-inline: auto; padding: clamp(0.75rem, 3vw, 2rem); }
+
+@media print {
+  :root { --paper: white; }
+  .masthead, .screen-only { display: none; }
+  .app, .paper { padding: 0; border: 0; box-shadow: none; }
+}

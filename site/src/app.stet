@@ -4,12 +4,14 @@ import widgets/tabs
 import widgets/toasts
 import widgets/tooltips
 import ./pulls
+import ./views/conversion { TableScreen }
 import ./views/marks { MarksScreen }
 import ./views/shaping { CurveScreen }
 
 table Screen | label: Str {
   marks      | "Marks"
   curve      | "Curve"
+  conversion | "Table"
 }
 
 type Shortcut = undo | redo | let_go
@@ -57,6 +59,7 @@ view Page() {
         match @screen {
           :marks => <MarksScreen on.done={show(:curve)}/>
           :curve => <CurveScreen/>
+          :conversion => <TableScreen/>
         }
       </tabs.Panel>
     </main>

@@ -20,6 +20,10 @@ pub view Verdict() {
       </hgroup>
     }
   </div>
+  <WeakLinkWarning/>
+}
+
+pub view WeakLinkWarning() {
   if desk.advice is some(advice) and advice.estimate.is_weakly_linked {
     <p class="alert warning weak-link">
       "The shared questions follow the totals only loosely, so the estimate may be off by more than its band shows."
@@ -36,7 +40,7 @@ fn headline(estimate: Estimate) -> Text {
   }
 }
 
-fn explanation(estimate: Estimate) -> Text {
+pub fn explanation(estimate: Estimate) -> Text {
   range = estimate.harder_by
   (low, best, high) = (points(range.low), points(range.best), points(range.high))
   effect = match estimate.verdict() {
