@@ -5,12 +5,14 @@ import widgets/toasts
 import widgets/tooltips
 import ./pulls
 import ./views/conversion { TableScreen }
+import ./views/learners { LearnersScreen }
 import ./views/marks { MarksScreen }
 import ./views/shaping { CurveScreen }
 
 table Screen | label: Str {
   marks      | "Marks"
   curve      | "Curve"
+  learners   | "Learners"
   conversion | "Table"
 }
 
@@ -59,6 +61,7 @@ view Page() {
         match @screen {
           :marks => <MarksScreen on.done={show(:curve)}/>
           :curve => <CurveScreen/>
+          :learners => <LearnersScreen/>
           :conversion => <TableScreen/>
         }
       </tabs.Panel>

@@ -1,15 +1,16 @@
 // The rows that are shown, printed and downloaded.
 import csv
 import fields
+import ./awards { award }
 import ./curve { Curve }
 import ./estimate { Estimate }
 import ./levels { Levels }
+import ./roster { Learner }
 import ./units { Mark, Score }
 
 pub data TableRow { mark: Mark, score: Score, rank: Size, is_thin: Bool }
 pub TableRow is fields.Fields
 
-// With no estimate, nothing supports any of the marks.
 pub fn table_rows(curve: Curve, levels: Levels, estimate: Estimate?) -> List<TableRow> {
   // Every possible mark is listed once, in order, with its own score and level.
   claim result.size == curve.full_marks() + 1
@@ -19,7 +20,7 @@ pub fn table_rows(curve: Curve, levels: Levels, estimate: Estimate?) -> List<Tab
 
   List.filled_by(curve.full_marks() + 1, mark => {
     score = curve.score(mark)
-    TableRow { mark, score, rank: levels.rank(score), is_thin: estimate?.is_thin(mark) else true }
+    TableRow { mark, score, rank: levels.rank(score), is_thin: is_thin(estimate, mark) }
   })
 }
 
@@ -31,6 +32,64 @@ pub fn table_csv(rows: [TableRow], levels: Levels) -> Text {
     if row.is_thin { "Too few learners" } else { "" },
   ]))
 }
+
+pub data LearnerRow {
+  line: Int,
+  name: Text,
+  mark: Mark? = none,
+  score: Score? = none,
+  rank: Size? = none,
+  result: Text,
+  note: Text = "",
+}
+
+pub LearnerRow is fields.Fields
+
+pub fn learner_row(
+  learner: Learner,
+  curve: Curve,
+  levels: Levels,
+  estimate: Estimate?,
+) -> LearnerRow {
+  claim match learner.entry {
+    :sat(mark, _) => result.mark == mark and result.score == curve.score(mark)
+    else => result.mark is none and result.score is none and result.rank is none
+  }
+
+  row = LearnerRow { line: learner.line, name: learner.name, result: "Not checked" }
+  if award(learner, curve, levels) is some(given) {
+    return LearnerRow {
+      ..row,
+      mark: given.mark,
+      score: given.score,
+      rank: given.rank,
+      result: levels.all[given.rank].name,
+      note: if is_thin(estimate, given.mark) { "Too few learners near this mark" } else { "" },
+    }
+  }
+
+  match learner.entry {
+    :absent => LearnerRow { ..row, result: "Absent" }
+    :unconfirmed_zero => LearnerRow { ..row, note: "A total of 0 may be an absence." }
+    :unreadable(fault) => LearnerRow { ..row, note: fault.message }
+    :sat(_, _) => panic("whoever sat has an award")
+  }
+}
+
+pub fn learners_csv(rows: [LearnerRow]) -> Text {
+  spreadsheet(["Learner", "Mark", "Score", "Result", "Note"], rows.map(row => [
+    row.name,
+    or_blank(row.mark),
+    or_blank(row.score),
+    row.result,
+    row.note,
+  ]))
+}
+
+fn or_blank(number: Int?) -> Text { number.map(it => "{it}") else "" }
+
+// With no estimate, nothing supports any of the marks.
+fn is_thin(estimate: Estimate?, mark: Mark) -> Bool { estimate?.is_thin(mark) else true }
 
 // Excel needs the mark at the start to read the accents in names.
 fn spreadsheet(headings: [Text], rows: [List<Text>]) -> Text {
