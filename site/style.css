@@ -28,6 +28,7 @@ h3 { font-size: 1.1rem; }
 .app { max-width: 88rem; margin: 0 auto; padding: 0 clamp(0.6rem, 2vw, 1.5rem) 3rem; }
 
 .masthead { display: flex; flex-wrap: wrap; align-items: center; gap: 0.25rem 2rem; padding: 0.6rem 0; margin-bottom: 0.4rem; }
+.masthead .end { --gap: 0.4rem; margin-left: auto; }
 .masthead h1 { display: flex; align-items: center; gap: 0.5rem; font-size: 1.15rem; }
 .masthead h1 svg { color: var(--primary-text); }
 

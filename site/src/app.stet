@@ -1,20 +1,16 @@
 import icons { Icon }
+import widgets/dialog
 import widgets/shortcuts { Command }
 import widgets/tabs
 import widgets/toasts
 import widgets/tooltips
 import ./pulls
+import ./screens { Screen }
 import ./views/conversion { TableScreen }
 import ./views/learners { LearnersScreen }
 import ./views/marks { MarksScreen }
 import ./views/shaping { CurveScreen }
-
-table Screen | label: Str {
-  marks      | "Marks"
-  curve      | "Curve"
-  learners   | "Learners"
-  conversion | "Table"
-}
+import ./views/terms { ExampleNotice, TermsMenu, UncheckedNotices }
 
 type Shortcut = undo | redo | let_go
 
@@ -24,16 +20,10 @@ const curve_shortcuts = [
   Command { id: Shortcut.let_go, label: "Cancel this pull", keys: "escape" },
 ]
 
-var screen = Screen.curve
 var listener = shortcuts.Listener()
 
-fn show(next: Screen) {
-  pulls.cancel()
-  @screen = next
-}
-
 fn press(event: KeyEvent) {
-  if @screen != :curve { return }
+  if screens.current != :curve { return }
   shortcut = @listener.press(event, curve_shortcuts) else return
   match shortcut {
     :undo => pulls.step_back()
@@ -50,22 +40,28 @@ view Page() {
         id="screens"
         aria-label="Steps"
         items={Screen.all}
-        selected={@screen}
-        on.select={show(value)}
+        selected={screens.current}
+        on.select={screens.show(value)}
       >
         view label(tab) { {tab.label} }
       </tabs.Tabs>
+      <div class="row end">
+        <ExampleNotice/>
+        <TermsMenu/>
+      </div>
     </header>
     <main>
       <tabs.Panel id="screens" class="stack">
-        match @screen {
-          :marks => <MarksScreen on.done={show(:curve)}/>
+        if screens.current != :marks { <UncheckedNotices/> }
+        match screens.current {
+          :marks => <MarksScreen/>
           :curve => <CurveScreen/>
           :learners => <LearnersScreen/>
           :conversion => <TableScreen/>
         }
       </tabs.Panel>
     </main>
+    <dialog.ConfirmDialog/>
     <toasts.ToastList/>
     <tooltips.Tooltips/>
   </div>

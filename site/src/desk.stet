@@ -7,17 +7,23 @@ import ./rules/estimate { Term }
 import ./rules/example
 import ./rules/levels { Levels }
 import ./rules/units { FullMarks }
-import ./rules/workbook { Sheet }
+import ./rules/workbook { Sheet, Workbook }
 
 live saved = storage.slot("workbook", example.workbook(), on.outside_change: pulls.forget())
 
-pub live evidence = @saved.value.evidence
-pub live levels = @saved.value.levels
-pub live curve = @saved.value.curve()
+pub live workbook = @saved.value
+pub live evidence = @workbook.evidence
+pub live levels = @workbook.levels
+pub live curve = @workbook.curve()
 pub live learners = @evidence.learners(:this)
 pub live analysis = @evidence.analysis()
 pub live advice: Advice? = if @analysis is :ready(found) { found } else { none }
 pub live suggestion = @advice?.suggestion(@levels)
+
+pub fn open(other: Workbook) {
+  pulls.forget()
+  @saved.set(other)
+}
 
 pub fn set_curve(drawn: Curve) { @saved.change(it => it.drawn = copy drawn) }
 

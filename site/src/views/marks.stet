@@ -1,10 +1,11 @@
 // The screen on which both terms' marks are entered.
 import icons { Icon }
 import ../desk
+import ../screens
 import ./term_card { TermCard }
 import ./wording
 
-pub view MarksScreen(on.done) {
+pub view MarksScreen() {
   <div class="intro">
     <hgroup>
       <h2>"Paste two terms of marks"</h2>
@@ -29,7 +30,7 @@ pub view MarksScreen(on.done) {
     if wording.obstacle(desk.analysis) is some(obstacle) {
       <p class="alert warning obstacle" role="status">{obstacle}</p>
     }
-    <button class="primary end" on.click={on.done()}>
+    <button class="primary end" on.click={screens.show(:curve)}>
       "Shape the curve" <Icon name={icons.arrow_right}/>
     </button>
   </div>

@@ -1,0 +1,85 @@
+// Moving on to other terms, and the notices that lead to the marks.
+import icons { Icon }
+import widgets/dialog
+import widgets/menus
+import ../desk
+import ../rules/estimate { Term }
+import ../rules/example
+import ../rules/workbook { Workbook }
+import ../screens
+
+pub view TermsMenu() {
+  <menus.Menu class="ghost small">
+    view label() { "Terms" <Icon name={icons.chevron_down}/> }
+    <menus.MenuItem disabled={desk.learners.is_empty()} on.click={start_next_term()}>
+      "Move on to next term"
+    </menus.MenuItem>
+    <menus.MenuItem on.click={start_empty()}>"Clear both terms"</menus.MenuItem>
+    <menus.MenuItem on.click={load_example()}>"Load the example"</menus.MenuItem>
+  </menus.Menu>
+}
+
+pub view ExampleNotice() {
+  if example.is_in(desk.evidence) {
+    <span class="badge warning">"Example marks"</span>
+    <button class="small" on.click={start_empty()}>
+      <Icon name={icons.clipboard_paste}/>"Paste your own"
+    </button>
+  }
+}
+
+pub view UncheckedNotices() {
+  for term in Term.all {
+    count = desk.evidence.learners(term).count(learner => learner.entry.needs_checking())
+    if count > 0 {
+      <p class="alert warning unchecked">
+        <span>
+          "{term.label} has {count.with_noun("row", "rows")} left out until checked. "
+          <button class="link screen-only" on.click={screens.show(:marks)}>
+            "Check the marks"
+          </button>
+        </span>
+      </p>
+    }
+  }
+}
+
+action start_next_term() {
+  skip if running
+
+  detail = "This term's marks and conversion become last term's. "
+    + "The marks from {desk.evidence.title(:last)} are erased."
+  if await dialog.confirm(
+    "Move on to next term?",
+    detail: detail,
+    accept: "Move on",
+    is_destructive: true,
+  ) {
+    desk.open(desk.workbook.next_term())
+    screens.show(:marks)
+  }
+}
+
+action start_empty() {
+  skip if running
+
+  if await may_erase("Both terms' marks and your curve will be erased. Your levels are kept.") {
+    desk.open(Workbook { levels: desk.levels })
+    screens.show(:marks)
+  }
+}
+
+action load_example() {
+  skip if running
+
+  if await may_erase("The example will replace both terms' marks and your curve.") {
+    desk.open(Workbook { ..example.workbook(), levels: desk.levels })
+    screens.show(:curve)
+  }
+}
+
+// There's no need to ask if none of the marks are the teacher's own.
+fn may_erase(detail: Text) -> Bool {
+  if [example.workbook(), Workbook {}].any(it => it.evidence == desk.evidence) { return true }
+  await dialog.confirm("Erase these marks?", detail: detail, accept: "Erase", is_destructive: true)
+}

@@ -1,0 +1,59 @@
+import test_tabs { css, open_tab }
+import ./helpers { class_from, open_small_school, pull, replace_text }
+
+with test_tabs
+
+test "the example makes way for a teacher's own marks, and every screen copes with none" {
+  tab = open_tab("/")
+  expect tab.is_visible("Example marks")
+  tab.click("Follow the estimate")
+  tab.click("Paste your own")
+  expect tab.value("This term's marks") == "" and not tab.is_visible("Example marks")
+  tab.click("Curve")
+  expect tab.is_visible("There's no estimate yet") and tab.count(css(".handle")) == 2
+  expect tab.is_disabled("Undo") and tab.is_disabled("Follow the estimate")
+  tab.click("Learners")
+  expect tab.is_visible("Paste this term's marks to see results.")
+  tab.click("Table")
+  expect tab.count(css("tbody tr")) == 101
+}
+
+test "a teacher's own marks are only erased if she agrees" {
+  (choice, afterward) = each(("Clear both terms", "0 sat"), ("Load the example", "84 sat"))
+  tab = open_small_school()
+  for (answer, tally) in [("Cancel", "12 sat"), ("Erase", afterward)] {
+    tab.click("Terms")
+    tab.click(choice)
+    tab.click(answer)
+    tab.click("Marks")
+    expect tab.texts(css(".term-this .badge"))[0] == tally
+  }
+}
+
+test "a pass means the same next term" {
+  tab = open_small_school()
+  pull(tab, (24, 40), (24, 50))
+  tab.click("Terms")
+  tab.click("Move on to next term")
+  tab.click("Move on")
+  expect tab.value("Last term's marks") == class_from(20)
+
+  // The next exam is nine marks easier, so the pass mark should go from 24 to 33.
+  replace_text(tab, "This term's marks", class_from(29))
+  tab.click("Curve")
+  tab.click("Follow the estimate")
+  expect tab.texts(css(".cuts b"))[2] == "from mark 33"
+}
+
+test "rows that are left out are mentioned wherever the results are, even on paper" {
+  tab = open_small_school()
+  expect tab.count(css(".unchecked")) == 0
+  tab.click("Marks")
+  replace_text(tab, "Last term's marks", class_from(26) + "Max,0,0\nNed,99,1")
+  tab.click("Curve")
+  tab.click("Check the marks")
+  expect tab.count(css(".queries li")) == 2
+  tab.click("Table")
+  tab.set_printing(true)
+  expect tab.texts(css(".unchecked")) == ["Last term has 2 rows left out until checked."]
+}
