@@ -46,6 +46,8 @@ pub fn nudge(mark: Mark, marks: Int, scores: Int, is_repeat: Bool) {
   reshape(nudged.curve(), label_for(nudged.to))
 }
 
+pub fn pull_to(to: Handle) { reshape(desk.curve.pulled(to), label_for(to)) }
+
 pub fn remove_handle(mark: Mark) {
   reshape(desk.curve.without(mark), "Handle at mark {mark} removed")
 }

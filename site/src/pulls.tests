@@ -121,3 +121,14 @@ test "a curve is set aside while the exam is out of something else" {
     expect tab.texts(css(".mark-tick")).last() == full_marks
   }
 }
+
+test "a pull can be typed, for a mark that's on the paper" {
+  tab = open_tab("/")
+  tab.click("Set a score…")
+  tab.type("Raw mark", "61")
+  tab.type("Its score", "50")
+  expect tab.is_visible("This exam is out of 60.") and tab.is_disabled("Pull the curve there")
+  tab.type("Raw mark", "23")
+  tab.press("enter")
+  expect bends(tab) == ["23:50"]
+}

@@ -6,6 +6,7 @@ import ../rules/curve { Curve }
 import ../rules/units { Mark }
 import ./chart { Chart, Legend }
 import ./cuts { Cuts }
+import ./exact_pull { ExactPull }
 import ./levels_dialog { LevelsDialog }
 import ./moves { Moves }
 import ./readout { Readout }
@@ -45,7 +46,8 @@ view Toolbar() {
       <Icon name={icons.magnet}/>"Follow the estimate"
     </button>
     <button class="ghost small" on.click={straighten()}>"Plain percentages"</button>
-    <span class="muted end wide-only">"Arrow keys nudge a handle. A double click removes it."</span>
+    <ExactPull/>
+    <span class="muted end wide-only">"Arrows nudge a handle. Double-click removes it."</span>
     <button
       class="ghost small icon"
       aria-label="Undo"
