@@ -11,6 +11,7 @@ import ./views/learners { LearnersScreen }
 import ./views/marks { MarksScreen }
 import ./views/shaping { CurveScreen }
 import ./views/terms { ExampleNotice, TermsMenu, UncheckedNotices }
+import ./desk
 
 type Shortcut = undo | redo | let_go
 
@@ -52,6 +53,11 @@ view Page() {
     </header>
     <main>
       <tabs.Panel id="screens" class="stack">
+        if desk.is_unreadable {
+          <p class="alert danger unreadable">
+            "Your saved work couldn't be read, so this is the example."
+          </p>
+        }
         if screens.current != :marks { <UncheckedNotices/> }
         match screens.current {
           :marks => <MarksScreen/>

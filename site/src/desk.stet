@@ -12,6 +12,7 @@ import ./rules/workbook { Sheet, Workbook }
 live saved = storage.slot("workbook", example.workbook(), on.outside_change: pulls.forget())
 
 pub live workbook = @saved.value
+pub live is_unreadable = @saved.is_unreadable
 pub live evidence = @workbook.evidence
 pub live levels = @workbook.levels
 pub live curve = @workbook.curve()

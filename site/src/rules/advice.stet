@@ -15,9 +15,9 @@ pub data FairScore { low: Score, best: Score, high: Score }
 pub data FairCut { earliest: Int, best: Int, latest: Int? }
 
 pub table Fairness | label: Str {
-  harsh            | "Harsher"
+  harsh            | "Harsher than last term"
   fair             | "In the band"
-  generous         | "More generous"
+  generous         | "Softer than last term"
 }
 
 pub fn Advice.new(estimate: Estimate, last_curve: Curve) -> Advice {

@@ -4,7 +4,7 @@ import ../pulls
 import ../rules/units { Mark }
 import ./chart_layers { Axes, Boundaries, EstimateBand, LearnerDots, LevelZones }
 import ./frame { Frame, height }
-import ./handles { Handles, focus_handle }
+import ./handles { Handles, Invitation, focus_handle }
 
 // Where a pointer is, in the units of the viewBox.
 data Pointer { id: Int = 0, x: F64 = 0.0, y: F64 = 0.0 }
@@ -82,6 +82,7 @@ pub view Chart(edit pointed: Mark?) {
     <Boundaries frame={@frame} curve={pulls.curve}/>
     <LearnerDots frame={@frame} curve={pulls.curve}/>
     <polyline class="curve" points={@frame.line(pulls.curve)}/>
+    <Invitation frame={@frame}/>
     <Handles frame={@frame}/>
   </svg>
 }

@@ -3,11 +3,13 @@ import browser
 import icons { Icon }
 import extra/data_table { Query }
 import ../desk
+import ../rules/example
 import ../rules/reports { TableRow, table_csv, table_rows }
 import ../rules/support { least_support }
 import ./cuts { Cuts }
 import ./level_chip { LevelChip }
 import ./verdict { WeakLinkWarning, explanation }
+import ./wording
 
 pub view TableScreen() {
   live rows = table_rows(desk.curve, desk.levels, desk.advice?.estimate)
@@ -47,7 +49,7 @@ view Block(rows: List<TableRow>) {
   live columns = [
     data_table.column("mark", "Mark", sortable: false),
     data_table.column("score", "Score", sortable: false),
-    data_table.column("level", "Level", has_data: false),
+    data_table.column("level", "Level", cell_class: "wrap", has_data: false),
   ]
   live table = data_table.table(rows, row => "{row.mark}", @columns, Query { page_size: rows.size })
 
@@ -75,11 +77,14 @@ view Footnotes() {
         </p>
       }
       <p>
-        "Compared with {desk.evidence.title(:last)}, from {desk.evidence.group(:last).scripts.size} "
+        "Compared with {wording.last_term(desk.evidence)}, from {desk.evidence.group(:last).scripts.size} "
         "learners then and {desk.evidence.group(:this).scripts.size} now. {explanation(estimate)}"
       </p>
     } else {
       <p>"† There's no estimate, so none of these scores has been checked against last term."</p>
+    }
+    if example.is_in(desk.evidence) {
+      <p class="warning">"This rests on invented example marks."</p>
     }
     <p>"An absent learner gets no score and no level."</p>
   </footer>

@@ -8,7 +8,7 @@ test "each level shows where it begins, how many have it, and whether that's fai
   expect tab.texts(css(".cuts b"))
     == ["from mark 51", "from mark 42", "from mark 30", "from mark 0"]
   expect tab.texts(css(".cuts .count")) == ["1 learner", "8 learners", "25 learners", "50 learners"]
-  expect tab.texts(css(".fairness")) == ["Harsher", "Harsher", "Harsher"]
+  expect tab.texts(css(".fairness")) == ["Harsher than last term"; 3]
 
   tab.click("Follow the estimate")
   expect tab.texts(css(".cuts b"))

@@ -44,3 +44,16 @@ fn press(handle: Handle, event: KeyEvent) {
 
   event.prevent_default()
 }
+
+// A straight line has no handle in its middle, so this shows that it can be taken hold of there.
+pub view Invitation(frame: Frame) {
+  if pulls.curve.handles.size > 2 or pulls.grip is not none { return }
+
+  mark = frame.full_marks * 3 / 5
+  (x, y) = (frame.x(mark), frame.y(pulls.curve.score(mark)))
+
+  <g class="invitation" aria-hidden="true">
+    <circle cx={x} cy={y} r="7"/>
+    <text x={x + 10.0} y={y + 22.0}>"Drag me"</text>
+  </g>
+}

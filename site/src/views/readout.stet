@@ -10,9 +10,9 @@ pub view Readout(pointed: Mark?) {
     if pointed is some(mark) and mark <= pulls.curve.full_marks() {
       <Figures mark={mark}/>
     } else {
-      <b>"Drag the solid line"</b>
+      <b>"Drag your line anywhere along it"</b>
       if desk.advice is not none {
-        <p>"Inside the blue band, a score means what it meant last term."</p>
+        <p>"To keep last term's standard, aim for the blue band."</p>
       }
     }
   </div>

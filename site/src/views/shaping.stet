@@ -8,6 +8,7 @@ import ./chart { Chart, Legend }
 import ./cuts { Cuts }
 import ./exact_pull { ExactPull }
 import ./levels_dialog { LevelsDialog }
+import ./method { Method }
 import ./moves { Moves }
 import ./readout { Readout }
 import ./verdict { Verdict }
@@ -37,6 +38,7 @@ pub view CurveScreen() {
       <section class="card stack"><Moves/></section>
     </aside>
   </div>
+  <Method/>
   if @is_editing_levels { <LevelsDialog on.close={@is_editing_levels = false}/> }
 }
 

@@ -7,6 +7,7 @@ import ../rules/estimate { Term }
 import ../rules/example
 import ../rules/workbook { Workbook }
 import ../screens
+import ./wording
 
 pub view TermsMenu() {
   <menus.Menu class="ghost small">
@@ -48,7 +49,7 @@ action start_next_term() {
   skip if running
 
   detail = "This term's marks and conversion become last term's. "
-    + "The marks from {desk.evidence.title(:last)} are erased."
+    + "The marks from {wording.last_term(desk.evidence)} are erased."
   if await dialog.confirm(
     "Move on to next term?",
     detail: detail,

@@ -32,7 +32,7 @@ pub view WeakLinkWarning() {
 }
 
 fn headline(estimate: Estimate) -> Text {
-  (this, last) = (desk.evidence.title(:this), desk.evidence.title(:last))
+  (this, last) = (desk.evidence.title(:this), wording.last_term(desk.evidence))
   match estimate.verdict() {
     :harder => "{this} had a harder exam than {last}"
     :easier => "{this} had an easier exam than {last}"

@@ -1,7 +1,12 @@
 // Sentences that several views share.
 import ../rules/estimate { NoEstimate, least_group_size }
 import ../rules/table_text { TableError }
-import ../rules/workbook { Analysis }
+import ../rules/workbook { Analysis, Evidence }
+
+// Last term's name, for the middle of a sentence.
+pub fn last_term(evidence: Evidence) -> Text {
+  if evidence.last.name.is_blank() { "last term" } else { evidence.title(:last) }
+}
 
 pub fn obstacle(analysis: Analysis) -> Text? {
   match analysis {
