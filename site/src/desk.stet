@@ -1,7 +1,6 @@
 // The saved workbook, and all that follows from it.
 import storage
 import ./pulls
-import ./rules/advice { Advice }
 import ./rules/curve { Curve }
 import ./rules/estimate { Term }
 import ./rules/example
@@ -17,8 +16,8 @@ pub live evidence = @workbook.evidence
 pub live levels = @workbook.levels
 pub live curve = @workbook.curve()
 pub live learners = @evidence.learners(:this)
-pub live analysis = @evidence.analysis()
-pub live advice: Advice? = if @analysis is :ready(found) { found } else { none }
+pub live obstacle = @evidence.obstacle()
+pub live advice = @evidence.advice()
 pub live suggestion = @advice?.suggestion(@levels)
 
 pub fn open(other: Workbook) {

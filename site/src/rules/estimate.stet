@@ -34,8 +34,7 @@ pub data Estimate {
 pub type Verdict = harder | easier | unclear
 
 pub fn Estimate.new(this: Group, last: Group) -> Estimate {
-  check(last, :last)
-  check(this, :this)
+  check_groups(this, last)
   best = equivalent_marks(this, last)
   others = resampled_equivalents(this, last)
   nearest = best.map(mark => Mark(mark.round().to_int_clamped(0, last.paper.full_marks)))
@@ -55,6 +54,11 @@ pub fn Estimate.verdict(self) -> Verdict {
 }
 
 pub fn Estimate.is_thin(self, mark: Int) -> Bool { @thin.any(stretch => stretch.has(mark)) }
+
+pub fn check_groups(this: Group, last: Group) {
+  check(last, :last)
+  check(this, :this)
+}
 
 fn check(group: Group, term: Term) {
   if group.paper.shared_marks > group.paper.full_marks { fail NoEstimate.shared_over_total(term) }

@@ -4,7 +4,7 @@ import ./advice { Advice }
 import ./curve { Curve }
 import ./entries { Paper }
 import ./equating { Group }
-import ./estimate { Estimate, NoEstimate, Term }
+import ./estimate { Estimate, NoEstimate, Term, check_groups }
 import ./levels { Levels }
 import ./roster { Learner }
 import ./table_text { TableError }
@@ -37,7 +37,7 @@ pub data Workbook {
 
 pub Workbook is Json
 
-pub type Analysis = ready(Advice) | no_estimate(NoEstimate) | bad_last_table(TableError)
+pub type Obstacle = no_estimate(NoEstimate) | bad_last_table(TableError)
 
 pub fn Evidence.sheet(self, term: Term) -> edit Sheet {
   match term {
@@ -61,11 +61,18 @@ pub fn Evidence.learners(self, term: Term) -> List<Learner> {
 
 pub fn Evidence.group(self, term: Term) -> Group { Group.of(@learners(term), @paper(term)) }
 
-pub fn Evidence.analysis(self) -> Analysis {
-  last_curve = table_text.read(@last_table, @last.full_marks) catch e { return :bad_last_table(e) }
-  estimate = Estimate(@group(:this), @group(:last)) catch e { return :no_estimate(e) }
-  :ready(Advice(estimate, last_curve))
+// Says why there's no advice. Unlike the advice itself, this is quick enough to follow typing.
+pub fn Evidence.obstacle(self) -> Obstacle? {
+  _ = @last_curve() catch e { return :bad_last_table(e) }
+  check_groups(@group(:this), @group(:last)) catch e { return :no_estimate(e) }
+  none
 }
+
+pub fn Evidence.advice(self) -> Advice? {
+  Advice(Estimate(@group(:this), @group(:last)), @last_curve()) catch _ { return none }
+}
+
+fn Evidence.last_curve(self) -> Curve { table_text.read(@last_table, @last.full_marks) }
 
 // A curve that was drawn for other full marks is kept but not used, in case that was a slip.
 pub fn Workbook.curve(self) -> Curve {

@@ -1,10 +1,7 @@
 import ./example
 import ./helpers { curve_of }
 
-fn advice_in(evidence: Evidence) -> Advice {
-  :ready(advice) = evidence.analysis() else panic("there's no estimate")
-  advice
-}
+fn advice_in(evidence: Evidence) -> Advice { evidence.advice() else panic("there's no estimate") }
 
 // These figures come from a separate program, which inverts the blurred percentiles by bisection.
 test "the example's estimate agrees with another way of working it out" {
@@ -29,7 +26,7 @@ test "absent learners make no difference to the estimate, but a real zero does" 
 
 test "a table that can't be read isn't replaced by percentages" {
   evidence = Evidence { ..example.workbook().evidence, last_table: "99, 50" }
-  expect evidence.analysis() == :bad_last_table(:bad_row(1))
+  expect evidence.advice() is none and evidence.obstacle() == :bad_last_table(:bad_row(1))
 }
 
 test "next term is held to this term's conversion" {

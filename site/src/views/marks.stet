@@ -27,8 +27,8 @@ pub view MarksScreen() {
     <TermCard term={:this}/>
   </div>
   <div class="row">
-    if wording.obstacle(desk.analysis) is some(obstacle) {
-      <p class="alert warning obstacle" role="status">{obstacle}</p>
+    if desk.obstacle is some(obstacle) {
+      <p class="alert warning obstacle" role="status">{wording.obstacle(obstacle)}</p>
     }
     <button class="primary end" on.click={screens.show(:curve)}>
       "Shape the curve" <Icon name={icons.arrow_right}/>

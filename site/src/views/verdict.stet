@@ -16,7 +16,7 @@ pub view Verdict() {
     } else {
       <hgroup>
         <h2>"There's no estimate yet"</h2>
-        <p>{wording.obstacle(desk.analysis) else ""}</p>
+        if desk.obstacle is some(obstacle) { <p>{wording.obstacle(obstacle)}</p> }
       </hgroup>
     }
   </div>

@@ -1,16 +1,15 @@
 // Sentences that several views share.
 import ../rules/estimate { NoEstimate, least_group_size }
 import ../rules/table_text { TableError }
-import ../rules/workbook { Analysis, Evidence }
+import ../rules/workbook { Evidence, Obstacle }
 
 // Last term's name, for the middle of a sentence.
 pub fn last_term(evidence: Evidence) -> Text {
   if evidence.last.name.is_blank() { "last term" } else { evidence.title(:last) }
 }
 
-pub fn obstacle(analysis: Analysis) -> Text? {
-  match analysis {
-    :ready(_) => none
+pub fn obstacle(found: Obstacle) -> Text {
+  match found {
     :no_estimate(reason) => no_estimate(reason)
     :bad_last_table(error) => bad_table(error)
   }
