@@ -63,15 +63,27 @@ pub fn Advice.suggestion(self, levels: Levels) -> Curve {
     .pulled(Handle { mark: 0, score: @last_curve.score(0) })
     .pulled(Handle { mark: full_marks, score: @last_curve.score(@last_curve.full_marks()) })
 
-  var unused =
+  targets =
     List.filled_by(full_marks - 1, at => Handle { mark: at + 1, score: @fair_score(at + 1).best })
+  var unused = copy targets
   while unused.max_by(wanted => miss(curve, wanted, levels)) is some(worst) {
     if miss(curve, worst, levels) <= 1 { break }
     curve = curve.pulled(worst)
     unused.retain(other => other != worst)
   }
 
-  curve
+  without_spare_handles(curve, targets, levels)
+}
+
+// A later handle often makes an earlier one needless, and a crowd of them is hard to drag.
+fn without_spare_handles(curve: Curve, targets: [Handle], levels: Levels) -> Curve {
+  var kept = curve
+  for handle in curve.handles {
+    simpler = kept.without(handle.mark)
+    if targets.all(wanted => miss(simpler, wanted, levels) <= 1) { kept = simpler }
+  }
+
+  kept
 }
 
 // A wrong level counts as one more point, so it's never close enough.

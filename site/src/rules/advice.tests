@@ -42,6 +42,13 @@ test "the suggestion gives each mark its fair level, and nearly its fair score" 
   levels = Levels.usual()
   curve = advice.suggestion(levels)
   expect curve.score(0) == 5 and curve.score(100) == 98 and curve.handles.size < 20
+  for handle in curve.handles[1..curve.handles.size - 1] {
+    simpler = curve.without(handle.mark)
+    expect any mark in 1..100 {
+      miss(simpler, Handle { mark, score: advice.fair_score(mark).best }, levels) > 1
+    }
+  }
+
   for mark in 1..100 {
     (score, fair) = (curve.score(mark), advice.fair_score(mark).best)
     expect (score - fair).abs() <= 1 and levels.rank(score) == levels.rank(fair)
