@@ -31,6 +31,14 @@ pub fn moves(learners: [Learner], before: Curve, after: Curve, levels: Levels) -
     }
   }
 
+  claim every move in result {
+    move.before.rank != move.after.rank and any learner in learners {
+      move.name == learner.name
+        and award(learner, before, levels) == move.before
+        and award(learner, after, levels) == move.after
+    }
+  }
+
   learners.filter_map(learner => {
     (was, now) = (try award(learner, before, levels), try award(learner, after, levels))
     if was.rank == now.rank { return none }

@@ -17,6 +17,10 @@ pub fn Stretch.text(self) -> Text {
 pub fn reach(full_marks: FullMarks) -> Int { full_marks.ceil_div(20) }
 
 pub fn learners_near(group: Group, mark: Size) -> Int {
+  // Near means within a twentieth of full marks, rounded up.
+  claim result
+    == group.scripts.count(it => 20 * ((it.mark - mark).abs() - 1) < group.paper.full_marks)
+
   group.scripts.count(script => (script.mark - mark).abs() <= reach(group.paper.full_marks))
 }
 
