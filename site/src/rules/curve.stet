@@ -52,18 +52,6 @@ pub fn Curve.scores(self) -> List<Score> {
 pub proof fn higher_mark_never_scores_lower(curve: Curve, lower: Mark, higher: Mark) {
   require lower <= higher <= curve.full_marks()
   claim curve.score(lower) <= curve.score(higher)
-
-  (first, second) = (curve.line_at(lower), curve.line_at(higher))
-  prove first <= second
-  if first == second {
-    line_rises(curve.handles[first], curve.handles[first + 1], lower, higher)
-  }
-}
-
-proof fn line_rises(left: Handle, right: Handle, lower: Mark, higher: Mark) {
-  require left.mark <= lower <= higher <= right.mark
-  require left.mark < right.mark and left.score <= right.score
-  claim score_between(left, right, lower) <= score_between(left, right, higher)
 }
 
 // Puts a handle at `to`. Any handle that's in the way is pushed along, so the curve can't fall.

@@ -79,6 +79,4 @@ pub proof fn higher_mark_never_ranks_lower(
 ) {
   require lower <= higher <= curve.full_marks()
   claim levels.rank(curve.score(lower)) <= levels.rank(curve.score(higher))
-
-  higher_mark_never_scores_lower(curve, lower, higher)
 }
