@@ -1,5 +1,5 @@
-import test_tabs { BrowserTab, css }
-import ./helpers { open_small_school }
+import test_tabs { BrowserTab, css, open_tab }
+import ./helpers { begin_pull, open_small_school }
 
 with test_tabs
 
@@ -34,4 +34,14 @@ test "the hatching covers all but marks 21 to 30" {
   expect tab.count(css(".thin")) == 2
   expect tab.attribute(css(`.thin[x="44"]`), "width") == "287"
   expect tab.attribute(css(`.thin[x="471"]`), "width") == "413"
+}
+
+test "during a pull, the band, the boundary and the readout agree" {
+  tab = open_tab("/")
+  begin_pull(tab, (24, 40), (24, 50))
+  band = points(tab, ".band")
+  edges = [band[121 - 24], band[24]].map(point => ((394.0 - y_of(point)) / 3.8).round())
+  expect edges == [48.0, 54.0] and tab.is_visible("Estimated score 51 (48–54)")
+  expect points(tab, ".rank-1 .boundary") == ["44,204", "373,204", "373,474"]
+  expect tab.count(css(".dot.rank-0")) == 28
 }

@@ -36,3 +36,10 @@ test "the readout follows the pointer, and then the pull" {
   expect worth == "Worth 30.0 of last term's marks"
     and estimated.starts_with("Estimated score 50 (")
 }
+
+test "a level that the curve jumps over has no mark of its own" {
+  tab = open_tab("/")
+  pull(tab, (30, 50), (1, 75))
+  expect tab.texts(css(".cuts b"))[1..] == ["from mark 1", "skipped", "from mark 0"]
+  expect tab.texts(css(".fairness")) == ["Softer than last term"; 3]
+}

@@ -37,3 +37,8 @@ test "with no marks there's no band, and the page says why" {
   tab.click("Curve")
   expect tab.has_text(css(".verdict"), "Last term has 0 learners") and tab.count(css(".band")) == 0
 }
+
+test "the verdict's range runs from low to high" {
+  expect open_tab("/")
+    .has_text(css(".verdict"), "11.6 percentage points, and probably between 9.2 and 14.2.")
+}
