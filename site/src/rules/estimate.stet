@@ -18,7 +18,7 @@ pub table Term | label: Str {
 
 pub type NoEstimate = too_few(Term, count: Int) | all_alike(Term) | shared_over_total(Term)
 
-// The best guess, and the range that holds the middle 90% of the resamples.
+// The best guess, and a range that should hold the truth nine times in ten.
 pub data Range { low: F64, best: F64, high: F64 }
 
 pub data Estimate {
@@ -38,12 +38,13 @@ pub fn Estimate.new(this: Group, last: Group) -> Estimate {
   best = equivalent_marks(this, last)
   others = resampled_equivalents(this, last)
   nearest = best.map(mark => Mark(mark.round().to_int_clamped(0, last.paper.full_marks)))
+  class_size = min(this.scripts.size, last.scripts.size)
   Estimate {
     equivalents: List.filled_by(
       best.size,
-      mark => range_of(best[mark], others.map(it => it[mark])),
+      mark => range_of(best[mark], others.map(it => it[mark]), class_size),
     ),
-    harder_by: range_of(cost(best, this, last), others.map(it => cost(it, this, last))),
+    harder_by: range_of(cost(best, this, last), others.map(it => cost(it, this, last)), class_size),
     thin: thin_stretches(this, last, nearest),
     is_weakly_linked: is_weakly_linked(this) or is_weakly_linked(last),
   }
@@ -94,8 +95,13 @@ fn resample(group: Group, edit rng: random.Rng) -> Group {
   Group { paper: group.paper, scripts: scripts.map(_ => scripts[rng.below(scripts.size)]) }
 }
 
-fn range_of(best: F64, take others: List<F64>) -> Range {
+// Resamples of a small class vary less than real classes do, so their middle 90% would only hold
+// the truth about 85% of the time. Shrinking each tail by 5 / class_size makes up for that, and is
+// close to Hesterberg's expanded percentile interval.
+fn range_of(best: F64, take others: List<F64>, class_size: Size) -> Range {
+  require class_size >= least_group_size
+
   others.sort_with((a, b) => a < b)
-  tail = others.size / 20
+  tail = (others.size * (class_size - 5)).ceil_div(20 * class_size)
   Range { low: min(others[tail], best), best, high: max(others[others.size - 1 - tail], best) }
 }

@@ -22,9 +22,29 @@ test "the band holds the truth about nine times in ten" {
   expect 50 <= hits <= 58
 }
 
-test "the band leaves out a twentieth of the resamples on each side" {
+// This exam is six marks harder, so the usual levels truly begin at marks 44, 64 and 79. A true 90%
+// band would hold each in 270 of 300 pairs of classes, with a standard deviation of 5.
+test "with small classes, the band still holds each level's first mark nine times in ten" {
+  set_time_limit(240s)
+  (this_size, last_size) = each((10, 10), (15, 15), (25, 25), (25, 10))
+  var hits = [0, 0, 0]
+  for seed in 1..=300 {
+    this = simulated_group(seed, this_size, 52.0, 6.0)
+    estimate = Estimate(this, simulated_group(-seed, last_size, 55.0, 0.0))
+    for at, score in [50, 70, 85] {
+      range = estimate.equivalents[score - 6]
+      if range.low <= F64(score) <= range.high { hits[at] += 1 }
+    }
+  }
+
+  expect hits.all(count => 258 <= count <= 282)
+}
+
+test "the band leaves out a twentieth of the resamples on each side, or fewer for a small class" {
   others = List.filled_by(100, at => F64(100 - at))
-  expect range_of(50.0, others) == Range { low: 6.0, best: 50.0, high: 95.0 }
+  expect range_of(50.0, others, 1000) == Range { low: 6.0, best: 50.0, high: 95.0 }
+  expect range_of(50.0, others, 25) == Range { low: 5.0, best: 50.0, high: 96.0 }
+  expect range_of(50.0, others, 10) == Range { low: 4.0, best: 50.0, high: 97.0 }
 }
 
 test "the order of the rows makes no difference" {

@@ -18,7 +18,8 @@ pub view Method() {
       <h3>"The band"</h3>
       <p>
         "Other learners would have given a slightly different line. The page draws hundreds of "
-        "groups at random from yours, and at each mark the band holds the middle 90% of the answers. "
+        "groups at random from yours, and at each mark the band holds the middle 90% of the answers, "
+        "or a little more if a class is small. "
         "It can't allow for shared questions that leaked, or were taught or marked differently."
       </p>
     </div>

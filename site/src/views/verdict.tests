@@ -40,5 +40,5 @@ test "with no marks there's no band, and the page says why" {
 
 test "the verdict's range runs from low to high" {
   expect open_tab("/")
-    .has_text(css(".verdict"), "11.6 percentage points, and probably between 9.2 and 14.2.")
+    .has_text(css(".verdict"), "11.6 percentage points, and probably between 9.1 and 14.3.")
 }
