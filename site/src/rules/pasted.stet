@@ -6,6 +6,10 @@ pub data Row { line: Int, cells: List<Text> }
 
 // Leaves out the rows that have nothing in them.
 pub fn rows(text: Str) -> List<Row> {
+  claim every later, row in result {
+    every earlier in 0..later { result[earlier].line < row.line }
+  }
+
   var found = List<Row>()
   for index, line in (text.strip_prefix("\u{feff}") else text).lines() {
     cells = split(line)

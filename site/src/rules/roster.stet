@@ -11,20 +11,67 @@ data Columns { names: List<Size> = [0], total: Size = 1, shared: Size = 2, count
 // Every row but the headings becomes a learner, even if it can't be read, so that nobody drops out
 // unseen. `real_zeros` names the learners who are known to have sat the exam and earned nothing.
 pub fn read(text: Str, paper: Paper, real_zeros: [Text] = []) -> List<Learner> {
-  rows = pasted.rows(text)
-  headings = read_headings(rows.first() else return [])
-  columns = headings else Columns {}
-  var learners = List<Learner>(), uses = Map<Text, Int>()
-  for row in rows[if headings is none { 0 } else { 1 }..] {
-    written = columns.name_in(row)
-    edit count = uses.get_or_insert(unicode.name_key(written), 0)
-    count += 1
-    name = if count > 1 { "{written} ({count})" } else { written }
-    entry = columns.entry_in(row, paper, real_zeros.has(name))
-    learners.push(Learner { line: row.line, name, entry, has_repeated_name: count > 1 })
+  // A 0 only counts for a learner whose name is ticked, and nobody else has that name or line.
+  claim every learner in result {
+    if learner.entry is :sat(mark, _) {
+      mark <= paper.full_marks and (mark > 0 or real_zeros.has(learner.name))
+    }
   }
 
-  learners
+  claim every later, learner in result {
+    every earlier in 0..later {
+      result[earlier].name != learner.name and result[earlier].line < learner.line
+    }
+  }
+
+  // Each learner has the line and the cells of their own row.
+  spec all = pasted.rows(text)
+  spec found = read_headings(all)
+  spec body = all[if found is none { 0 } else { 1 }..]
+  claim result.size == body.size
+  claim every at, learner in result {
+    learner.line == body[at].line
+      and learner.entry
+        == (found else Columns {}).entry_in(body[at], paper, real_zeros.has(learner.name))
+  }
+
+  rows = pasted.rows(text)
+  headings = read_headings(rows)
+  columns = headings else Columns {}
+  learner_rows = rows[if headings is none { 0 } else { 1 }..]
+  written = learner_rows.map(row => columns.name_in(row))
+  names = told_apart(written)
+  List.filled_by(names.size, at => Learner {
+    line: learner_rows[at].line,
+    name: names[at],
+    entry: columns.entry_in(learner_rows[at], paper, real_zeros.has(names[at])),
+    has_repeated_name: names[at] != written[at],
+  })
+}
+
+// Numbers each name that's on an earlier row too, as in "Ana (2)". A number is skipped if someone
+// is really called that.
+fn told_apart(written: [Text]) -> List<Text> {
+  claim result.size == written.size
+  claim every later, name in result {
+    every earlier in 0..later { result[earlier] != name }
+  }
+
+  spoken_for = Set.of(written.map(name => unicode.name_key(name)))
+  var names = List<Text>(), given = Set<Text>(), uses = Map<Text, Int>()
+  for own in written {
+    edit count = uses.get_or_insert(unicode.name_key(own), 0)
+    loop {
+      count += 1
+      name = if count > 1 { "{own} ({count})" } else { own }
+      if given.has(name) or (count > 1 and spoken_for.has(unicode.name_key(name))) { continue }
+      given.add(name)
+      names.push(name)
+      break
+    }
+  }
+
+  names
 }
 
 fn Columns.name_in(self, row: Row) -> Text {
@@ -33,6 +80,12 @@ fn Columns.name_in(self, row: Row) -> Text {
 }
 
 fn Columns.entry_in(self, row: Row, paper: Paper, is_zero_confirmed: Bool) -> Entry {
+  // Nobody gets a mark or a subtotal but the one in that column of their row.
+  claim if result is :sat(mark, shared) {
+    read_cell(row.cell(@total)) == :number(mark)
+      and if shared is some(subtotal) { read_cell(row.cell(@shared)) == :number(subtotal) }
+  }
+
   if row.cells.size < 2 { return :unreadable(:no_columns) }
   if row.cells.size > @count and row.cells[@count..].any(cell => not cell.is_empty()) {
     return :unreadable(:extra_columns)
@@ -41,8 +94,9 @@ fn Columns.entry_in(self, row: Row, paper: Paper, is_zero_confirmed: Bool) -> En
   read_entry(read_cell(row.cell(@total)), read_cell(row.cell(@shared)), paper, is_zero_confirmed)
 }
 
-// Returns none unless the row says beyond doubt which column is which.
-fn read_headings(row: Row) -> Columns? {
+// Returns none unless the first row says beyond doubt which column is which.
+fn read_headings(rows: [Row]) -> Columns? {
+  row = try rows.first()
   if row.cells.any(cell => read_cell(cell) is :number(_)) { return none }
   var headings = row.cells.map(cell => unicode.lower(cell))
   shared = try only_column(headings, ["shared", "anchor", "common", "subtotal"])

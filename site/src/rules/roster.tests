@@ -47,6 +47,13 @@ test "confirming a zero doesn't confirm a namesake's" {
   expect learners.map(learner => learner.entry) == [:sat(0, 0), :unconfirmed_zero, :sat(3, 1)]
 }
 
+test "a namesake isn't given a name that someone else really has" {
+  learners = read("Ana,34,12\nAna,0,0\nAna (2),0,0\nana (2),1,1", paper, real_zeros: ["Ana (2)"])
+  expect learners.map(learner => learner.name) == ["Ana", "Ana (3)", "Ana (2)", "ana (2) (2)"]
+  expect learners.map(learner => learner.entry.mark()) == [some(34), none, some(0), some(1)]
+  expect learners.map(learner => learner.has_repeated_name) == [false, true, false, true]
+}
+
 test "any text can be read" (text: Text) {
   expect read(text, paper).size >= pasted.rows(text).size - 1
 }
