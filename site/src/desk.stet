@@ -29,9 +29,28 @@ pub fn set_curve(drawn: Curve) { @saved.change(it => it.drawn = copy drawn) }
 
 pub fn set_levels(chosen: Levels) { @saved.change(it => it.levels = copy chosen) }
 
-pub fn set_sheet(term: Term, sheet: Sheet) {
-  if term == :this and sheet.full_marks != @evidence.this.full_marks { pulls.forget() }
-  @saved.change(it => it.evidence.sheet(term) = copy sheet)
+pub fn set_name(term: Term, name: Str) { @saved.change(it => it.evidence.sheet(term).name = name) }
+
+pub fn set_full_marks(term: Term, marks: FullMarks) {
+  if term == :this and marks != @evidence.this.full_marks { pulls.forget() }
+  @saved.change(it => it.evidence.sheet(term).full_marks = marks)
+}
+
+pub fn edit_marks(term: Term, text: Str) {
+  paper = @evidence.paper(term)
+  @saved.change(it => it.evidence.sheet(term).edit_marks(text, paper))
+}
+
+// A file is another class, however like this one it looks, so it starts with no ticks.
+pub fn replace_marks(term: Term, text: Str) {
+  @saved.change(it => {
+    edit sheet = it.evidence.sheet(term)
+    sheet = Sheet(sheet.name, sheet.full_marks, text)
+  })
+}
+
+pub fn set_tick(term: Term, name: Str, is_ticked: Bool) {
+  @saved.change(it => it.evidence.sheet(term).set_tick(name, is_ticked))
 }
 
 pub fn set_shared_marks(marks: FullMarks) { @saved.change(it => it.evidence.shared_marks = marks) }

@@ -7,8 +7,8 @@ const spring: Str = embed "example_spring.csv"
 pub fn workbook() -> Workbook {
   Workbook {
     evidence: Evidence {
-      last: Sheet { name: "Autumn B1", full_marks: 60, pasted: autumn },
-      this: Sheet { name: "Spring B1", full_marks: 60, pasted: spring },
+      last: Sheet("Autumn B1", 60, autumn),
+      this: Sheet("Spring B1", 60, spring),
       shared_marks: 20,
     },
   }

@@ -3,7 +3,13 @@ import unicode
 import ./entries { Entry, Paper, read_cell, read_entry }
 import ./pasted { Row }
 
-pub data Learner { key line: Int, name: Text, entry: Entry, has_repeated_name: Bool = false }
+pub data Learner {
+  key line: Int,
+  name: Text,
+  cells: List<Text>,
+  entry: Entry,
+  has_repeated_name: Bool = false,
+}
 
 // A name may be spread over several columns, such as a first name and a surname.
 data Columns { names: List<Size> = [0], total: Size = 1, shared: Size = 2, count: Size = 3 }
@@ -31,6 +37,7 @@ pub fn read(text: Str, paper: Paper, real_zeros: [Text] = []) -> List<Learner> {
   claim result.size == body.size
   claim every at, learner in result {
     learner.line == body[at].line
+      and learner.cells == body[at].cells
       and learner.entry
         == (found else Columns {}).entry_in(body[at], paper, real_zeros.has(learner.name))
   }
@@ -44,6 +51,7 @@ pub fn read(text: Str, paper: Paper, real_zeros: [Text] = []) -> List<Learner> {
   List.filled_by(names.size, at => Learner {
     line: learner_rows[at].line,
     name: names[at],
+    cells: learner_rows[at].cells,
     entry: columns.entry_in(learner_rows[at], paper, real_zeros.has(names[at])),
     has_repeated_name: names[at] != written[at],
   })

@@ -8,12 +8,14 @@ import ./estimate { Estimate, NoEstimate, Term, check_groups }
 import ./levels { Levels }
 import ./roster { Learner }
 import ./table_text { TableError }
+import ./ticks { inherits_tick }
 import ./units { FullMarks }
 
-pub data Sheet {
-  name: Text = "",
-  full_marks: FullMarks = 100,
-  pasted: Text = "",
+// Other files can't write the marks or the ticks, so none can change the one and forget the other.
+pub type Sheet {
+  pub name: Text = "",
+  pub full_marks: FullMarks = 100,
+  pub readonly pasted: Text = "",
   real_zeros: List<Text> = [],
 }
 
@@ -39,6 +41,45 @@ pub Workbook is Json
 
 pub type Obstacle = no_estimate(NoEstimate) | bad_last_table(TableError)
 
+pub fn Sheet.new(name: Str, full_marks: FullMarks, pasted: Str) -> Sheet {
+  claim result.real_zeros.is_empty()
+
+  Sheet { name, full_marks, pasted }
+}
+
+pub fn Sheet.set_tick(edit self, name: Str, is_ticked: Bool) {
+  claim @real_zeros.has(name) == is_ticked
+  claim every other: Text {
+    other == name or @real_zeros.has(other) == old @real_zeros.has(other)
+  }
+
+  claim @pasted == old @pasted
+
+  @real_zeros.retain(other => other != name)
+  if is_ticked { @real_zeros.push(name) }
+}
+
+pub fn Sheet.edit_marks(edit self, text: Str, paper: Paper) {
+  // No change to the marks makes a 0 count, unless the same row of the same class was ticked.
+  claim if (old self).learners(paper) returns before
+      and roster.read(text, paper) returns unticked
+      and @learners(paper) returns after {
+    every at, learner in after {
+      if learner.entry is :sat(0, _) { inherits_tick(unticked[at], before, unticked) }
+    }
+  }
+
+  claim @pasted == text
+
+  if not @real_zeros.is_empty() {
+    @real_zeros = ticks.kept(@learners(paper), roster.read(text, paper))
+  }
+
+  @pasted = text
+}
+
+fn Sheet.learners(self, paper: Paper) -> List<Learner> { roster.read(@pasted, paper, @real_zeros) }
+
 pub fn Evidence.sheet(self, term: Term) -> edit Sheet {
   match term {
     :last => @last
@@ -55,9 +96,7 @@ pub fn Evidence.paper(self, term: Term) -> Paper {
   Paper { full_marks: @sheet(term).full_marks, shared_marks: @shared_marks }
 }
 
-pub fn Evidence.learners(self, term: Term) -> List<Learner> {
-  roster.read(@sheet(term).pasted, @paper(term), @sheet(term).real_zeros)
-}
+pub fn Evidence.learners(self, term: Term) -> List<Learner> { @sheet(term).learners(@paper(term)) }
 
 pub fn Evidence.group(self, term: Term) -> Group { Group.of(@learners(term), @paper(term)) }
 

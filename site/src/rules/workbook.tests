@@ -37,3 +37,34 @@ test "next term is held to this term's conversion" {
   advice = advice_in(next.evidence)
   expect List.filled_by(61, mark => advice.fair_score(mark).best) == drawn.scores()
 }
+
+// The lines on which a 0 counts, once `name` has been ticked and the marks changed to each edit.
+fn zeros_after(text: Str, name: Str, edits: [Str]) -> List<Int> {
+  paper = Paper { full_marks: 60, shared_marks: 20 }
+  var sheet = Sheet("", 60, text)
+  sheet.set_tick(name, true)
+  for edited in edits { sheet.edit_marks(edited, paper) }
+  sheet.learners(paper).filter(it => it.entry is :sat(0, _)).map(it => it.line)
+}
+
+test "a tick stays with its row while other rows are mended, added and removed" {
+  edits = ["Al,9,1\nDi,0,0", "\nAl,9,1\nDi,3,1\nDi,0,0", "Di,3,1\nDi, 0, 0\nEd,0,0"]
+  expect [1, 2, 3].map(count => zeros_after("Al,99,1\nDi,0,0", "Di", edits[..count]))
+    == [[2], [4], [2]]
+}
+
+test "a tick doesn't outlive its row, or pass to another class" {
+  class = "Di,0,0\nAl,9,1\nBo,8,1"
+  expect zeros_after(class, "Di", []) == [1]
+  expect zeros_after(class, "Di", [each("", "Al,9,1\nBo,8,1", "Di,,\nAl,9,1\nBo,8,1"), class])
+    .is_empty()
+  expect zeros_after(class, "Di", [each("Di,0,0\nCy,9,1\nEd,8,1", "Di,0,0")]).is_empty()
+  expect zeros_after("Di,0,0", "Di", [class]).is_empty()
+}
+
+test "a tick doesn't pass to a namesake when the rows are numbered afresh" {
+  expect zeros_after("Di,0,0\nDi,0,", "Di", ["Di,0,"]).is_empty()
+  expect zeros_after("Di,0,0\nDi,0,0", "Di", ["Di,0,0"]).is_empty()
+  expect zeros_after("Di,0,0", "Di", ["Di,0,0\nDi,0,0"]).is_empty()
+  expect zeros_after("Di,3,1\nDi,0,0\nDi,0,", "Di (2)", ["Di,0,0\nDi,0,"]) == [1]
+}

@@ -1,4 +1,5 @@
 import test_tabs { BrowserTab, css, open_tab }
+import ./helpers { replace_text }
 
 with test_tabs
 
@@ -47,6 +48,32 @@ test "a zero is left out until it's ticked" {
   expect tally(tab) == ["1 sat", "0 absent"]
   tab.click("Di sat the exam and earned 0")
   expect tally(tab)[0] == "0 sat"
+}
+
+test "a tick survives typing and a reload, but not another class's marks" {
+  tab = open_marks()
+  tab.type("This term's marks", "Di,0,0\nAl,9,1\nBo,8,19")
+  tab.click("Di sat the exam and earned 0")
+  class = "Di,0,0\nAl,9,1\nBo,8,1"
+  tab.press_in("This term's marks", "backspace")
+  tab.reload()
+  tab.click("Marks")
+  expect tally(tab) == ["3 sat", "0 absent"]
+
+  match each("clear", "overwrite", "file") {
+    "clear" => replace_text(tab, "This term's marks", class)
+    "overwrite" => {
+      tab.press_in("This term's marks", "ctrl+a")
+      tab.paste("This term's marks", "Di,0,0\nCy,9,1\nEd,8,1")
+    }
+    else => {
+      tab.add_file("class.csv", "text/csv", class.bytes)
+      tab.drop_files(css(".term-this"), ["class.csv"])
+    }
+  }
+
+  expect tally(tab) == ["2 sat", "0 absent", "1 left out until checked"]
+  expect not tab.is_checked("Di sat the exam and earned 0")
 }
 
 test "full marks that make no sense aren't kept" {

@@ -5,7 +5,6 @@ import widgets/toasts
 import ../desk
 import ../rules/estimate { Term }
 import ../rules/roster { Learner }
-import ../rules/workbook { Sheet }
 
 pub view TermCard(term: Term, children: view()) {
   live sheet = desk.evidence.sheet(term)
@@ -30,7 +29,7 @@ pub view TermCard(term: Term, children: view()) {
           aria-label="{term.label}'s name"
           placeholder={term.label}
           value={@sheet.name}
-          on.input={desk.set_sheet(term, Sheet { ..@sheet, name: value })}
+          on.input={desk.set_name(term, value)}
         />
       </label>
       <label>
@@ -39,7 +38,7 @@ pub view TermCard(term: Term, children: view()) {
           aria-label="{term.label}'s exam out of"
           inputmode="numeric"
           value={@sheet.full_marks}
-          on.change={desk.set_sheet(term, Sheet { ..@sheet, full_marks: value })}
+          on.change={desk.set_full_marks(term, value)}
         />
       </label>
     </div>
@@ -51,7 +50,7 @@ pub view TermCard(term: Term, children: view()) {
       placeholder="Name, Total, Shared\nAna Costa, 41, 13\nWei Lin, absent"
       spellcheck="false"
       value={@sheet.pasted}
-      on.input={desk.set_sheet(term, Sheet { ..@sheet, pasted: value })}
+      on.input={desk.edit_marks(term, value)}
     ></textarea>
     <Tally learners={@learners}/>
     <ul class="queries">
@@ -87,7 +86,7 @@ view Queries(term: Term, learner: Learner) {
           <input
             type="checkbox"
             checked={learner.entry is :sat(_, _)}
-            on.change={confirm_zero(term, learner.name, checked)}
+            on.change={desk.set_tick(term, learner.name, checked)}
           />
           "{learner.name} sat the exam and earned 0"
         </label>
@@ -104,19 +103,12 @@ view Queries(term: Term, learner: Learner) {
   }
 }
 
-fn confirm_zero(term: Term, name: Str, is_real: Bool) {
-  var sheet = copy desk.evidence.sheet(term)
-  sheet.real_zeros.retain(other => other != name)
-  if is_real { sheet.real_zeros.push(name) }
-  desk.set_sheet(term, sheet)
-}
-
 action open_file(term: Term, files: List<File>) {
   queue if running
 
   file = files.first() else return
   if await Files.read_text(file) is some(text) {
-    desk.set_sheet(term, Sheet { ..desk.evidence.sheet(term), pasted: text, real_zeros: [] })
+    desk.replace_marks(term, text)
   } else {
     toasts.show(
       "That file isn't plain text. Save it as “CSV UTF-8”, or paste its cells.",
