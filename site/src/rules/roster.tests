@@ -18,13 +18,37 @@ test "headings say which column is which" {
   expect entries("Learner\tAnchor\tRaw mark\nAnn\t12\t34") == [("Ann", :sat(34, 12))]
 }
 
+test "the raw mark is found among percentages and parts of the exam, in any order" {
+  total = each("Total", "Raw mark", "Marks (out of 60)")
+  other = each("Total %", "Percent score", "Reading total", "Remarks", "Shared %")
+  columns = [("Name", "Ana"), (other, "57"), (total, "34"), ("Shared", "12")]
+  (start, step) = (each(0..4), each(1, 3))
+  order = List.filled_by(4, at => columns[(start + step * at) % 4])
+  text = "{order.map(it => it.0).join(",")}\n{order.map(it => it.1).join(",")}"
+  expect entries(text) == [("Ana", :sat(34, 12))]
+}
+
+test "a raw mark is preferred to a total, and a mark to a score" {
+  expect entries("Name,{each("Total,Raw mark", "Score,Mark")},Shared\nAna,57,34,12")
+    == [("Ana", :sat(34, 12))]
+}
+
 test "headings that leave the total in doubt aren't trusted" {
-  text = "Name,Reading total,Writing total,Shared\nAnn,19,15,12"
-  expect entries(text)[1] == ("Ann", :unreadable(:extra_columns))
+  text = each(
+    "Name,Reading total,Writing total,Shared\nAnn,19,15,12",
+    "Name,Reading total,Writing total,Shared\nAnn,19,15,",
+    "Name,Reading total,Writing score,Shared\nAnn,19,15,12",
+    "Name,Total %,Shared\nAnn,57,12",
+    "Name,Total,Shared (percent)\nAnn,34,15",
+    "Name,Shared,Result\nAnn,12,12",
+  )
+  expect entries(text)[1] == ("Ann", :unreadable(:unclear_headings))
 }
 
 test "a first learner isn't mistaken for headings" {
   expect entries("Mark Commons,34,12") == [("Mark Commons", :sat(34, 12))]
+  first = each("Bo,55%,60%", "Bo,absent,,missed the exam", "Bo,lost exam,", "Nom,Note,Commun")
+  expect entries("{first}\nAnn,34,12")[1] == ("Ann", :sat(34, 12))
 }
 
 test "empty rows are skipped, and the others keep their line numbers" {

@@ -40,6 +40,19 @@ test "each doubtful row is named, with its line" {
   expect tally(open_marks()) == ["2 sat", "1 absent", "1 left out until checked"]
 }
 
+test "the page says which columns it took" {
+  tab = open_marks()
+  replace_text(tab, "Last term's marks", "Ana, 34, 12")
+  replace_text(tab, "This term's marks", "Name, Total %, Raw mark, Shared\nAna, 57, 34, 12")
+  expect tab.texts(css(".columns")) == [
+    "Totals are read from the second column, and shared subtotals from the third.",
+    "Totals are read from “Raw mark”, and shared subtotals from “Shared”.",
+  ]
+
+  replace_text(tab, "This term's marks", "Name, Total %, Shared\nAna, 57, 12")
+  expect tab.count(css(".columns")) == 1 and tally(tab)[0] == "0 sat"
+}
+
 test "a zero is left out until it's ticked" {
   tab = open_marks()
   tab.type("This term's marks", "Di,0,0")

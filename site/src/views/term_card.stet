@@ -3,7 +3,9 @@ import icons { Icon }
 import uploads
 import widgets/toasts
 import ../desk
+import ../rules/columns { Columns }
 import ../rules/estimate { Term }
+import ../rules/pasted
 import ../rules/roster { Learner }
 
 pub view TermCard(term: Term, children: view()) {
@@ -53,11 +55,22 @@ pub view TermCard(term: Term, children: view()) {
       on.input={desk.edit_marks(term, value)}
     ></textarea>
     <Tally learners={@learners}/>
+    if columns_note(@sheet.pasted) is some(note) { <small class="muted columns">{note}</small> }
     <ul class="queries">
       for learner in @learners { <Queries term={term} learner={learner}/> }
     </ul>
     children()
   </uploads.DropZone>
+}
+
+fn columns_note(text: Str) -> Text? {
+  rows = pasted.rows(text)
+  (first, columns) = (try rows.first(), Columns.of(rows))
+  match columns.basis {
+    :headings => "Totals are read from “{first.cell(columns.total)}”, and shared subtotals from “{first.cell(columns.shared)}”."
+    :position => "Totals are read from the second column, and shared subtotals from the third."
+    :doubt => none
+  }
 }
 
 view Tally(learners: [Learner]) {
