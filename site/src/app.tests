@@ -42,6 +42,26 @@ test "a saved curve that falls is refused, and the teacher is told" {
   expect tab.is_visible(css(".unreadable")) and tab.is_visible("Example marks")
 }
 
+test "the first version's saved work keeps its marks, its ticks and the table that it printed" {
+  (table, expected) =
+    each((`0, 0\n120, 50\n200, 100`, "\n118, 49\n119, 50\n120, 50\n"), ("120, 50", "120, 50"))
+  sheet = `{"name":"B1","full_marks":200,"pasted":"Di,0,0\nAl,150,12","real_zeros":["Di"]}`
+  tab = open_blank_tab()
+  tab.store(
+    :local,
+    "workbook",
+    `{"evidence":{"last":` + sheet + `,"shared_marks":15,"last_table":"` + table + `"}}`,
+  )
+  tab.visit("/")
+  tab.click("Marks")
+  tab.type("This term's name", "B2")
+  tab.reload()
+  tab.click("Marks")
+  expect tab.texts(css(".term-last .badge")) == ["2 sat", "0 absent"]
+  expect tab.value("Shared questions out of") == "15"
+  expect tab.value("Last term's conversion").contains(expected)
+}
+
 test "nothing that's done at random makes the page panic" {
   set_time_limit(240s)
   open_tab("/").run_random_steps(150)

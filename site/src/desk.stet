@@ -55,4 +55,4 @@ pub fn set_tick(term: Term, name: Str, is_ticked: Bool) {
 
 pub fn set_shared_marks(marks: FullMarks) { @saved.change(it => it.evidence.shared_marks = marks) }
 
-pub fn set_last_table(text: Str) { @saved.change(it => it.evidence.last_table = text) }
+pub fn set_last_table(text: Str) { @saved.change(it => it.evidence.standard = :typed(text)) }

@@ -71,7 +71,9 @@ fn belie_position(headings: [Text]) -> Bool {
   if read_cell(second) != :other { return false }
   mentions(second, shared_words)
     or headings[1..min(3, headings.size)].any(heading => is_percentage(heading))
-    or headings[min(3, headings.size)..].any(it => mentions(it, total_words) or mentions(it, shared_words))
+    or headings[min(3, headings.size)..].any(
+      it => mentions(it, total_words) or mentions(it, shared_words)
+    )
 }
 
 // A cell such as "55%" is a learner's, and not a heading.

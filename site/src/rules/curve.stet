@@ -1,6 +1,6 @@
 // The conversion from marks to scores, and the ways in which it can be reshaped.
 import json { Json }
-import ./units { FullMarks, Mark, Score, max_score }
+import ./units { FullMarks, Mark, Score, max_mark, max_score }
 
 pub data Handle { mark: Mark, score: Score }
 pub Handle is Json
@@ -20,7 +20,22 @@ fn is_curve(handles: [Handle]) -> Bool {
 }
 
 pub fn Curve.through(handles: [Handle]) -> Curve? {
+  claim if result is some(curve) { curve.handles == handles } else { not is_curve(handles) }
+
   if is_curve(handles) { Curve { handles } } else { none }
+}
+
+// Has a handle at every mark, so nothing is left to rounding.
+pub fn Curve.of_scores(scores: [Score]) -> Curve {
+  require 2 <= scores.size <= max_mark + 1
+  proved require every later in 0..scores.size {
+    every earlier in 0..later { scores[earlier] <= scores[later] }
+  }
+
+  claim result.full_marks() == scores.size - 1
+  claim every mark, score in scores { result.score(mark) == score }
+
+  Curve { handles: List.filled_by(scores.size, mark => Handle { mark, score: scores[mark] }) }
 }
 
 pub fn Curve.percentages(full_marks: FullMarks) -> Curve {
@@ -35,6 +50,7 @@ pub fn Curve.is_end(self, mark: Int) -> Bool { mark == 0 or mark == @full_marks(
 
 pub fn Curve.score(self, mark: Mark) -> Score {
   require mark <= @full_marks()
+  claim every handle in @handles { handle.mark != mark or result == handle.score }
 
   at = @line_at(mark)
   score_between(@handles[at], @handles[at + 1], mark)
@@ -98,6 +114,11 @@ fn Curve.line_at(self, mark: Mark) -> Size {
 fn score_between(left: Handle, right: Handle, mark: Mark) -> Score {
   require left.mark <= mark <= right.mark and left.mark < right.mark and left.score <= right.score
   claim left.score <= result <= right.score
+
+  // It's the nearest whole score to the straight line between them.
+  spec width = right.mark - left.mark
+  spec exact = left.score * (right.mark - mark) + right.score * (mark - left.mark)
+  claim -width < 2 * (result * width - exact) <= width
 
   (run, rise) = (right.mark - left.mark, right.score - left.score)
   left.score + (2 * rise * (mark - left.mark) + run) / (2 * run)

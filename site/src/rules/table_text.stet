@@ -1,5 +1,5 @@
 // Reads and writes a conversion table as lines of "mark, score".
-import ./curve { Curve, Handle }
+import ./curve { Curve, Handle, higher_mark_never_scores_lower }
 import ./entries { read_cell }
 import ./pasted { Row }
 import ./units { FullMarks, Mark, Score, max_score }
@@ -9,23 +9,77 @@ pub type TableError = bad_row(line: Int) | not_rising
 // A table may be whole, or just a few points such as the pass mark, which straight lines then join.
 // So an empty one gives plain percentages.
 pub fn read(text: Str, full_marks: FullMarks) -> Curve {
-  var handles = List<Handle>()
+  claim if succeeds { result.full_marks() == full_marks }
+
+  var points = List<Handle>()
   for index, row in pasted.rows(text) {
     is_heading = index == 0 and not row.cells.any(cell => cell.bytes.any(byte => byte.is_digit()))
     if is_heading { continue }
-    handles.push(read_handle(row, full_marks) else fail TableError.bad_row(row.line))
+    points.push(read_handle(row, full_marks) else fail TableError.bad_row(row.line))
   }
 
+  filled_in(points, full_marks) else fail TableError.not_rising
+}
+
+// Lists every mark, as the printed table does, so that it reads back with the same scores.
+pub fn write(curve: Curve) -> Text {
+  List.filled_by(curve.full_marks() + 1, mark => "{mark}, {curve.score(mark)}").join("\n")
+}
+
+fn filled_in(points: [Handle], full_marks: FullMarks) -> Curve? {
+  proved require every point in points { point.mark <= full_marks }
+  claim if result is some(curve) {
+    curve.full_marks() == full_marks
+      and every point in points { curve.score(point.mark) == point.score }
+  }
+
+  // If the table gives a pass mark, no lower mark passes.
+  claim if result is some(curve) {
+    every point in points {
+      if point.score > 0 and points.all(it => it.score != point.score or it.mark >= point.mark) {
+        every mark in 0..point.mark { curve.score(mark) < point.score }
+      }
+    }
+  }
+
+  line = try line_through(points, full_marks)
+  scores = List.filled_by(full_marks + 1, mark => held_back(line.score(mark), mark, points))
+  prove every later in 0..scores.size {
+    every earlier in 0..later { scores[earlier] <= scores[later] }
+  } by {
+    higher_mark_never_scores_lower(line, earlier, later)
+  }
+
+  prove every point in points {
+    every mark in 0..point.mark { line.score(mark) <= point.score }
+  } by {
+    higher_mark_never_scores_lower(line, mark, point.mark)
+  }
+
+  Curve.of_scores(scores)
+}
+
+fn line_through(points: [Handle], full_marks: FullMarks) -> Curve? {
+  proved require every point in points { point.mark <= full_marks }
+  claim if result is some(line) {
+    line.full_marks() == full_marks and every point in points { line.handles.has(point) }
+  }
+
+  var handles = List<Handle>()
+  handles.extend(points)
   for end in Curve.percentages(full_marks).handles {
-    if not handles.any(handle => handle.mark == end.mark) { handles.push(end) }
+    if not points.any(point => point.mark == end.mark) { handles.push(end) }
   }
 
   handles.sort_by(handle => handle.mark)
-  Curve.through(handles) else fail TableError.not_rising
+  Curve.through(handles)
 }
 
-pub fn write(curve: Curve) -> Text {
-  curve.handles.map(handle => "{handle.mark}, {handle.score}").join("\n")
+// On a long exam, rounding would give a listed score to the marks just below its own.
+fn held_back(score: Score, mark: Mark, points: [Handle]) -> Score {
+  is_listed = points.any(point => point.score == score)
+  is_reached = points.any(point => point.score == score and point.mark <= mark)
+  if score > 0 and is_listed and not is_reached { score - 1 } else { score }
 }
 
 fn read_handle(row: Row, full_marks: FullMarks) -> Handle? {

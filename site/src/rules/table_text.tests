@@ -1,8 +1,22 @@
 import ./helpers { curve_of }
 
 test "the ends are filled in" {
-  expect read(" \n", 60) == Curve.percentages(60)
-  expect read("33, 50", 60) == curve_of([(0, 0), (33, 50), (60, 100)])
+  expect read(" \n", 500).scores() == Curve.percentages(500).scores()
+  expect read("33, 50", 60).scores() == curve_of([(0, 0), (33, 50), (60, 100)]).scores()
+}
+
+test "the mark that's given for a score is the first to earn it" {
+  text = each("120, 50", "0, 0\n120, 50\n200, 100")
+  expect read(text, 200).scores()[116..=121] == [48, 49, 49, 49, 50, 51]
+  expect read("10, 50\n20, 50\n30, 51", 200).scores()[9..=30] == [45][..] + [50; 20] + [51]
+}
+
+test "any pass mark on any exam is accepted, and is the first to pass" (
+  full_marks: FullMarks,
+  mark: Mark,
+) {
+  pass_mark = mark % (full_marks + 1)
+  expect read("{pass_mark}, 50", full_marks).scores().find_where(score => score >= 50) == pass_mark
 }
 
 test "a table may have headings and more columns, and may run downward" {
@@ -20,5 +34,5 @@ test "a table that can't be right is refused" {
 test "any curve reads back as it was written" (pulls: List<Handle>) {
   var curve = Curve.percentages(500)
   for to in pulls { curve = curve.pulled(to) }
-  expect read(write(curve), 500) == curve
+  expect read(write(curve), 500).scores() == curve.scores()
 }

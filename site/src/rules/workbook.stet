@@ -7,6 +7,7 @@ import ./equating { Group }
 import ./estimate { Estimate, NoEstimate, Term, check_groups }
 import ./levels { Levels }
 import ./roster { Learner }
+import ./standard { Standard }
 import ./table_text { TableError }
 import ./ticks { inherits_tick }
 import ./units { FullMarks }
@@ -26,10 +27,25 @@ pub data Evidence {
   last: Sheet = Sheet {},
   this: Sheet = Sheet {},
   shared_marks: FullMarks = 20,
+  standard: Standard = :typed(""),
+}
+
+pub Evidence is Json {
+  version = 2
+  fn upgrade(take old: EvidenceV1) -> Evidence {
+    standard = Standard.of_first_version(old.last_table, old.last.full_marks)
+    Evidence { last: old.last, this: old.this, shared_marks: old.shared_marks, standard }
+  }
+}
+
+data EvidenceV1 {
+  last: Sheet = Sheet {},
+  this: Sheet = Sheet {},
+  shared_marks: FullMarks = 20,
   last_table: Text = "",
 }
 
-pub Evidence is Json
+pub EvidenceV1 is Json
 
 pub data Workbook {
   evidence: Evidence = Evidence {},
@@ -37,7 +53,7 @@ pub data Workbook {
   drawn: Curve? = none,
 }
 
-pub Workbook is Json
+pub Workbook is Json { is_saved = true }
 
 pub type Obstacle = no_estimate(NoEstimate) | bad_last_table(TableError)
 
@@ -111,11 +127,12 @@ pub fn Evidence.advice(self) -> Advice? {
   Advice(Estimate(@group(:this), @group(:last)), @last_curve()) catch _ { return none }
 }
 
-fn Evidence.last_curve(self) -> Curve { table_text.read(@last_table, @last.full_marks) }
+pub fn Evidence.last_curve(self) -> Curve { @standard.curve(@last.full_marks) }
 
 // A curve that was drawn for other full marks is kept but not used, in case that was a slip.
 pub fn Workbook.curve(self) -> Curve {
   claim result.full_marks() == @evidence.this.full_marks
+  claim if @drawn is some(drawn) and drawn.full_marks() == result.full_marks() { result == drawn }
 
   full_marks = @evidence.this.full_marks
   if @drawn is some(curve) and curve.full_marks() == full_marks { return curve }
@@ -124,11 +141,20 @@ pub fn Workbook.curve(self) -> Curve {
 
 // This term and its conversion become the standard that the next exam is held to.
 pub fn Workbook.next_term(self) -> Workbook {
+  // It hands over the very curve that the table was printed from, with the same levels and marks.
+  claim result.evidence.last_curve() == @curve()
+  claim result.levels == @levels and result.evidence.last == @evidence.this
+  claim result.evidence.shared_marks == @evidence.shared_marks
+
+  // Nothing of this term's is taken for the next one's.
+  claim result.evidence.this.pasted.is_empty() and result.evidence.this.real_zeros.is_empty()
+  claim result.drawn is none
+
   evidence = Evidence {
     last: @evidence.this,
     this: Sheet { full_marks: @evidence.this.full_marks },
     shared_marks: @evidence.shared_marks,
-    last_table: table_text.write(@curve()),
+    standard: :carried(@curve()),
   }
 
   Workbook { evidence, levels: @levels }

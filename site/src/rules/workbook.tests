@@ -25,7 +25,7 @@ test "absent learners make no difference to the estimate, but a real zero does" 
 }
 
 test "a table that can't be read isn't replaced by percentages" {
-  evidence = Evidence { ..example.workbook().evidence, last_table: "99, 50" }
+  evidence = Evidence { ..example.workbook().evidence, standard: :typed("99, 50") }
   expect evidence.advice() is none and evidence.obstacle() == :bad_last_table(:bad_row(1))
 }
 

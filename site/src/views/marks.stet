@@ -44,7 +44,7 @@ view LastTable() {
       on.paste={event.stop_propagation()}
       placeholder="Plain percentages"
       spellcheck="false"
-      value={desk.evidence.last_table}
+      value={desk.evidence.standard.text()}
       on.input={desk.set_last_table(value)}
     ></textarea>
     <small>
