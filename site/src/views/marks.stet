@@ -51,4 +51,17 @@ view LastTable() {
       "If last term's scores weren't percentages, paste its marks and scores. A few lines will do, such as “33, 50” for the pass mark."
     </small>
   </label>
+  if last_cuts() is some(cuts) {
+    <small class="muted last-cuts">"So last term had {cuts}."</small>
+  }
+}
+
+// This reads the table back, so that a slip such as swapped columns is seen.
+fn last_cuts() -> Text? {
+  curve = desk.evidence.last_curve() catch _ { return none }
+  cuts = desk.levels.all[1..].map(level => {
+    if level.cut_mark(curve) is some(mark) { "{level.name} from mark {mark}" } else { "no {level.name}" }
+  })
+
+  cuts.join(", ")
 }

@@ -45,6 +45,33 @@ test "a pass means the same next term" {
   expect tab.texts(css(".cuts b"))[2] == "from mark 33"
 }
 
+test "next term starts from the table that was printed, even one with a flat stretch" {
+  tab = open_small_school()
+  pull(tab, (24, 40), (24, 50))
+  pull(tab, (6, 13), (6, 47))
+  tab.click("Table")
+  printed =
+    tab.texts(css("tbody tr")).map(row => row.replace("† ", "").words().list()[..2].join(", "))
+  expect printed.size == 61 and printed[20..22] == ["20, 49", "21, 50"]
+  tab.click("Download CSV")
+  tab.click("Terms")
+  tab.click("Move on to next term")
+  tab.click("Move on")
+  tab.reload()
+  tab.click("Marks")
+  expect tab.value("Last term's conversion") == printed.join("\n")
+  cuts: List<Text> = [
+    "So last term had Pass from mark 21, Merit from mark 39, Distinction from mark 49.",
+  ]
+  expect tab.texts(css(".last-cuts")) == cuts
+
+  // The table means the same once it's been edited, or pasted from the download.
+  for table in [printed.join("\n") + "\n", tab.downloads()[0].text()] {
+    replace_text(tab, "Last term's conversion", table)
+    expect tab.texts(css(".last-cuts")) == cuts
+  }
+}
+
 test "rows that are left out are mentioned wherever the results are, even on paper" {
   tab = open_small_school()
   expect tab.count(css(".unchecked")) == 0
