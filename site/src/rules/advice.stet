@@ -1,12 +1,23 @@
 // Turns the estimate into scores. A mark's fair score is the one that its equivalent got last term.
-import ./curve { Curve, Handle }
+import ./curve { Curve, is_in_order }
 import ./estimate { Estimate, Range }
+import ./fitting
 import ./levels { Level, Levels }
 import ./statistics { interpolate }
-import ./units { Mark, Score, max_score }
+import ./units { Mark, Score, max_mark, max_score }
 
-// `band` has the fair score for each of this term's marks, before rounding.
-pub data Advice { estimate: Estimate, band: List<Range>, last_curve: Curve }
+// `band` has the fair score for each of this term's marks, and `best_scores` has it rounded.
+pub type Advice {
+  pub readonly estimate: Estimate,
+  pub readonly band: List<Range>,
+  pub readonly last_curve: Curve,
+  best_scores: List<Score>,
+}
+  claim 2 <= @band.size <= max_mark + 1 and @best_scores.size == @band.size
+  claim is_in_order(@best_scores)
+  claim every score in @best_scores {
+    @last_curve.score(0) <= score <= @last_curve.score(@last_curve.full_marks())
+  }
 
 pub data FairScore { low: Score, best: Score, high: Score }
 
@@ -21,6 +32,10 @@ pub table Fairness | label: Str {
 }
 
 pub fn Advice.new(estimate: Estimate, last_curve: Curve) -> Advice {
+  require 2 <= estimate.equivalents.size <= max_mark + 1
+  claim identical(result.estimate, estimate) and result.last_curve == last_curve
+  claim result.band.size == estimate.equivalents.size
+
   scores = last_curve.scores().map(score => F64(score))
   band = estimate.equivalents.map(marks => Range {
     low: interpolate(scores, marks.low),
@@ -28,18 +43,23 @@ pub fn Advice.new(estimate: Estimate, last_curve: Curve) -> Advice {
     high: interpolate(scores, marks.high),
   })
 
-  Advice { estimate, band, last_curve }
+  (lowest, highest) = (last_curve.score(0), last_curve.score(last_curve.full_marks()))
+  best_scores = never_falling(band.map(range => whole(range.best)), lowest, highest)
+  Advice { estimate, band, last_curve, best_scores }
 }
 
 pub fn Advice.fair_score(self, mark: Mark) -> FairScore {
+  require mark < @band.size
+  claim never panics
+
   range = @band[mark]
-  FairScore { low: whole(range.low), best: whole(range.best), high: whole(range.high) }
+  FairScore { low: whole(range.low), best: @best_scores[mark], high: whole(range.high) }
 }
 
 pub fn Advice.fair_cut(self, level: Level) -> FairCut? {
   FairCut {
     earliest: try @band.find_where(range => whole(range.high) >= level.from),
-    best: try @band.find_where(range => whole(range.best) >= level.from),
+    best: try @best_scores.find_where(score => score >= level.from),
     latest: @band.find_where(range => whole(range.low) >= level.from),
   }
 }
@@ -55,41 +75,49 @@ pub fn Advice.fairness(self, level: Level, curve: Curve) -> Fairness {
   :fair
 }
 
-// A curve with few handles, which gives each mark its fair level, and a score within a point of
-// its fair one. No marks and full marks are the exceptions, and score what they did last term.
+// A curve with few handles, for Follow the estimate.
 pub fn Advice.suggestion(self, levels: Levels) -> Curve {
-  full_marks = @band.size - 1
-  var curve = Curve.percentages(full_marks)
-    .pulled(Handle { mark: 0, score: @last_curve.score(0) })
-    .pulled(Handle { mark: full_marks, score: @last_curve.score(@last_curve.full_marks()) })
+  claim result.full_marks() == @band.size - 1
 
-  targets =
-    List.filled_by(full_marks - 1, at => Handle { mark: at + 1, score: @fair_score(at + 1).best })
-  var unused = copy targets
-  while unused.max_by(wanted => miss(curve, wanted, levels)) is some(worst) {
-    if miss(curve, worst, levels) <= 1 { break }
-    curve = curve.pulled(worst)
-    unused.retain(other => other != worst)
+  // Each mark gets its fair level, and a score within a point of its fair one.
+  claim every mark in 1..result.full_marks() {
+    levels.rank(result.score(mark)) == levels.rank(@fair_score(mark).best)
+      and (result.score(mark) - @fair_score(mark).best).abs() <= 1
   }
 
-  without_spare_handles(curve, targets, levels)
+  // No marks and full marks are the exceptions, and score what they did last term.
+  claim result.score(0) == @last_curve.score(0)
+  claim result.score(result.full_marks()) == @last_curve.score(@last_curve.full_marks())
+
+  var scores = copy @best_scores
+  scores[0] = @last_curve.score(0)
+  scores[@band.size - 1] = @last_curve.score(@last_curve.full_marks())
+  fitting.curve_near(scores, levels)
 }
 
-// A later handle often makes an earlier one needless, and a crowd of them is hard to drag.
-fn without_spare_handles(curve: Curve, targets: [Handle], levels: Levels) -> Curve {
-  var kept = curve
-  for handle in curve.handles {
-    simpler = kept.without(handle.mark)
-    if targets.all(wanted => miss(simpler, wanted, levels) <= 1) { kept = simpler }
+// The estimate only falls or strays by floating-point error, but a curve couldn't follow even that.
+fn never_falling(scores: [Score], lowest: Score, highest: Score) -> List<Score> {
+  require lowest <= highest
+  claim result.size == scores.size and is_in_order(result)
+  claim every score in result { lowest <= score <= highest }
+  claim if is_in_order(scores) and scores.all(score => lowest <= score <= highest) {
+    result == scores
   }
 
-  kept
-}
+  var found = List<Score>(), floor = lowest
+  for at, score in scores {
+    invariant found.size == at and is_in_order(found) and lowest <= floor <= highest
+    invariant every earlier in found { lowest <= earlier <= floor }
+    invariant floor == (found.last() else lowest)
+    invariant if is_in_order(scores) and scores.all(it => lowest <= it <= highest) {
+      found == scores[..at]
+    }
 
-// A wrong level counts as one more point, so it's never close enough.
-fn miss(curve: Curve, wanted: Handle, levels: Levels) -> Int {
-  score = curve.score(wanted.mark)
-  (score - wanted.score).abs() + if levels.rank(score) == levels.rank(wanted.score) { 0 } else { 1 }
+    floor = score.clamp(floor, highest)
+    found.push(floor)
+  }
+
+  found
 }
 
 // The hair that's added keeps an exact half from being rounded down by floating-point error.

@@ -1,3 +1,5 @@
+import ./curve { Handle }
+import ./fitting { miss }
 import ./helpers { curve_of, simulated_group }
 
 // This exam is out of 10, and each mark is worth 4 more than its double was, give or take 2.
@@ -53,4 +55,12 @@ test "the suggestion gives each mark its fair level, and nearly its fair score" 
     (score, fair) = (curve.score(mark), advice.fair_score(mark).best)
     expect (score - fair).abs() <= 1 and levels.rank(score) == levels.rank(fair)
   }
+}
+
+test "an estimate that dips doesn't give a higher mark a lower fair score" {
+  equivalents = [2.0, 5.0, 4.0, 9.0].map(best => Range { low: best, best, high: best })
+  estimate = Estimate { ..advice_for(Curve.percentages(25)).estimate, equivalents }
+  advice = Advice(estimate, Curve.percentages(10))
+  expect List.filled_by(4, mark => advice.fair_score(mark).best) == [20, 50, 50, 90]
+  expect advice.suggestion(Levels.usual()).scores() == [0, 50, 50, 100]
 }

@@ -25,13 +25,16 @@ pub fn Curve.through(handles: [Handle]) -> Curve? {
   if is_curve(handles) { Curve { handles } } else { none }
 }
 
+pub spec fn is_in_order(scores: [Score]) -> Bool {
+  every later in 0..scores.size {
+    every earlier in 0..later { scores[earlier] <= scores[later] }
+  }
+}
+
 // Has a handle at every mark, so nothing is left to rounding.
 pub fn Curve.of_scores(scores: [Score]) -> Curve {
   require 2 <= scores.size <= max_mark + 1
-  proved require every later in 0..scores.size {
-    every earlier in 0..later { scores[earlier] <= scores[later] }
-  }
-
+  proved require is_in_order(scores)
   claim result.full_marks() == scores.size - 1
   claim every mark, score in scores { result.score(mark) == score }
 
@@ -76,6 +79,13 @@ pub fn Curve.pulled(self, to: Handle) -> Curve {
   claim result.full_marks() == @full_marks()
   claim result.score(to.mark) == to.score
 
+  // It adds no other handle, and only moves those that are in the way.
+  claim result.handles.has(to)
+  claim every handle in @handles { result.handles.has(handle.pushed_by(to)) }
+  claim every handle in result.handles {
+    handle == to or any earlier in @handles { handle == earlier.pushed_by(to) }
+  }
+
   var handles = @handles.map(handle => handle.pushed_by(to))
   at = handles.find_where(handle => handle.mark >= to.mark) else panic("one is at full marks")
   if handles[at].mark != to.mark { handles.insert(at, to) }
@@ -91,6 +101,7 @@ fn Handle.pushed_by(self, pulled: Handle) -> Handle {
 // Takes out the handle at a mark. The two at the ends always stay.
 pub fn Curve.without(self, mark: Mark) -> Curve {
   claim result.full_marks() == @full_marks()
+  claim result.score(0) == @score(0) and result.score(@full_marks()) == @score(@full_marks())
 
   if @is_end(mark) { return self }
   at = @handles.find_where(handle => handle.mark == mark) else return self

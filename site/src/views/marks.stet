@@ -60,7 +60,11 @@ view LastTable() {
 fn last_cuts() -> Text? {
   curve = desk.evidence.last_curve() catch _ { return none }
   cuts = desk.levels.all[1..].map(level => {
-    if level.cut_mark(curve) is some(mark) { "{level.name} from mark {mark}" } else { "no {level.name}" }
+    if level.cut_mark(curve) is some(mark) {
+      "{level.name} from mark {mark}"
+    } else {
+      "no {level.name}"
+    }
   })
 
   cuts.join(", ")
