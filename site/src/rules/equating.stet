@@ -15,12 +15,30 @@ pub data Group { paper: Paper, scripts: List<Script> }
 
 pub fn Group.of(learners: [Learner], paper: Paper) -> Group {
   // Only those who sat the exam count, each once and with their own marks.
+  claim result.paper == paper
   claim result.scripts.size == learners.count(learner => learner.entry is :sat(_, some(_)))
+  claim every script: Script {
+    result.scripts.count(it => it == script)
+      == learners.count(learner => learner.entry == :sat(script.mark, script.shared))
+  }
+
   claim every script in result.scripts {
     any learner in learners { learner.entry == :sat(script.mark, script.shared) }
   }
 
+  claim every mark in 0..=paper.full_marks {
+    result.scripts.count(it => 20 * ((it.mark - mark).abs() - 1) < paper.full_marks)
+      == sat_near(learners, mark, paper.full_marks)
+  }
+
   Group { paper, scripts: learners.filter_map(script_of) }
+}
+
+// How many have a subtotal, and a total within a twentieth of full marks of this one, rounded up.
+pub spec fn sat_near(learners: [Learner], mark: Int, full_marks: Int) -> Int {
+  learners.count(learner => {
+    learner.entry is :sat(own, some(_)) and 20 * ((own - mark).abs() - 1) < full_marks
+  })
 }
 
 fn script_of(learner: Learner) -> Script? {
@@ -33,6 +51,8 @@ pub fn Group.subtotals(self) -> List<Int> { @scripts.map(script => Int(script.sh
 
 // Has last term's equivalent for each of this term's marks, from 0 to full marks.
 pub fn equivalent_marks(this: Group, last: Group) -> List<F64> {
+  claim result.size == this.paper.full_marks + 1
+
   this_shared = standings(this.subtotals(), this.paper.shared_marks)
   last_shared = standings(last.subtotals(), last.paper.shared_marks)
   last_totals = standings(last.marks(), last.paper.full_marks)

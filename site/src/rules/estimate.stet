@@ -2,7 +2,7 @@
 import random
 import ./equating { Group, equivalent_marks }
 import ./statistics { correlation, interpolate, mean }
-import ./support { Stretch, thin_stretches }
+import ./support { Stretch, learners_near, thin_stretches }
 import ./units { Mark }
 
 pub const least_group_size = 10
@@ -34,6 +34,9 @@ pub data Estimate {
 pub type Verdict = harder | easier | unclear
 
 pub fn Estimate.new(this: Group, last: Group) -> Estimate {
+  claim if succeeds { result.flags_thin_marks(this, last) }
+  claim if min(this.scripts.size, last.scripts.size) < 10 { fails }
+
   check_groups(this, last)
   best = equivalent_marks(this, last)
   others = resampled_equivalents(this, last)
@@ -55,6 +58,15 @@ pub fn Estimate.verdict(self) -> Verdict {
 }
 
 pub fn Estimate.is_thin(self, mark: Int) -> Bool { @thin.any(stretch => stretch.has(mark)) }
+
+// Every mark up to full marks has an equivalent, and is flagged exactly if either term has too few
+// learners near.
+pub spec fn Estimate.flags_thin_marks(self, this: Group, last: Group) -> Bool {
+  @equivalents.size == this.paper.full_marks + 1 and every mark, range in @equivalents {
+    equivalent = range.best.round().to_int_clamped(0, last.paper.full_marks)
+    @is_thin(mark) == (learners_near(this, mark) < 5 or learners_near(last, equivalent) < 5)
+  }
+}
 
 pub fn check_groups(this: Group, last: Group) {
   check(last, :last)

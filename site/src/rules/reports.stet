@@ -18,6 +18,9 @@ pub fn table_rows(curve: Curve, levels: Levels, estimate: Estimate?) -> List<Tab
     row.mark == mark and row.score == curve.score(mark) and row.rank == levels.rank(row.score)
   }
 
+  // It's flagged if the estimate is thin there, or if there's no estimate.
+  claim every mark, row in result { row.is_thin == lacks_support(estimate, mark) }
+
   List.filled_by(curve.full_marks() + 1, mark => {
     score = curve.score(mark)
     TableRow { mark, score, rank: levels.rank(score), is_thin: is_thin(estimate, mark) }
@@ -51,9 +54,25 @@ pub fn learner_row(
   levels: Levels,
   estimate: Estimate?,
 ) -> LearnerRow {
-  claim match learner.entry {
-    :sat(mark, _) => result.mark == mark and result.score == curve.score(mark)
-    else => result.mark is none and result.score is none and result.rank is none
+  claim result.line == learner.line and result.name == learner.name
+
+  // Whoever sat gets the score, the level and the flag that the table has for their mark.
+  claim if learner.entry is :sat(mark, _) {
+    rank = levels.rank(curve.score(mark))
+    result.mark == mark
+      and result.score == curve.score(mark)
+      and result.rank == rank
+      and result.result == levels.all[rank].name
+      and result.note
+        == if lacks_support(estimate, mark) { "Too few learners near this mark" } else { "" }
+  }
+
+  // Nobody else gets a number or a level, and only the absent are called absent.
+  claim if learner.entry is not :sat(_, _) {
+    result.mark is none
+      and result.score is none
+      and result.rank is none
+      and result.result == if learner.entry is :absent { "Absent" } else { "Not checked" }
   }
 
   row = LearnerRow { line: learner.line, name: learner.name, result: "Not checked" }
@@ -87,6 +106,11 @@ pub fn learners_csv(rows: [LearnerRow]) -> Text {
 }
 
 fn or_blank(number: Int?) -> Text { number.map(it => "{it}") else "" }
+
+spec fn lacks_support(estimate: Estimate?, mark: Int) -> Bool {
+  found = estimate else return true
+  any stretch in found.thin { stretch.from <= mark <= stretch.to }
+}
 
 // With no estimate, nothing supports any of the marks.
 fn is_thin(estimate: Estimate?, mark: Mark) -> Bool { estimate?.is_thin(mark) else true }
