@@ -27,6 +27,12 @@ pub live log: List<Pull> = if @grip is some(held) and held.to != held.from {
   @made
 }
 
+// Each pull starts from the curve that the one before it left, and the newest ends at the curve
+// that's drawn. So between them, the lists name every change of level.
+tested claim @log.is_empty() or @log[0].after == @curve
+tested claim every at in 1..@log.size { @log[at].after == @log[at - 1].before }
+tested claim @log.all(pull => pull.before.full_marks() == desk.evidence.this.full_marks)
+
 pub fn take_hold(mark: Mark) { @grip = Grip(desk.curve, mark) }
 
 pub fn move(marks: Int, scores: Int) { @grip = @grip?.moved(marks, scores) }

@@ -110,6 +110,19 @@ test "Undo can't erase another tab's work" {
   expect bends(tab) == ["24:60"] and tab.is_disabled("Undo")
 }
 
+test "another tab can lengthen the exam while this one has pulls listed, and one under way" {
+  (tab, other) = (open_tab("/"), open_tab("/"))
+  pull(tab, (24, 40), (24, 50))
+  begin_pull(tab, (24, 50), (24, 60))
+  expect tab.count(css(".change")) == 2
+  other.click("Marks")
+  other.type("This term's exam out of", "80")
+  other.type("This term's marks", "Al,75,20")
+  tab.pointer_up()
+  expect tab.count(css(".change")) == 0 and bends(tab).is_empty()
+  expect tab.texts(css(".cuts .count"))[0] == "1 learner"
+}
+
 test "a curve is set aside while the exam is out of something else" {
   tab = open_tab("/")
   pull(tab, (24, 40), (24, 50))

@@ -9,7 +9,16 @@ pub data Move { key line: Int, name: Text, before: Award, after: Award }
 
 pub fn Move.is_up(self) -> Bool { @after.rank > @before.rank }
 
+// Whether the curve goes as far as this learner's mark.
+pub fn is_covered(learner: Learner, curve: Curve) -> Bool {
+  (learner.entry.mark() else 0) <= curve.full_marks()
+}
+
 pub fn award(learner: Learner, curve: Curve, levels: Levels) -> Award? {
+  require is_covered(learner, curve)
+  claim never panics
+  claim terminates
+
   // Whoever has no mark gets no score and no level. Everyone else gets those of their own mark.
   claim match learner.entry {
     :sat(mark, _) => result
@@ -23,6 +32,9 @@ pub fn award(learner: Learner, curve: Curve, levels: Levels) -> Award? {
 }
 
 pub fn moves(learners: [Learner], before: Curve, after: Curve, levels: Levels) -> List<Move> {
+  require learners.all(learner => is_covered(learner, before) and is_covered(learner, after))
+  claim never panics
+
   // Everyone whose level changes is listed, and nobody else is.
   claim result.size == learners.count(learner => changes_level(learner, before, after, levels))
   claim every learner in learners {
@@ -33,7 +45,8 @@ pub fn moves(learners: [Learner], before: Curve, after: Curve, levels: Levels) -
 
   claim every move in result {
     move.before.rank != move.after.rank and any learner in learners {
-      move.name == learner.name
+      move.line == learner.line
+        and move.name == learner.name
         and award(learner, before, levels) == move.before
         and award(learner, after, levels) == move.after
     }

@@ -19,6 +19,9 @@ pub fn Grip.moved(self, marks: Int, scores: Int) -> Grip {
 }
 
 pub fn Grip.curve(self) -> Curve {
+  claim result.full_marks() == @start.full_marks()
+  claim if @to == @from { result == @start } else { result.score(@to.mark) == @to.score }
+
   // Even a new handle that's on the curve could change how its neighbors are rounded.
   if @to == @from { return @start }
   @start.without(@from.mark).pulled(@to)

@@ -1,6 +1,7 @@
 // All that the teacher has entered. Everything that the page shows is worked out from this.
 import json { Json }
 import ./advice { Advice }
+import ./awards { is_covered }
 import ./curve { Curve }
 import ./entries { Paper }
 import ./equating { Group }
@@ -143,6 +144,12 @@ pub fn Workbook.curve(self) -> Curve {
   full_marks = @evidence.this.full_marks
   if @drawn is some(curve) and curve.full_marks() == full_marks { return curve }
   Curve.percentages(full_marks)
+}
+
+pub proof fn curve_covers_every_learner(workbook: Workbook) {
+  claim if workbook.evidence.learners(:this) returns learners {
+    every learner in learners { is_covered(learner, workbook.curve()) }
+  }
 }
 
 // This term and its conversion become the standard that the next exam is held to.
