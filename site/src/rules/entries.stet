@@ -33,13 +33,16 @@ const absence_words: List<Text> = [
 ]
 
 pub fn read_cell(text: Str) -> Cell {
+  // No word or sign is ever read as a number, whether or not it's known to mean an absence.
+  claim (result is :blank) == text.is_empty()
+  claim if result is :number(_) { text.bytes.any(byte => byte.is_digit()) }
+
   if text.is_empty() { return :blank }
-  word = unicode.lower(text.strip_suffix(".") else text)
-  if absence_words.has(word) { return :absence }
+  word = text.strip_suffix(".") else text
+  if absence_words.has(unicode.lower(word)) { return :absence }
 
   // A spreadsheet may show a whole number as 34.0 or 34,00.
-  number = word.replace(",", ".")
-  (whole, fraction) = number.cut('.')
+  (whole, fraction) = if word.has(',') { word.cut(',') } else { word.cut('.') }
   if (fraction else "0") is not "0" | "00" { return :other }
   :number(whole.to_int() else return :other)
 }
@@ -52,12 +55,24 @@ pub fn read_entry(total: Cell, shared: Cell, paper: Paper, is_zero_confirmed: Bo
 
   claim if result is :sat(_, some(subtotal)) { shared == :number(subtotal) }
   claim if total is :absence or shared is :absence { result is not :sat(_, _) }
+
+  // Whoever has a proper mark gets it, and nobody who has earned anything is called absent.
   claim if total is :number(mark)
-      and shared is :number(subtotal)
-      and 0 < mark <= paper.full_marks
-      and 0 <= subtotal <= min(mark, paper.shared_marks) {
-    result is :sat(_, some(_))
+      and 0 <= mark <= paper.full_marks
+      and (mark > 0 or is_zero_confirmed) {
+    match shared {
+      :number(subtotal) if 0 <= subtotal <= min(mark, paper.shared_marks) =>
+        result is :sat(_, some(_))
+      :blank => result is :sat(_, none)
+      else => result is not :sat(_, _)
+    }
   }
+
+  claim if result is :absent {
+    [total, shared].all(cell => cell is :blank | :absence | :number(0))
+  }
+
+  claim if total is :blank | :absence and shared is :blank | :absence { result is :absent }
 
   match (total, shared) {
     (:other, _) => :unreadable(:bad_total)

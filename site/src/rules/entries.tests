@@ -17,6 +17,14 @@ test "the usual ways of writing an absence are all absences" {
   expect entry("0", "absent", is_zero_confirmed: each(true, false)) == :absent
 }
 
+test "every word for an absence is known, and a letter O isn't a zero" {
+  for word in "Absent,abs,A,AB,DNS,DNA,No show,sick,ill,Excused,N/A,#N/A,na,X,-,–,—".split(',') {
+    expect read_cell(word) == :absence
+  }
+
+  expect read_cell(each("O", "o", ".", ",", ".0", ",00", "+", "--", "?", "away")) == :other
+}
+
 test "a total of zero only counts once it's confirmed" {
   expect entry("0", each("", "0")) == :unconfirmed_zero
   expect entry("0", "0", is_zero_confirmed: true) == :sat(0, 0)
