@@ -37,6 +37,14 @@ test "a pass mark is fair anywhere in that range" {
   expect advice.fairness(pass, curve_of([(0, 0), (10, 40)])) == :harsh
 }
 
+test "a level that's just on the band's edge counts as reached there" {
+  // Mark 4 may be worth 56, and mark 6 is worth at least that.
+  (advice, level) = (advice_for(Curve.percentages(25)), Level { ..pass, from: 56 })
+  curves = [3, 4, 6, 7].map(cut => curve_of([(0, 0), (cut, 56), (10, 100)]))
+  expect curves.map(curve => advice.fairness(level, curve)) == [:generous, :fair, :fair, :harsh]
+  expect advice.fair_cut(level) == FairCut { earliest: 4, best: 5, latest: 6 }
+}
+
 test "the suggestion gives each mark its fair level, and nearly its fair score" {
   this = simulated_group(each(1..=3), 40, 55.0, each(-9.0, 9.0))
   last_curve = curve_of([(0, 5), (40, 50), (100, 98)])

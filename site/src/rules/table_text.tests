@@ -24,9 +24,10 @@ test "a table may have headings and more columns, and may run downward" {
 }
 
 test "a table that can't be right is refused" {
-  expect read("10, 20\n{each("61, 90", "30, 101", "30", "pass, 50")}", 60) fails TableError.bad_row(
-    2
-  )
+  expect read(
+    "10, 20\n{each("61, 90", "30, 101", "30", "pass, 50", "pass, fifty")}",
+    60,
+  ) fails TableError.bad_row(2)
   expect read("33 50", 60) fails TableError.bad_row(1)
   expect read(each("10, 20\n11, 19", "10, 20\n10, 21"), 60) fails TableError.not_rising
 }

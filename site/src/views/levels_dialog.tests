@@ -1,4 +1,4 @@
-import test_tabs { css }
+import test_tabs { css, open_tab }
 import ./helpers { open_small_school }
 
 with test_tabs
@@ -29,4 +29,35 @@ test "levels that are half filled in aren't saved, and Cancel forgets them" {
   tab.click("Cancel")
   tab.click("Edit levels")
   expect tab.count(css("dialog .level")) == 4
+}
+
+test "Follow the estimate goes by the school's own levels" {
+  tab = open_tab("/")
+  tab.click("Edit levels")
+  for (level, from) in [(2, 41), (3, 58), (4, 77)] {
+    tab.type("Lowest score of level {level}", "{from}")
+  }
+
+  tab.click("Save")
+  tab.click("Follow the estimate")
+  begun = tab.texts(css(".cuts b"))[..3].map(text => Text(text.words().list()[2]))
+  estimated = tab.texts(css(".cuts small:not(.fairness)")).map(text => Text(text.words().list()[1]))
+  expect begun == estimated
+}
+
+test "the school's levels outlast a change of terms" {
+  (choice, answer) = each(
+    ("Move on to next term", "Move on"),
+    ("Clear both terms", "Erase"),
+    ("Load the example", "Erase"),
+  )
+  tab = open_small_school()
+  tab.click("Edit levels")
+  tab.type("Name of level 2", "Through")
+  tab.click("Save")
+  tab.click("Terms")
+  tab.click(choice)
+  tab.click(answer)
+  tab.click("Curve")
+  expect tab.texts(css(".cuts .level-chip")) == ["Distinction", "Merit", "Through", "Repeat"]
 }

@@ -63,6 +63,15 @@ test "a zero is left out until it's ticked" {
   expect tally(tab)[0] == "0 sat"
 }
 
+test "a tick in one term says nothing about the other" {
+  (ticked, other) = each(("last", "this"), ("this", "last"))
+  tab = open_marks()
+  replace_text(tab, "Last term's marks", "Di,0,0")
+  replace_text(tab, "This term's marks", "Di,0,0")
+  tab.click(css(".term-{ticked} .queries input"))
+  expect tally(tab, term: ticked)[0] == "1 sat" and tally(tab, term: other)[0] == "0 sat"
+}
+
 test "a tick survives typing and a reload, but not another class's marks" {
   tab = open_marks()
   tab.type("This term's marks", "Di,0,0\nAl,9,1\nBo,8,19")

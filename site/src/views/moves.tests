@@ -1,5 +1,5 @@
-import test_tabs { css }
-import ./helpers { begin_pull, open_small_school, pull }
+import test_tabs { css, open_tab }
+import ./helpers { begin_pull, open_small_school, pull, replace_text }
 
 with test_tabs
 
@@ -33,4 +33,15 @@ test "lifting a mark of 0 to a pass doesn't pass the absent" {
   pull(tab, (0, 0), (0, 50))
   expect tab.count(css(".change li")) == 12
   expect tab.has_text(css(".change"), "Ann") and not tab.has_text(css(".change"), "Zed")
+}
+
+test "a ticked zero and a total with no subtotal change level like any other mark" {
+  tab = open_tab("/")
+  tab.click("Marks")
+  replace_text(tab, "This term's marks", "Al,0,0\nBo,0,0\nCy,12")
+  tab.click("Bo sat the exam and earned 0")
+  tab.click("Curve")
+  pull(tab, (0, 0), (0, 50))
+  expect tab.texts(css(".change li"))
+    == ["Bo mark 0, score 0 → 50 Repeat ↗ Pass", "Cy mark 12, score 20 → 60 Repeat ↗ Pass"]
 }
