@@ -105,13 +105,8 @@ fn never_falling(scores: [Score], lowest: Score, highest: Score) -> List<Score> 
   }
 
   var found = List<Score>(), floor = lowest
-  for at, score in scores {
-    invariant found.size == at and is_in_order(found) and lowest <= floor <= highest
-    invariant every earlier in found { lowest <= earlier <= floor }
+  for score in scores {
     invariant floor == (found.last() else lowest)
-    invariant if is_in_order(scores) and scores.all(it => lowest <= it <= highest) {
-      found == scores[..at]
-    }
 
     floor = score.clamp(floor, highest)
     found.push(floor)

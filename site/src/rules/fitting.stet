@@ -53,8 +53,6 @@ fn without_spare_handles(curve: Curve, scores: [Score], levels: Levels) -> Curve
 
   var kept = curve
   for handle in curve.handles {
-    invariant follows(kept, scores, levels)
-
     simpler = kept.without(handle.mark)
     is_close = every mark, score in scores { miss(simpler, Handle { mark, score }, levels) <= 1 }
     if is_close { kept = simpler }

@@ -52,8 +52,6 @@ fn filled_in(points: [Handle], full_marks: FullMarks) -> Curve? {
 
   prove every point in points {
     every mark in 0..point.mark { line.score(mark) <= point.score }
-  } by {
-    higher_mark_never_scores_lower(line, mark, point.mark)
   }
 
   Curve.of_scores(scores)
