@@ -93,6 +93,12 @@ pub fn Curve.pulled(self, to: Handle) -> Curve {
 }
 
 fn Handle.pushed_by(self, pulled: Handle) -> Handle {
+  // A handle is only moved if the curve would fall otherwise, and then no further than it has to
+  // be.
+  spec is_clear = (@mark < pulled.mark and @score <= pulled.score)
+    or (@mark > pulled.mark and @score >= pulled.score)
+  claim result == if is_clear { self } else { Handle { mark: @mark, score: pulled.score } }
+
   if @mark < pulled.mark { return Handle { ..self, score: min(@score, pulled.score) } }
   if @mark > pulled.mark { return Handle { ..self, score: max(@score, pulled.score) } }
   pulled
