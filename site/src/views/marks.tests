@@ -73,6 +73,7 @@ test "a tick in one term says nothing about the other" {
 }
 
 test "a tick survives typing and a reload, but not another class's marks" {
+  set_time_limit(120s)
   tab = open_marks()
   tab.type("This term's marks", "Di,0,0\nAl,9,1\nBo,8,19")
   tab.click("Di sat the exam and earned 0")
