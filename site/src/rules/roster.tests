@@ -81,3 +81,14 @@ test "a namesake isn't given a name that someone else really has" {
 test "any text can be read" (text: Text) {
   expect read(text, paper).size >= pasted.rows(text).size - 1
 }
+
+test "a semicolon or a line break in a note doesn't move a learner's marks" {
+  note = each("Good; keep going", "\"Good; keep, going\"", "\"Came late\nby bus\"")
+  expect entries("Name,Notes,Total,Shared\nAnn,{note},34,12\nBo,,20,7")
+    == [("Ann", :sat(34, 12)), ("Bo", :sat(20, 7))]
+}
+
+test "a heading may be wrapped over two lines" {
+  expect entries("Name\t\"Shared\n(out of 20)\"\t\"Total\n(out of 60)\"\nAnn\t12\t34")
+    == [("Ann", :sat(34, 12))]
+}
