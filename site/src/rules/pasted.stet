@@ -10,10 +10,18 @@ pub fn rows(text: Str) -> List<Row> {
     every earlier in 0..later { result[earlier].line < row.line }
   }
 
-  var found = List<Row>()
-  for index, line in (text.strip_prefix("\u{feff}") else text).lines() {
-    cells = split(line)
-    if cells.any(cell => not cell.is_empty()) { found.push(Row { line: index + 1, cells }) }
+  lines = text.replace("\r\n", "\n").replace("\r", "\n").lines()
+  var found = List<Row>(), next = 0, is_comma_sheet = false
+  for index in 0..lines.size {
+    if index < next { continue }
+    (cells, line_count) = first_row(lines[index..], is_comma_sheet)
+    next = index + line_count
+    if cells.all(cell => cell.is_empty()) { continue }
+    if found.is_empty() {
+      is_comma_sheet = separator_in(lines[index..next].join(""), false) == ','
+    }
+
+    found.push(Row { line: index + 1, cells })
   }
 
   found
@@ -22,14 +30,37 @@ pub fn rows(text: Str) -> List<Row> {
 // A row may leave off the empty cells at its end.
 pub fn Row.cell(self, column: Size) -> Str { @cells.get(column) else "" }
 
-// Each line has its own separator, since the Tab key can't type a tab in a text box. A row that's
-// added by hand to a spreadsheet's will have commas.
-fn split(line: Str) -> List<Text> {
-  separator: csv.Separator = if line.has('\t') { '\t' } else if line.has(';') { ';' } else { ',' }
-  repaired = csv.repair(line, separator, csv.Leniency { quotes: :allow_bare })
-  parsed = csv.rows(repaired, separator) catch _ {
-    return line.split(separator).list().map(cell => Text(unicode.trim(cell)))
+// Returns the cells, and how many lines they took, since a cell in quotes may hold line breaks. A
+// quote that isn't closed as a spreadsheet would close it is ordinary text.
+fn first_row(lines: [Str], is_comma_sheet: Bool) -> (List<Text>, Size) {
+  var text = ""
+  for at, line in lines {
+    text.add("{line}\n")
+    if at > 0 and not line.has('"') { continue }
+    separator = separator_in(text, is_comma_sheet)
+    repaired = csv.repair(text, separator, csv.Leniency { quotes: :allow_bare })
+    parsed = csv.rows(repaired, separator) catch e {
+      if e.kind == :unclosed_quote { continue } else { break }
+    }
+
+    // A tab in a cell means that two stray quotes, such as ditto marks, have joined two rows.
+    if parsed is [cells] and not cells.any(cell => cell.has('\t')) {
+      return (trimmed(cells), at + 1)
+    }
+
+    break
   }
 
-  parsed.flat_map(cells => cells.map(cell => Text(unicode.trim(cell))))
+  parts = lines[0].split(separator_in(lines[0], is_comma_sheet)).list()
+  (trimmed(parts.map(part => Text(part))), 1)
 }
+
+// Each row has its own separator, since the Tab key can't type a tab in a text box. A row that's
+// added by hand to a spreadsheet's will have commas. In a sheet that starts with commas, a
+// semicolon is likely to be part of a note.
+fn separator_in(row: Str, is_comma_sheet: Bool) -> csv.Separator {
+  if row.has('\t') { return '\t' }
+  if row.has(';') and not (is_comma_sheet and row.has(',')) { ';' } else { ',' }
+}
+
+fn trimmed(cells: [Text]) -> List<Text> { cells.map(cell => Text(unicode.trim(cell))) }

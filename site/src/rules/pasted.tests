@@ -16,3 +16,22 @@ test "whatever a spreadsheet writes is read back, cell for cell" (notes: Notes) 
   expect rows(text).map(row => row.cells)
     == sheet.map(cells => cells.map(cell => Text(cell.trim())))
 }
+
+test "a stray quote doesn't swallow the rows below it" {
+  text = each(
+    "\"Di,0,0\nAl,9,1\nBo,8,1",
+    "\"Di,0,0\nAl,9,1\n\"Roy, Bo\",8,1",
+    "Di\t0\t0\t\"\nAl\t9\t1\nBo\t8\t1\t\"",
+  )
+  expect rows(text).map(row => (row.line, row.cells[2])) == [(1, "0"), (2, "1"), (3, "1")]
+}
+
+test "semicolons still separate a sheet with commas in its names and its numbers" {
+  text = each("Lee, Ann;34,0;12,0", "Name;Total;Shared\nLee, Ann;34,0;12,0")
+  expect rows(text).last()?.cells == ["Lee, Ann", "34,0", "12,0"]
+}
+
+test "commas and line breaks in quotes don't change a sheet's separator" {
+  expect rows("Name;Notes;Total\n;\",\n\";34\n\",\n\";\",\n\";20").map(row => row.cells[2])
+    == ["Total", "34", "20"]
+}

@@ -40,6 +40,19 @@ test "each doubtful row is named, with its line" {
   expect tally(open_marks()) == ["2 sat", "1 absent", "1 left out until checked"]
 }
 
+test "lines that are joined into one row are named, and later rows keep their lines" {
+  tab = open_marks()
+  replace_text(
+    tab,
+    "This term's marks",
+    "Name,Notes,Total,Shared\nAnn,\"Late\nby bus\",34,12\nBo,,61,3",
+  )
+  expect tab.texts(css(".queries li")) == [
+    "Line 2, Ann: A cell in quotes runs over several lines, so they count as one row.",
+    "Line 4, Bo: The total is more than the exam is out of.",
+  ]
+}
+
 test "the page says which columns it took" {
   tab = open_marks()
   replace_text(tab, "Last term's marks", "Ana, 34, 12")

@@ -114,6 +114,9 @@ view Queries(term: Term, learner: Learner) {
   if learner.has_repeated_name {
     <li><b>{place}</b>"This name is on an earlier line too. They count as different people."</li>
   }
+  if learner.cells.any(cell => cell.has('\n')) {
+    <li><b>{place}</b>"A cell in quotes runs over several lines, so they count as one row."</li>
+  }
 }
 
 action open_file(term: Term, files: List<File>) {
