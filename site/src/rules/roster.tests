@@ -92,3 +92,8 @@ test "a heading may be wrapped over two lines" {
   expect entries("Name\t\"Shared\n(out of 20)\"\t\"Total\n(out of 60)\"\nAnn\t12\t34")
     == [("Ann", :sat(34, 12))]
 }
+
+test "a row that's added by hand under a wider sheet isn't called absent, or given its subtotal" {
+  headings = each("Name,Class,Email,Total,Shared", "First name,Surname,Total,Shared")
+  expect entries("{headings}\nAnn Lee, 34, 12")[0].1 is :unreadable(_)
+}
