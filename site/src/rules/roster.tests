@@ -1,3 +1,5 @@
+import random
+
 const paper = Paper { full_marks: 60, shared_marks: 20 }
 
 fn entries(text: Str) -> List<(Text, Entry)> {
@@ -96,4 +98,15 @@ test "a heading may be wrapped over two lines" {
 test "a row that's added by hand under a wider sheet isn't called absent, or given its subtotal" {
   headings = each("Name,Class,Email,Total,Shared", "First name,Surname,Total,Shared")
   expect entries("{headings}\nAnn Lee, 34, 12")[0].1 is :unreadable(_)
+}
+
+// The pasted columns may be in any order, but a row that's typed is name, total and subtotal.
+test "under any headings, a typed row gets its own marks or is left out until checked" (seed: Int) {
+  var headings: List<Text> = ["Name", "Total", "Shared", "Class", "Email", "Notes"]
+  headings.truncate(each(3..=6))
+  var rng = random.new(seed)
+  rng.shuffle(edit headings)
+  (row, expected) = each(("Ann, 34, 12", Entry.sat(34, 12)), ("Ann, absent", Entry.absent))
+  entry = read("{headings.join("\t")}\n{row}", paper)[0].entry
+  expect entry == expected or entry is :unreadable(_)
 }
