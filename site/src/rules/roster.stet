@@ -92,6 +92,7 @@ fn entry_in(row: Row, columns: Columns, paper: Paper, is_zero_confirmed: Bool) -
 
   if columns.basis == :doubt { return :unreadable(:unclear_headings) }
   if row.cells.size < 2 { return :unreadable(:no_columns) }
+  if may_be_shifted(row, columns) { return :unreadable(:missing_columns) }
   if row.cells.size > columns.count
       and row.cells[columns.count..].any(cell => not cell.is_empty()) {
     return :unreadable(:extra_columns)
@@ -103,4 +104,11 @@ fn entry_in(row: Row, columns: Columns, paper: Paper, is_zero_confirmed: Bool) -
     paper,
     is_zero_confirmed,
   )
+}
+
+// A short row was probably typed as a name, a total and a subtotal, whatever the headings say.
+fn may_be_shifted(row: Row, columns: Columns) -> Bool {
+  (columns.total, columns.shared) != (1, 2)
+    and row.cells.size <= max(columns.total, columns.shared)
+    and read_cell(row.cell(row.cells.size - 1)) != :absence
 }
