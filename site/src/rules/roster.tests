@@ -110,3 +110,31 @@ test "under any headings, a typed row gets its own marks or is left out until ch
   entry = read("{headings.join("\t")}\n{row}", paper)[0].entry
   expect entry == expected or entry is :unreadable(_)
 }
+
+test "percentages aren't taken for marks when their heading starts with a digit, or is lower down" {
+  text = each(
+    "Name,2026 Total %,Shared\nAnn,57,12",
+    "Spring B1,,\nName,Total %,Shared\nAnn,57,12",
+    "Name,Total,Shared\nBo,20,7\nName,Total %,Shared\nAnn,57,12",
+  )
+  expect entries(text).last() == ("Ann", :unreadable(:unclear_headings))
+}
+
+test "a heading that only has the right word in it doesn't beat another column of marks" {
+  text = each(
+    "Name,Exam no,Result,Shared\nAnn,17,34,12",
+    "Name,Reading score,Writing,Sum,Shared\nAnn,17,17,34,12",
+    "Name,Total,Reading subtotal,Link\nAnn,34,17,12",
+    "Name,Result,Shared,Remarks\nAnn,34,,",
+  )
+  expect entries(text).last() == ("Ann", :unreadable(:unclear_headings))
+}
+
+test "headings are found beside numbered questions, and a learner's name beside their number" {
+  text = each(
+    "Name,1,2,Total,Shared\nAnn,20,14,34,12",
+    "No.,Student,Total,Shared\n1,Ann,34,12",
+    "Total,Shared,Learner\n34,12,Ann",
+  )
+  expect entries(text) == [("Ann", :sat(34, 12))]
+}
