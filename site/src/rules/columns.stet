@@ -78,6 +78,8 @@ fn belie_position(headings: [Text]) -> Bool {
 
 // A cell such as "55%" is a learner's, and not a heading.
 fn is_percentage(heading: Str) -> Bool {
+  claim if heading.contains("%") and heading.bytes.any(byte => byte is 'a'..='z') { result }
+
   ["%", "percent", "per cent", "pct"].any(sign => heading.contains(sign))
     and not heading[0].is_digit()
 }

@@ -138,3 +138,24 @@ test "headings are found beside numbered questions, and a learner's name beside 
   )
   expect entries(text) == [("Ann", :sat(34, 12))]
 }
+
+// Ann earned 34 and 12, and every other column has a number that would pass for either.
+test "whatever else a sheet has, a learner gets their own marks or is left out until checked" (
+  seed: Int,
+) {
+  var rng = random.new(seed)
+  var decoys: List<Text> = [
+    "Total %", "1st term total %", "Shared (per cent)", "Exam no", "Reading score",
+    "Reading subtotal", "Remarks", "Age", "7",
+  ]
+  rng.shuffle(edit decoys)
+  var columns: List<(Text, Text)> = [
+    (each("Total", "Spring total", "Result"), "34"),
+    ("Shared", "12"),
+  ]
+  for decoy in decoys[..rng.below(4)] { columns.push((decoy, "15")) }
+  rng.shuffle(edit columns)
+  headings = "{each("", "Spring B1,,\n")}Name,{columns.map(it => it.0).join(",")}"
+  entry = entries("{headings}\nAnn,{columns.map(it => it.1).join(",")}").last()?.1
+  expect entry == :sat(34, 12) or entry is some(:unreadable(_))
+}
