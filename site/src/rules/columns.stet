@@ -18,9 +18,12 @@ pub data Columns {
 // The likeliest word comes first.
 const total_words: List<Text> = ["raw", "total", "mark", "score", "exam"]
 const shared_words: List<Text> = ["shared", "anchor", "common", "subtotal"]
+const learner_words: List<Text> = ["learner", "student", "pupil", "candidate"]
 
 // These don't narrow a heading to a part of the exam, as "Reading" does.
-const filler_words: List<Text> = ["out", "of", "overall", "final", "grand", "point", "question"]
+const filler_words: List<Text> = [
+  "out", "of", "overall", "final", "grand", "point", "question", "result",
+]
 
 pub fn Columns.of(rows: [Row]) -> Columns {
   claim result.total != result.shared
@@ -28,10 +31,63 @@ pub fn Columns.of(rows: [Row]) -> Columns {
   claim if result.basis == :headings { not rows.is_empty() }
 
   first = rows.first() else return Columns {}
-  if first.cells.any(cell => read_cell(cell) is :number(_)) { return Columns {} }
-  headings = first.cells.map(cell => unicode.lower(cell))
-  named_by(headings)
-    else Columns { basis: if belie_position(headings) { :doubt } else { :position } }
+  found = headed_by(first, rows[1..])
+  if rows[1..].any(row => heads_others(row, found)) { Columns { basis: :doubt } } else { found }
+}
+
+fn headed_by(first: Row, body: [Row]) -> Columns {
+  headings = lowered(first)
+  named = named_by(headings)
+
+  // A row with a number in it is a learner's, unless it plainly heads some numbered questions.
+  if first.cells.any(cell => is_number(cell)) {
+    found = named else return Columns {}
+    is_heading = is_plain(headings[found.total], total_words)
+      and is_plain(headings[found.shared], shared_words)
+    return if is_heading { found } else { Columns {} }
+  }
+
+  found = named
+    else return Columns { basis: if belie_position(headings) { :doubt } else { :position } }
+  if is_guess(headings, found) and has_other_numbers(body, headings, found) {
+    return Columns { basis: :doubt }
+  }
+
+  found
+}
+
+// "Spring total" is right, but "Exam no" and "Reading subtotal" look just as good.
+fn is_guess(headings: [Text], found: Columns) -> Bool {
+  shared = headings[found.shared]
+  not is_plain(headings[found.total], total_words)
+    or not (is_plain(shared, shared_words)
+      or mentions(shared.replace("subtotal", ""), shared_words))
+}
+
+// The first column doesn't count, since it's often the learners' numbers.
+fn has_other_numbers(body: [Row], headings: [Text], found: Columns) -> Bool {
+  any column in 1..headings.size {
+    column != found.total
+      and column != found.shared
+      and not is_percentage(headings[column])
+      and body.any(row => is_number(row.cell(column)))
+  }
+}
+
+// Whether this is a later row of headings, as under a title, which puts the marks somewhere else.
+fn heads_others(row: Row, found: Columns) -> Bool {
+  if read_cell(row.cell(found.total)) != :other { return false }
+  headings = lowered(row)
+  is_heading = headings.any(it => {
+    if is_percentage(it) {
+      mentions(it, total_words)
+    } else {
+      mentions(it, shared_words) and is_plain(it, shared_words)
+    }
+  })
+
+  own = headed_by(row, [])
+  is_heading and (own.basis == :doubt or own.total != found.total or own.shared != found.shared)
 }
 
 fn named_by(headings: [Text]) -> Columns? {
@@ -44,6 +100,10 @@ fn named_by(headings: [Text]) -> Columns? {
   shared = try choose(headings, usable, shared_words)
   total = try choose(headings, usable.filter(column => column != shared), total_words)
   var names = columns_where(headings, heading => heading.contains("name"))
+  if names.is_empty() {
+    names = columns_where(headings, heading => learner_words.has(heading))
+  }
+
   names.retain(column => column != total and column != shared)
   if names.is_empty() and total != 0 and shared != 0 { names.push(0) }
   Columns { basis: :headings, names, total, shared, count: headings.size }
@@ -81,8 +141,12 @@ fn is_percentage(heading: Str) -> Bool {
   claim if heading.contains("%") and heading.bytes.any(byte => byte is 'a'..='z') { result }
 
   ["%", "percent", "per cent", "pct"].any(sign => heading.contains(sign))
-    and not heading[0].is_digit()
+    and (not heading[0].is_digit() or heading.bytes.any(byte => byte is 'a'..='z'))
 }
+
+fn is_number(cell: Str) -> Bool { read_cell(cell) is :number(_) }
+
+fn lowered(row: Row) -> List<Text> { row.cells.map(cell => unicode.lower(cell)) }
 
 fn mentions(heading: Str, words: [Text]) -> Bool { words.any(word => heading.contains(word)) }
 

@@ -16,7 +16,7 @@ pub table Fault       | message: Str {
   no_columns          | "Put a tab or a comma between the name, the total and the subtotal."
   extra_columns       | "There are too many columns. Keep three, or head them Name, Total and Shared."
   missing_columns     | "There are too few columns. Give this row a cell for each heading."
-  unclear_headings    | "The headings leave the marks in doubt. Head the raw marks Total and Shared."
+  unclear_headings    | "The headings leave a doubt. On line 1, head the raw marks Total and Shared."
   bad_total           | "The total has to be a whole number, or “absent”."
   bad_subtotal        | "The shared subtotal has to be a whole number, or blank."
   no_total            | "There's a shared subtotal but no total."

@@ -159,3 +159,15 @@ test "whatever else a sheet has, a learner gets their own marks or is left out u
   entry = entries("{headings}\nAnn,{columns.map(it => it.1).join(",")}").last()?.1
   expect entry == :sat(34, 12) or entry is some(:unreadable(_))
 }
+
+test "headings that aren't in doubt are still read, whatever a learner's row says" {
+  text = each(
+    "No.,Name,Spring total,Total %,Shared\n1,Ann,34,57,12",
+    "Name,Reading,Writing,Exam result,Shared Qs\nAnn,17,17,34,12",
+    "Spring B1,,\nName,Total,Shared\nAnn,34,12",
+    "Name,Total,Shared\nName,Total,Shared\nBo,lost,common cold\nCy,about 55%,\nAnn,34,12",
+    "First name,Surname,Total,Shared\nMark,Commons,,\nAnn,,34,12",
+    "Mark Lee,34,12,shared a desk\nAnn,34,12",
+  )
+  expect entries(text).last() == ("Ann", :sat(34, 12))
+}
