@@ -37,3 +37,8 @@ test "any curve reads back as it was written" (pulls: List<Handle>) {
   for to in pulls { curve = curve.pulled(to) }
   expect read(write(curve), 500).scores() == curve.scores()
 }
+
+test "a table whose scores may not be in its second column is refused" {
+  text = each("Score,Mark\n50,24", "Mark,Percent,Score\n24,40,50", "24, 50, 36, 70", "24,5,50")
+  expect read(text, 60) fails _
+}
