@@ -1,3 +1,4 @@
+import random
 import ./helpers { curve_of }
 
 test "the ends are filled in" {
@@ -41,4 +42,19 @@ test "any curve reads back as it was written" (pulls: List<Handle>) {
 test "a table whose scores may not be in its second column is refused" {
   text = each("Score,Mark\n50,24", "Mark,Percent,Score\n24,40,50", "24, 50, 36, 70", "24,5,50")
   expect read(text, 60) fails _
+}
+
+test "however its columns are laid out, a table sets its own pass mark or is refused" (seed: Int) {
+  var rng = random.new(seed)
+  var others: List<(Text, Text)> = [("Percent", "40"), ("Level", "Pass"), ("Learners", "3")]
+  rng.shuffle(edit others)
+  var columns: List<(Text, Text)> = [
+    (each("Mark", "Raw score", "Points"), "24"),
+    (each("Score", "Reported score"), "50"),
+  ]
+  columns.extend(others[..rng.below(4)])
+  rng.shuffle(edit columns)
+  text = "{columns.map(it => it.0).join(",")}\n{columns.map(it => it.1).join(",")}"
+  curve = read(text, 60) catch _ { return }
+  expect curve.scores().find_where(score => score >= 50) == 24
 }
