@@ -4,18 +4,22 @@ import ./entries { read_cell }
 import ./pasted { Row }
 import ./units { FullMarks, Mark, Score, max_score }
 
-pub type TableError = bad_row(line: Int) | not_rising
+pub type TableError = bad_row(line: Int) | unclear_columns | not_rising
 
 // A table may be whole, or just a few points such as the pass mark, which straight lines then join.
 // So an empty one gives plain percentages.
 pub fn read(text: Str, full_marks: FullMarks) -> Curve {
   claim if succeeds { result.full_marks() == full_marks }
 
-  var points = List<Handle>()
+  var points = List<Handle>(), headings = List<Text>()
   for index, row in pasted.rows(text) {
-    is_heading = index == 0 and not row.cells.any(cell => cell.bytes.any(byte => byte.is_digit()))
-    if is_heading { continue }
+    if index == 0 and not row.cells.any(cell => cell.bytes.any(byte => byte.is_digit())) {
+      headings = row.cells.map(cell => cell.lower_ascii())
+      continue
+    }
+
     points.push(read_handle(row, full_marks) else fail TableError.bad_row(row.line))
+    if may_be_misread(row, headings) { fail TableError.unclear_columns }
   }
 
   filled_in(points, full_marks) else fail TableError.not_rising
@@ -78,6 +82,16 @@ fn held_back(score: Score, mark: Mark, points: [Handle]) -> Score {
   is_listed = points.any(point => point.score == score)
   is_reached = points.any(point => point.score == score and point.mark <= mark)
   if score > 0 and is_listed and not is_reached { score - 1 } else { score }
+}
+
+// The mark has to come first, and a third number could be the score. But in this page's own
+// download the third column is a level, which may be named by a number.
+fn may_be_misread(row: Row, headings: [Text]) -> Bool {
+  if headings is ["mark", "score", "level", ..] { return false }
+  is_score_first = headings is [first, ..]
+    and ["score", "percent", "%"].any(word => first.contains(word))
+    and not first.contains("raw")
+  is_score_first or row.cells.count(cell => read_cell(cell) is :number(_)) > 2
 }
 
 fn read_handle(row: Row, full_marks: FullMarks) -> Handle? {

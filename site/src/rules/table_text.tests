@@ -41,7 +41,12 @@ test "any curve reads back as it was written" (pulls: List<Handle>) {
 
 test "a table whose scores may not be in its second column is refused" {
   text = each("Score,Mark\n50,24", "Mark,Percent,Score\n24,40,50", "24, 50, 36, 70", "24,5,50")
-  expect read(text, 60) fails _
+  expect read(text, 60) fails TableError.unclear_columns
+}
+
+test "a raw score is a mark, and a downloaded level may be a number" {
+  text = each("Raw score,Reported score\n24,50", "Mark,Score,Level,Note\n24,50,2,")
+  expect read(text, 60).score(24) == 50
 }
 
 test "however its columns are laid out, a table sets its own pass mark or is refused" (seed: Int) {

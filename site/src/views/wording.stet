@@ -28,6 +28,7 @@ fn no_estimate(reason: NoEstimate) -> Text {
 fn bad_table(error: TableError) -> Text {
   match error {
     :bad_row(line) => "Line {line} of last term's conversion needs a mark on that exam, a comma, and a score from 0 to 100."
+    :unclear_columns => "Last term's conversion needs just two numbers on each line: the raw mark, and then its score."
     :not_rising => "Last term's conversion repeats a mark, or gives a higher mark a lower score."
   }
 }
