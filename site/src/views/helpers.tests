@@ -42,3 +42,10 @@ pub fn pull(tab: BrowserTab, from: (Int, Int), to: (Int, Int)) {
   begin_pull(tab, from, to)
   tab.pointer_up()
 }
+
+pub fn set_score(tab: BrowserTab, mark: Int, score: Int) {
+  tab.click("Set a score…")
+  tab.type("Raw mark", "{mark}")
+  tab.type("Its score", "{score}")
+  tab.press("enter")
+}

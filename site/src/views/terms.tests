@@ -1,5 +1,5 @@
 import test_tabs { css, open_tab }
-import ./helpers { class_from, open_small_school, pull, replace_text }
+import ./helpers { class_from, open_small_school, pull, replace_text, set_score }
 
 with test_tabs
 
@@ -83,4 +83,33 @@ test "rows that are left out are mentioned wherever the results are, even on pap
   tab.click("Table")
   tab.set_printing(true)
   expect tab.texts(css(".unchecked")) == ["Last term has 2 rows left out until checked."]
+}
+
+test "a table that's dropped on last term's conversion doesn't erase last term's marks" {
+  tab = open_small_school()
+  tab.click("Marks")
+  tab.add_file("conversion-table.csv", "text/csv", "Mark,Score\n24,50".bytes)
+  tab.drop_files("Last term's conversion", ["conversion-table.csv"])
+  expect tab.stored(:local, "workbook")?.contains("Ann,26,4") == true
+}
+
+test "a curve that was drawn before there were marks isn't erased unasked" {
+  tab = open_tab("/")
+  tab.click("Paste your own")
+  tab.click("Curve")
+  set_score(tab, 40, 50)
+  tab.click("Terms")
+  tab.click("Load the example")
+  expect tab.count(css("dialog")) == 1
+}
+
+test "moving on in two tabs at once doesn't erase both terms" {
+  (tab, other) = (open_small_school(), open_tab("/"))
+  tab.click("Terms")
+  tab.click("Move on to next term")
+  other.click("Terms")
+  other.click("Move on to next term")
+  other.click("Move on")
+  tab.click("Move on")
+  expect other.value("Last term's marks") == class_from(20)
 }
