@@ -113,3 +113,40 @@ test "moving on in two tabs at once doesn't erase both terms" {
   tab.click("Move on")
   expect other.value("Last term's marks") == class_from(20)
 }
+
+// The first three ways are the commands in the menu, and the last is a file.
+test "no command or file erases work, unless she agrees to lose the work that's now there" {
+  set_time_limit(240s)
+  (tab, other) = (open_tab("/"), open_tab("/"))
+  way = each(0, 1, 2, 3)
+  if way < 3 and each(true, false) {
+    set_score(tab, 24, 50)
+  } else {
+    tab.click("Marks")
+    replace_text(tab, "This term's marks", "Al,9,1")
+  }
+
+  var saved = tab.stored(:local, "workbook")
+  if way < 3 {
+    tab.click("Terms")
+    commands = tab.texts(css("[role=menuitem]"))
+    expect commands.size == 3
+    tab.click(commands[way])
+  } else {
+    tab.add_file("class.csv", "text/csv", "Bo,8,1".bytes)
+    tab.drop_files(css(".term-this"), ["class.csv"])
+  }
+
+  expect tab.stored(:local, "workbook") == saved
+  if each(true, false) {
+    tab.click("Cancel")
+  } else {
+    other.click("Marks")
+    replace_text(other, "This term's marks", "Cy,7,1")
+    saved = tab.stored(:local, "workbook")
+    tab.click(["Move on", "Erase", "Erase", "Replace"][way])
+    expect tab.has_text(css(".toast"), "nothing was erased")
+  }
+
+  expect tab.stored(:local, "workbook") == saved
+}
