@@ -15,5 +15,7 @@ pub fn workbook() -> Workbook {
 }
 
 pub fn is_in(evidence: Evidence) -> Bool {
-  [evidence.last, evidence.this].any(sheet => sheet.pasted == autumn or sheet.pasted == spring)
+  [evidence.last, evidence.this].any(sheet => is_untouched(sheet.pasted))
 }
+
+pub fn is_untouched(pasted: Str) -> Bool { pasted == autumn or pasted == spring }

@@ -105,6 +105,7 @@ test "a tick survives typing and a reload, but not another class's marks" {
     else => {
       tab.add_file("class.csv", "text/csv", class.bytes)
       tab.drop_files(css(".term-this"), ["class.csv"])
+      tab.click("Replace")
     }
   }
 

@@ -5,8 +5,10 @@ import widgets/toasts
 import ../desk
 import ../rules/columns { Columns }
 import ../rules/estimate { Term }
+import ../rules/example
 import ../rules/pasted
 import ../rules/roster { Learner }
+import ./erasing
 
 pub view TermCard(term: Term, children: view()) {
   live sheet = desk.evidence.sheet(term)
@@ -124,11 +126,19 @@ action open_file(term: Term, files: List<File>) {
 
   file = files.first() else return
   if await Files.read_text(file) is some(text) {
-    desk.replace_marks(term, text)
+    if await may_replace(term) { desk.replace_marks(term, text) }
   } else {
     toasts.show(
       "That file isn't plain text. Save it as “CSV UTF-8”, or paste its cells.",
       kind: :error,
     )
   }
+}
+
+fn may_replace(term: Term) -> Bool {
+  marks = desk.evidence.sheet(term).pasted
+  if marks.is_blank() or example.is_untouched(marks) { return true }
+  detail = "The file will be read as {term.label.lower_ascii()}'s marks. "
+    + "Those that are there now, and their ticks, will be erased."
+  await erasing.agrees("Replace these marks?", detail, "Replace")
 }

@@ -1,12 +1,12 @@
 // Moving on to other terms, and the notices that lead to the marks.
 import icons { Icon }
-import widgets/dialog
 import widgets/menus
 import ../desk
 import ../rules/estimate { Term }
 import ../rules/example
 import ../rules/workbook { Workbook }
 import ../screens
+import ./erasing
 import ./wording
 
 pub view TermsMenu() {
@@ -50,12 +50,7 @@ action start_next_term() {
 
   detail = "This term's marks and conversion become last term's. "
     + "The marks from {wording.last_term(desk.evidence)} are erased."
-  if await dialog.confirm(
-    "Move on to next term?",
-    detail: detail,
-    accept: "Move on",
-    is_destructive: true,
-  ) {
+  if await erasing.agrees("Move on to next term?", detail, "Move on") {
     desk.open(desk.workbook.next_term())
     screens.show(:marks)
   }
@@ -79,8 +74,10 @@ action load_example() {
   }
 }
 
-// There's no need to ask if none of the marks are the teacher's own.
+// There's no need to ask if none of it is the teacher's own. Her levels are kept either way.
 fn may_erase(detail: Text) -> Bool {
-  if [example.workbook(), Workbook {}].any(it => it.evidence == desk.evidence) { return true }
-  await dialog.confirm("Erase these marks?", detail: detail, accept: "Erase", is_destructive: true)
+  is_untouched = [example.workbook(), Workbook {}].any(
+    it => Workbook { ..it, levels: desk.levels } == desk.workbook
+  )
+  is_untouched or await erasing.agrees("Erase this work?", detail, "Erase")
 }

@@ -8,6 +8,7 @@ test "the example makes way for a teacher's own marks, and every screen copes wi
   expect tab.is_visible("Example marks")
   tab.click("Follow the estimate")
   tab.click("Paste your own")
+  tab.click("Erase")
   expect tab.value("This term's marks") == "" and not tab.is_visible("Example marks")
   tab.click("Curve")
   expect tab.is_visible("There's no estimate yet") and tab.count(css(".handle")) == 2
