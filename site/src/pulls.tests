@@ -1,5 +1,5 @@
 import test_tabs { BrowserTab, css, open_tab }
-import ./views/helpers { begin_pull, point_at, pull, x_of, y_of }
+import ./views/helpers { begin_pull, point_at, pull, set_score, x_of, y_of }
 
 with test_tabs
 
@@ -144,4 +144,22 @@ test "a pull can be typed, for a mark that's on the paper" {
   tab.type("Raw mark", "23")
   tab.press("enter")
   expect bends(tab) == ["23:50"]
+}
+
+test "she's told of a curve that's set aside, and it outlasts a pull that's undone" {
+  tab = open_tab("/")
+  set_score(tab, 24, 50)
+  set_full_marks(tab, 70)
+  notices = tab.texts(css(".set-aside"))
+  set_score(tab, 30, 50)
+  tab.click("Undo")
+  set_full_marks(tab, 60)
+  expect bends(tab) == ["24:50"] and tab.count(css(".set-aside")) == 0
+  expect notices.size == 1 and notices[0].starts_with("Your curve was for an exam out of 60")
+}
+
+fn set_full_marks(tab: BrowserTab, marks: Int) {
+  tab.click("Marks")
+  tab.type("This term's exam out of", "{marks}")
+  tab.click("Curve")
 }
