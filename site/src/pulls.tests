@@ -163,3 +163,25 @@ fn set_full_marks(tab: BrowserTab, marks: Int) {
   tab.type("This term's exam out of", "{marks}")
   tab.click("Curve")
 }
+
+test "Undo and Redo put back exactly what was saved, after any kind of pull" {
+  set_time_limit(240s)
+  tab = open_tab("/")
+  if each(true, false) { set_score(tab, 24, 50) }
+  set_full_marks(tab, each(60, 70))
+  tab.click("Marks")
+  tab.type("This term's name", "B2")
+  tab.click("Curve")
+  before = tab.stored(:local, "workbook")
+  match each("typed", "key", "estimate") {
+    "typed" => set_score(tab, 30, 60)
+    "key" => tab.press_in("Score for mark 0", "up")
+    else => tab.click("Follow the estimate")
+  }
+
+  after = tab.stored(:local, "workbook")
+  tab.click("Undo")
+  expect after != before and tab.stored(:local, "workbook") == before
+  tab.click("Redo")
+  expect tab.stored(:local, "workbook") == after
+}
