@@ -10,7 +10,7 @@ import ./views/conversion { TableScreen }
 import ./views/learners { LearnersScreen }
 import ./views/marks { MarksScreen }
 import ./views/shaping { CurveScreen }
-import ./views/terms { ExampleNotice, TermsMenu, UncheckedNotices }
+import ./views/terms { ExampleNotice, SetAsideNotice, TermsMenu, UncheckedNotices }
 import ./desk
 
 type Shortcut = undo | redo | let_go
@@ -59,6 +59,7 @@ view Page() {
           </p>
         }
         if screens.current != :marks { <UncheckedNotices/> }
+        <SetAsideNotice/>
         match screens.current {
           :marks => <MarksScreen/>
           :curve => <CurveScreen/>

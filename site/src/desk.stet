@@ -25,7 +25,7 @@ pub fn open(other: Workbook) {
   @saved.set(other)
 }
 
-pub fn set_curve(drawn: Curve) { @saved.change(it => it.drawn = copy drawn) }
+pub fn set_curve(drawn: Curve?) { @saved.change(it => it.drawn = copy drawn) }
 
 pub fn set_levels(chosen: Levels) { @saved.change(it => it.levels = copy chosen) }
 

@@ -6,7 +6,9 @@ import ./rules/grip { Grip }
 import ./rules/units { Mark }
 
 pub data Pull { key number: Int, label: Text, before: Curve, after: Curve }
-data Step { curve: Curve, made: List<Pull> }
+
+// This has the curve that's saved, and not the one in use, so that Undo keeps one that's set aside.
+data Step { drawn: Curve?, made: List<Pull> }
 
 const max_steps = 100
 
@@ -62,19 +64,19 @@ pub fn reshape(after: Curve, label: Str) {
   cancel()
   before = desk.curve
   if after == before { return }
-  @history.record(Step { curve: before, made: @made })
+  @history.record(current_step())
   @made.insert(0, Pull { number: next_number(), label, before, after })
   @made.truncate(max_steps)
-  desk.set_curve(after)
+  desk.set_curve(copy after)
 }
 
 pub fn step_back() {
-  var step = Step { curve: desk.curve, made: @made }
+  var step = current_step()
   if @history.undo(edit step) { restore(step) }
 }
 
 pub fn step_forward() {
-  var step = Step { curve: desk.curve, made: @made }
+  var step = current_step()
   if @history.redo(edit step) { restore(step) }
 }
 
@@ -85,10 +87,12 @@ pub fn forget() {
   @history.clear()
 }
 
+fn current_step() -> Step { Step { drawn: desk.workbook.drawn, made: @made } }
+
 fn restore(step: Step) {
   cancel()
   @made = step.made
-  desk.set_curve(step.curve)
+  desk.set_curve(step.drawn)
 }
 
 fn next_number() -> Int { 1 + (@made.first()?.number else 0) }

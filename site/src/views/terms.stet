@@ -45,6 +45,17 @@ pub view UncheckedNotices() {
   }
 }
 
+pub view SetAsideNotice() {
+  drawn = desk.workbook.drawn else return
+
+  if drawn == desk.curve { return }
+
+  <p class="alert warning set-aside screen-only">
+    "Your curve was for an exam out of {drawn.full_marks()}, so plain percentages are in use. "
+    "It comes back if you change the exam back, unless a pull has replaced it."
+  </p>
+}
+
 action start_next_term() {
   skip if running
 
