@@ -1,5 +1,5 @@
 import test_tabs { css, open_tab }
-import ./helpers { begin_pull, open_small_school, point_at, pull }
+import ./helpers { begin_pull, open_small_school, point_at, pull, set_score }
 
 with test_tabs
 
@@ -42,4 +42,16 @@ test "a level that the curve jumps over has no mark of its own" {
   pull(tab, (30, 50), (1, 75))
   expect tab.texts(css(".cuts b"))[1..] == ["from mark 1", "skipped", "from mark 0"]
   expect tab.texts(css(".fairness")) == ["Softer than last term"; 3]
+}
+
+test "the readout follows the handle that the keys are moving" {
+  tab = open_small_school()
+  set_score(tab, 24, 50)
+  tab.focus("Score for mark 24")
+  expect tab.texts(css(".readout b")) == ["Mark 24 scores 50 Pass"]
+  tab.press("shift+left")
+  expect tab.texts(css(".readout b")) == ["Mark 19 scores 50 Pass"]
+  expect tab.has_text(css(".readout"), "Too few learners")
+  tab.focus("Undo")
+  expect tab.texts(css(".readout b")) == ["Drag your line anywhere along it"]
 }
