@@ -55,3 +55,20 @@ test "the readout follows the handle that the keys are moving" {
   tab.focus("Undo")
   expect tab.texts(css(".readout b")) == ["Drag your line anywhere along it"]
 }
+
+test "whatever the pointer shows of any mark, the keyboard can too, without a pull" {
+  set_time_limit(240s)
+  tab = open_small_school()
+  shown = List.filled_by(61, mark => {
+    point_at(tab, mark, 90)
+    tab.texts(css(".readout"))
+  })
+
+  tab.press_in("Set a score…", "enter")
+  for mark, figures in shown {
+    tab.type("Raw mark", "{mark}")
+    expect tab.texts(css("form .figures")) == figures
+  }
+
+  expect tab.is_disabled("Undo")
+}
