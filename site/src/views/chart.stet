@@ -83,7 +83,7 @@ pub view Chart(edit pointed: Mark?) {
     <LearnerDots frame={@frame} curve={pulls.curve}/>
     <polyline class="curve" points={@frame.line(pulls.curve)}/>
     <Invitation frame={@frame}/>
-    <Handles frame={@frame}/>
+    <Handles frame={@frame} pointed={edit @pointed}/>
   </svg>
 }
 

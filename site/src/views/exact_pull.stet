@@ -1,9 +1,10 @@
-// A pull that's typed, which is also how the keyboard adds a handle.
+// A pull that's typed, which is also how the keyboard adds a handle or reads any mark's estimate.
 import widgets/menus
 import ../desk
 import ../pulls
 import ../rules/curve { Handle }
 import ../rules/units { Mark, Score }
+import ./readout { Figures }
 
 pub view ExactPull() {
   <menus.Popover class="ghost small" popup_label="A score for one mark">
@@ -27,6 +28,8 @@ view Fields() {
     <label>"Raw mark" <input inputmode="numeric" value={edit @mark}/></label>
     if @is_too_high {
       <p class="danger" role="alert">"This exam is out of {desk.curve.full_marks()}."</p>
+    } else if @mark is some(typed) {
+      <div class="figures" role="status"><Figures mark={typed}/></div>
     }
     <label>"Its score" <input inputmode="numeric" value={edit @score}/></label>
     <button class="primary" disabled={@mark is none or @score is none or @is_too_high}>

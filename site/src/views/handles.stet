@@ -1,10 +1,10 @@
 // The curve's handles, which the keyboard can move too. The chart itself follows the pointer.
 import ../pulls
 import ../rules/curve { Handle }
-import ../rules/units { max_score }
+import ../rules/units { Mark, max_score }
 import ./frame { Frame }
 
-pub view Handles(frame: Frame) {
+pub view Handles(frame: Frame, edit pointed: Mark?) {
   // A handle is known by its position, so that it keeps the focus when its mark changes.
   for at, handle in pulls.curve.handles key at {
     <circle
@@ -20,10 +20,17 @@ pub view Handles(frame: Frame) {
       aria-valuemin="0"
       aria-valuemax={max_score}
       aria-valuenow={handle.score}
-      on.keydown={press(handle, event)}
+      on.focus={@pointed = mark_of(at)}
+      on.blur={@pointed = none}
+      on.keydown={
+        press(handle, event)
+        @pointed = mark_of(at)
+      }
     />
   }
 }
+
+fn mark_of(at: Size) -> Mark? { pulls.curve.handles.get(at)?.mark }
 
 pub fn focus_handle(mark: Int) {
   at = pulls.curve.handles.find_where(handle => handle.mark == mark) else return

@@ -18,7 +18,7 @@ pub view Readout(pointed: Mark?) {
   </div>
 }
 
-view Figures(mark: Mark) {
+pub view Figures(mark: Mark) {
   score = pulls.curve.score(mark)
 
   <b>"Mark {mark} scores {score} " <LevelChip rank={desk.levels.rank(score)}/></b>

@@ -1,0 +1,1 @@
+.figures { font-size: 0.82rem; font-variant-numeric: tabular-nums; }
