@@ -58,8 +58,10 @@ view Page() {
             "Your saved work couldn't be read, so this is the example."
           </p>
         }
-        if screens.current != :marks { <UncheckedNotices/> }
-        <SetAsideNotice/>
+        if screens.current != :marks {
+          <UncheckedNotices/>
+          <SetAsideNotice/>
+        }
         match screens.current {
           :marks => <MarksScreen/>
           :curve => <CurveScreen/>
