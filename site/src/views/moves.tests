@@ -1,5 +1,5 @@
 import test_tabs { css, open_tab }
-import ./helpers { begin_pull, open_small_school, pull, replace_text }
+import ./helpers { begin_pull, class_from, open_small_school, pull, replace_text, set_score }
 
 with test_tabs
 
@@ -44,4 +44,16 @@ test "a ticked zero and a total with no subtotal change level like any other mar
   pull(tab, (0, 0), (0, 50))
   expect tab.texts(css(".change li"))
     == ["Bo mark 0, score 0 → 50 Repeat ↗ Pass", "Cy mark 12, score 20 → 60 Repeat ↗ Pass"]
+}
+
+// Lou's full marks are only worth last term's 37 out of 60, but Follow the estimate gives them 100.
+test "someone whose full marks are lifted above the estimate is named" {
+  tab = open_small_school()
+  tab.click("Marks")
+  tab.type("Shared questions out of", "15")
+  replace_text(tab, "This term's marks", class_from(49))
+  tab.click("Curve")
+  tab.click("Follow the estimate")
+  tab.click("vs estimate")
+  expect tab.texts(css(".change li")) == ["Lou mark 60, score 62 → 100 Pass ↗ Distinction"]
 }
