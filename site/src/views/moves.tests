@@ -57,3 +57,28 @@ test "someone whose full marks are lifted above the estimate is named" {
   tab.click("vs estimate")
   expect tab.texts(css(".change li")) == ["Lou mark 60, score 62 → 100 Pass ↗ Distinction"]
 }
+
+// There's a learner on every mark, and the curve is flat at 0 or at 100, so that each is listed.
+test "\"vs estimate\" starts each mark from the estimated score that the page shows for it" {
+  set_time_limit(240s)
+  tab = open_tab("/")
+  tab.click("Marks")
+  others = List.filled_by(61, mark => "On {mark},{mark},\n").join("")
+  replace_text(tab, "This term's marks", tab.value("This term's marks") + others)
+  tab.click("On 0 sat the exam and earned 0")
+  tab.click("Curve")
+  tab.click("vs estimate")
+  var listed = List<Text>()
+  for (mark, score) in [(0, 100), (60, 0)] {
+    set_score(tab, mark, score)
+    listed.extend(tab.texts(css(".change li")))
+  }
+
+  tab.click("Set a score…")
+  for mark in 0..=60 {
+    tab.type("Raw mark", "{mark}")
+    shown = tab.texts(css(".figures p"))[1]
+    estimated = shown.words().list()[2].utf8_lossy()
+    expect listed.any(row => row.starts_with("On {mark} mark {mark}, score {estimated} →"))
+  }
+}
