@@ -18,7 +18,7 @@ pub live curve = @workbook.curve()
 pub live learners = @evidence.learners(:this)
 pub live obstacle = @evidence.obstacle()
 pub live advice = @evidence.advice()
-pub live suggestion = @advice?.suggestion(@levels)
+pub live fair_curve = @advice?.fair_curve()
 
 pub fn open(other: Workbook) {
   pulls.forget()

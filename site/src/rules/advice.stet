@@ -75,6 +75,14 @@ pub fn Advice.fairness(self, level: Level, curve: Curve) -> Fairness {
   :fair
 }
 
+// The estimate itself, with none of the shortcuts that a suggestion takes.
+pub fn Advice.fair_curve(self) -> Curve {
+  claim result.full_marks() == @band.size - 1
+  claim every mark in 0..@band.size { result.score(mark) == @fair_score(mark).best }
+
+  Curve.of_scores(@best_scores)
+}
+
 // A curve with few handles, for Follow the estimate.
 pub fn Advice.suggestion(self, levels: Levels) -> Curve {
   claim result.full_marks() == @band.size - 1

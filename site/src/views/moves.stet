@@ -35,8 +35,8 @@ pub view Moves() {
         after={pulls.curve}
       />
       :estimate => {
-        if desk.suggestion is some(suggestion) {
-          <Change title="From the estimate to your curve" before={suggestion} after={pulls.curve}/>
+        if desk.fair_curve is some(fair) {
+          <Change title="From the estimate to your curve" before={fair} after={pulls.curve}/>
         } else {
           <p class="muted">"There's no estimate to compare with yet."</p>
         }

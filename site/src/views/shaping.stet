@@ -72,7 +72,8 @@ view Toolbar() {
 }
 
 fn follow_estimate() {
-  pulls.reshape(desk.suggestion else return, "Followed the estimate")
+  advice = desk.advice else return
+  pulls.reshape(advice.suggestion(desk.levels), "Followed the estimate")
 }
 
 fn straighten() {
