@@ -48,3 +48,18 @@ test "with no estimate, every mark of any exam is listed and flagged" {
   tab.click("Table")
   expect tab.count(css("tbody tr")) == full_marks + 1 and tab.count(css(".flag")) == full_marks + 1
 }
+
+test "a slip in last term's conversion isn't blamed on too few learners" {
+  tab = open_tab("/")
+  tab.click("Marks")
+  tab.type("Last term's conversion", "24 50")
+  for screen in ["Learners", "Table"] {
+    tab.click(screen)
+    tab.click("Download CSV")
+  }
+
+  expect tab.downloads()[0].text().lines()[2]
+    == "Aiko Mori,24,40,Repeat,No estimate to check it against"
+  expect tab.downloads()[1].text().lines()[25] == "24,40,Repeat,No estimate to check it against"
+  expect tab.count(css(`.flag[title="No estimate to check it against"]`)) == 61
+}
