@@ -63,8 +63,7 @@ pub fn learner_row(
       and result.score == curve.score(mark)
       and result.rank == rank
       and result.result == levels.all[rank].name
-      and result.note
-        == if lacks_support(estimate, mark) { "Too few learners near this mark" } else { "" }
+      and result.note == due_note(estimate, mark, "Too few learners near this mark")
   }
 
   // Nobody else gets a number or a level, and only the absent are called absent.
@@ -110,6 +109,12 @@ fn or_blank(number: Int?) -> Text { number.map(it => "{it}") else "" }
 spec fn lacks_support(estimate: Estimate?, mark: Int) -> Bool {
   found = estimate else return true
   any stretch in found.thin { stretch.from <= mark <= stretch.to }
+}
+
+// A row only blames the learners' numbers if an estimate has counted them.
+spec fn due_note(estimate: Estimate?, mark: Int, too_few: Str) -> Str {
+  if estimate is none { return "No estimate to check it against" }
+  if lacks_support(estimate, mark) { too_few } else { "" }
 }
 
 // With no estimate, nothing supports any of the marks.
