@@ -8,7 +8,7 @@ import ./levels { Levels }
 import ./roster { Learner }
 import ./units { Mark, Score }
 
-pub data TableRow { mark: Mark, score: Score, rank: Size, is_thin: Bool }
+pub data TableRow { mark: Mark, score: Score, rank: Size, is_thin: Bool, note: Text }
 pub TableRow is fields.Fields
 
 pub fn table_rows(curve: Curve, levels: Levels, estimate: Estimate?) -> List<TableRow> {
@@ -20,10 +20,12 @@ pub fn table_rows(curve: Curve, levels: Levels, estimate: Estimate?) -> List<Tab
 
   // It's flagged if the estimate is thin there, or if there's no estimate.
   claim every mark, row in result { row.is_thin == lacks_support(estimate, mark) }
+  claim every mark, row in result { row.note == due_note(estimate, mark, "Too few learners") }
 
   List.filled_by(curve.full_marks() + 1, mark => {
     score = curve.score(mark)
-    TableRow { mark, score, rank: levels.rank(score), is_thin: is_thin(estimate, mark) }
+    note = note_for(estimate, mark, "Too few learners")
+    TableRow { mark, score, rank: levels.rank(score), is_thin: not note.is_empty(), note }
   })
 }
 
@@ -32,7 +34,7 @@ pub fn table_csv(rows: [TableRow], levels: Levels) -> Text {
     "{row.mark}",
     "{row.score}",
     levels.all[row.rank].name,
-    if row.is_thin { "Too few learners" } else { "" },
+    row.note,
   ]))
 }
 
@@ -82,7 +84,7 @@ pub fn learner_row(
       score: given.score,
       rank: given.rank,
       result: levels.all[given.rank].name,
-      note: if is_thin(estimate, given.mark) { "Too few learners near this mark" } else { "" },
+      note: note_for(estimate, given.mark, "Too few learners near this mark"),
     }
   }
 
@@ -118,7 +120,10 @@ spec fn due_note(estimate: Estimate?, mark: Int, too_few: Str) -> Str {
 }
 
 // With no estimate, nothing supports any of the marks.
-fn is_thin(estimate: Estimate?, mark: Mark) -> Bool { estimate?.is_thin(mark) else true }
+fn note_for(estimate: Estimate?, mark: Mark, too_few: Str) -> Text {
+  found = estimate else return "No estimate to check it against"
+  if found.is_thin(mark) { too_few } else { "" }
+}
 
 // Excel needs the mark at the start to read the accents in names.
 fn spreadsheet(headings: [Text], rows: [List<Text>]) -> Text {

@@ -57,7 +57,7 @@ view Block(rows: List<TableRow>) {
     view cell(row, field) {
       match field {
         "mark" => {
-          if row.is_thin { <span class="flag" title="Too few learners">"† "</span> }
+          if row.is_thin { <span class="flag" title={row.note}>"† "</span> }
           "{row.mark}"
         }
         "score" => <b>"{row.score}"</b>
