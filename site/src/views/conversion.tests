@@ -1,5 +1,5 @@
 import test_tabs { css, open_tab }
-import ./helpers { open_small_school, pull }
+import ./helpers { class_from, open_small_school, pull, replace_text }
 
 with test_tabs
 
@@ -62,4 +62,13 @@ test "a slip in last term's conversion isn't blamed on too few learners" {
     == "Aiko Mori,24,40,Repeat,No estimate to check it against"
   expect tab.downloads()[1].text().lines()[25] == "24,40,Repeat,No estimate to check it against"
   expect tab.count(css(`.flag[title="No estimate to check it against"]`)) == 61
+}
+
+test "a table that rests on the example says so, even after a stray key in it" {
+  tab = open_tab("/")
+  tab.click("Marks")
+  replace_text(tab, "This term's marks", class_from(20))
+  replace_text(tab, "Last term's marks", tab.value("Last term's marks") + "\n")
+  tab.click("Table")
+  expect tab.has_text(css(".footnotes"), "This rests on invented example marks.")
 }
