@@ -14,8 +14,11 @@ pub fn workbook() -> Workbook {
   }
 }
 
+// Whether any invented learner's marks are still in either term.
 pub fn is_in(evidence: Evidence) -> Bool {
-  [evidence.last, evidence.this].any(sheet => is_untouched(sheet.pasted))
+  invented =
+    (autumn.lines() + spring.lines()).filter(line => line.bytes.any(byte => byte.is_digit()))
+  [evidence.last, evidence.this].any(sheet => sheet.pasted.lines().any(line => invented.has(line)))
 }
 
 pub fn is_untouched(pasted: Str) -> Bool { pasted == autumn or pasted == spring }
