@@ -55,6 +55,12 @@ pub fn Curve.score(self, mark: Mark) -> Score {
   require mark <= @full_marks()
   claim every handle in @handles { handle.mark != mark or result == handle.score }
 
+  // Between two handles, it's the nearest whole score to the straight line.
+  claim every next in 1..@handles.size {
+    (left, right) = (@handles[next - 1], @handles[next])
+    if left.mark < mark < right.mark { is_nearest(result, left, right, mark) }
+  }
+
   at = @line_at(mark)
   score_between(@handles[at], @handles[at + 1], mark)
 }
@@ -108,6 +114,11 @@ fn Handle.pushed_by(self, pulled: Handle) -> Handle {
 pub fn Curve.without(self, mark: Mark) -> Curve {
   claim result.full_marks() == @full_marks()
   claim result.score(0) == @score(0) and result.score(@full_marks()) == @score(@full_marks())
+  claim every handle in @handles {
+    result.handles.has(handle) == (handle.mark != mark or @is_end(mark))
+  }
+
+  claim every handle in result.handles { @handles.has(handle) }
 
   if @is_end(mark) { return self }
   at = @handles.find_where(handle => handle.mark == mark) else return self
@@ -131,12 +142,14 @@ fn Curve.line_at(self, mark: Mark) -> Size {
 fn score_between(left: Handle, right: Handle, mark: Mark) -> Score {
   require left.mark <= mark <= right.mark and left.mark < right.mark and left.score <= right.score
   claim left.score <= result <= right.score
-
-  // It's the nearest whole score to the straight line between them.
-  spec width = right.mark - left.mark
-  spec exact = left.score * (right.mark - mark) + right.score * (mark - left.mark)
-  claim -width < 2 * (result * width - exact) <= width
+  claim is_nearest(result, left, right, mark)
 
   (run, rise) = (right.mark - left.mark, right.score - left.score)
   left.score + (2 * rise * (mark - left.mark) + run) / (2 * run)
+}
+
+spec fn is_nearest(score: Score, left: Handle, right: Handle, mark: Mark) -> Bool {
+  width = right.mark - left.mark
+  exact = left.score * (right.mark - mark) + right.score * (mark - left.mark)
+  -width < 2 * (score * width - exact) <= width
 }

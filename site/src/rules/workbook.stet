@@ -128,7 +128,7 @@ pub fn Evidence.advice(self) -> Advice? {
   claim if result is some(advice) { advice.band.size == @this.full_marks + 1 }
   claim if result is some(advice) and @last_curve() returns curve { advice.last_curve == curve }
   claim if result is some(advice) and @group(:this) returns this and @group(:last) returns last {
-    advice.estimate.flags_thin_marks(this, last)
+    min(this.scripts.size, last.scripts.size) >= 10 and advice.estimate.flags_thin_marks(this, last)
   }
 
   Advice(Estimate(@group(:this), @group(:last)), @last_curve()) catch _ { return none }
