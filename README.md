@@ -12,12 +12,12 @@ It has no server, and the marks stay in the browser. It's written in Stet, whose
 
 It opens on two invented terms. **Paste your own** clears them.
 
-1. **Marks.** For each term, paste or open three columns: name, total, and subtotal on the shared questions. With headings such as Name, Total and Shared, they can be in any order, among others, and the page says which it took. It never takes a column that's headed as percentages, and it asks if the headings leave a doubt. If last term's scores weren't plain percentages, give its conversion too. A line such as "120, 50" means that 120 was the first mark to score 50.
-2. **Curve.** Drag the solid line toward the blue band, or press **Follow the estimate**. Arrow keys nudge a handle (by five with Shift), Delete or a double click removes one, Escape gives up a pull, and Ctrl+Z undoes one. The levels can be edited here.
+1. **Marks.** For each term, paste or open three columns: name, total, and subtotal on the shared questions. With headings such as Name, Total and Shared on the first line, they can be in any order, among others, and the page says which it took. It never takes a column that's headed as percentages, and it asks if the headings leave a doubt, or a row is too short for them. If last term's scores weren't plain percentages, give its conversion too, as a mark and then a score on each line. A line such as "120, 50" means that 120 was the first mark to score 50.
+2. **Curve.** Drag the solid line toward the blue band, or press **Follow the estimate**. Arrow keys nudge a handle (by five with Shift), Delete or a double click removes one, Escape gives up a pull, and Ctrl+Z undoes one. To read a mark's estimate, point at it, or type it in **Set a score…**. The levels can be edited here.
 3. **Learners.** Search, sort or download everyone's results.
 4. **Table.** Print or download the conversion table.
 
-**Terms → Move on to next term** makes this term and its conversion the standard for the next. The marks, the levels and the curve are saved. The list of pulls lasts until the page is reloaded.
+**Terms → Move on to next term** makes this term and its conversion the standard for the next. The marks, the levels and the curve are saved. The list of pulls lasts until the page is reloaded. The page asks before a file or a command erases the teacher's own marks or curve, and erases nothing if another tab has saved since it asked. If the exam's full marks change, her curve is set aside until they change back or a pull replaces it.
 
 ## Open questions
 
@@ -25,8 +25,12 @@ The brief leaves these open, and a school may want other answers.
 
 - **Are there half marks?** The page takes whole marks, on an exam out of at most 500, and reports scores from 0 to 100. A row with 34.5 is named and left out, and never rounded.
 - **Is a total of 0 real?** A spreadsheet adds up an absent learner's empty cells to 0, so each 0 is left out until the teacher ticks it. A tick lasts while she changes other rows one at a time. She's asked again if its own row changes or has an exact twin, if several rows change at once, or if she opens a file. A total whose shared questions are marked absent is left out until she corrects it. A total with a blank subtotal gets a score, but doesn't shape the estimate.
-- **How few is too few?** Fewer than five learners within 5% of the paper, in either term. With under ten learners in a term there's no estimate, and the table flags every mark.
-- **Should full marks always score what they did last term?** Follow the estimate gives no marks and full marks last term's scores, whatever the estimate says. So on a much easier exam, full marks can earn a higher level than its fair one.
+- **How few is too few?** Fewer than five learners within 5% of the paper, rounded up to a whole mark, in either term. With under ten learners in a term there's no estimate. Whenever there's none, the table flags every mark.
+- **Should full marks always score what they did last term?** Follow the estimate gives no marks and full marks last term's scores, whatever the estimate says. So on a much easier exam, full marks can earn a higher level than its fair one, and **vs estimate** names whoever does. The alternative is that a perfect paper may miss the top level.
+- **Do all terms share the same questions?** Move on keeps this term's subtotals. If the next exam shares other questions with this one, she has to paste last term's subtotals again. The page can't tell, and doesn't ask.
+- **Is a subtotal of 0 real?** Beside a total above 0 it counts, with no tick, though the learner may have missed the shared questions. Five such rows move the example's estimated pass mark from 24 to 25.
+- **Is every row a learner?** A row such as "Average, 28, 12" or "Out of, 60, 20" counts as one.
+- **Is one browser enough?** There's no backup to download, and a browser that's killed can lose its last minute of saves. Saved work that can't be read is kept under the storage key "workbook.unread", where the page can't open it.
 
 ## Its rules
 
@@ -34,12 +38,12 @@ The brief leaves these open, and a school may want other answers.
 |-|-|-|
 | Every possible mark has exactly one whole score | The curve in use runs from 0 to this term's full marks. Between two handles, a score is the nearest to the line. The table's rows list each mark once, with that curve's score and its level, and each learner's row has those of their own mark | Turning the rows into a CSV file |
 | A higher mark never earns a lower score | No curve, and no table's rows, give a higher mark a lower score or level. A pull gives its mark just the score that was asked for, and only moves the handles in its way | Turning a drag or a key into a pull, and refusing a saved curve that falls |
-| Stretches with too few learners are flagged | Each mark from 0 to full marks is flagged exactly if fewer than five learners are near it this term, or near its estimated equivalent last term. With under ten in a term there's no estimate, and then every mark is flagged. The table's rows and the learners' rows carry those flags | Finding the equivalents, and that enough learners do get an estimate |
+| Stretches with too few learners are flagged | With an estimate, each mark from 0 to full marks is flagged exactly if fewer than five learners are near it this term, or near its estimated equivalent last term. With under ten in a term there's no estimate, and with none every mark is flagged as having none. The table's rows and the learners' rows carry those flags | Finding the equivalents, and that enough learners do get an estimate |
 | An absence is never a zero | A cell with no digit in it never becomes a mark. Each learner is read from their own row, and has a name that nobody else has. A 0 counts only if that name is ticked. No edit to the marks makes a 0 count, unless the very same row was ticked and at most one other has gone and one has come. A learner with no mark has no score or level, and is left out of the group that the estimate is given | Splitting pasted text into cells, choosing the columns, and knowing the words for an absence |
 | Each pull lists whose level changes | For any two curves that cover the learners' marks, the list has everyone whose level differs and nobody else, with their own scores and levels. The curve in use covers them | That each pull compares the right two curves, which is checked after every event in the page tests |
-| A pass means the same from term to term | Move on to next term hands over the very curve that the table's rows came from, with the same levels, marks and ticks. If a typed table is accepted, each listed mark gets its listed score, and no mark below the first that's listed for a score reaches it. Follow the estimate gives every mark but 0 and full marks the level of its fair score, and comes within a point of that score. Those two score what they did last term | Working out the fair scores, reading a typed table's lines and accepting a good one, that a carried table reads back once it's edited, and upgrading the first version's saved work |
+| A pass means the same from term to term | Move on to next term hands over the very curve that the table's rows came from, with the same levels, marks and ticks. If a typed table is accepted, each listed mark gets its listed score, and no mark below the first that's listed for a score reaches it. Follow the estimate gives every mark but 0 and full marks the level of its fair score, and comes within a point of that score. Those two score what they did last term. The curve that **vs estimate** starts from has every mark's fair score | Working out the fair scores, reading a typed table's lines and accepting a good one, that a carried table reads back once it's edited, and upgrading the first version's saved work |
 
-The proofs are about calls that return, and stop at the rules' files. Which values the screens pass to the rules is only tested, as is all that the page draws, prints and downloads. That a mark is on the curve which scores it is also checked on every call.
+The proofs are about calls that return, and stop at the rules' files. Which values the screens pass to the rules is only tested, as is all that the page draws, prints, downloads and erases. That a mark is on the curve which scores it is also checked on every call.
 
 The estimate is only tested. It's chained equipercentile equating, with a logistic kernel for smoothing. Its band holds the middle 90% of 400 bootstrap resamples at each mark, widening to 95% as the smaller class shrinks to ten. The tests compare the estimate with cases worked by hand, with a separate program's figures, and with simulated classes whose true answer is known. For classes of 10 to 25, the band held the first mark of Pass, Merit and Distinction in 87% to 93% of those. Their abilities are bell-shaped, and a real class's may not be. The band only allows for the luck of who sat the exams. It takes for granted that the shared questions were equally hard in both terms, and are typical of the whole exam.
 
