@@ -2,10 +2,12 @@ import test_tabs { BrowserTab, css, open_tab }
 
 const names = ["Ann", "Bo", "Cy", "Di", "Ed", "Flo", "Gus", "Hal", "Ida", "Jo", "Kim", "Lou"]
 
-// Ann earns `lowest`, and each of the others one mark more than the one before. Zed is absent.
-pub fn class_from(lowest: Int) -> Text {
-  List.filled_by(12, at => "{names[at]},{lowest + at},{4 + at}\n").join("") + "Zed,absent\n"
+// Ann earns `lowest`, and each of the others one mark more than the one before.
+pub fn twelve_from(lowest: Int, lowest_subtotal: Int = 4) -> Text {
+  List.filled_by(12, at => "{names[at]},{lowest + at},{lowest_subtotal + at}\n").join("")
 }
+
+pub fn class_from(lowest: Int) -> Text { twelve_from(lowest) + "Zed,absent\n" }
 
 // Both classes do equally well on the shared questions, and both exams are out of 60. This term's
 // marks are 20 to 31, and last term's are six higher, so a mark m deserves (m + 6) / 60.
@@ -16,6 +18,38 @@ pub fn open_small_school() -> BrowserTab {
   replace_text(tab, "This term's marks", class_from(20))
   tab.click("Curve")
   tab
+}
+
+// This has the small school's marks, with nobody absent, and starts from empty terms.
+pub fn open_own_terms() -> BrowserTab {
+  tab = open_tab("/")
+  tab.click("Paste your own")
+  for (term, lowest) in [("Last term", 26), ("This term", 20)] {
+    tab.type("{term}'s exam out of", "60")
+    tab.paste("{term}'s marks", twelve_from(lowest))
+  }
+
+  tab
+}
+
+pub fn move_on(tab: BrowserTab) {
+  tab.click("Terms")
+  tab.click("Move on to next term")
+  tab.click("Move on")
+}
+
+// The marks at which the Curve screen estimates that Pass, Merit and Distinction begin.
+pub fn estimated_cuts(tab: BrowserTab) -> List<Int> {
+  tab.click("Curve")
+  tab.texts(css(".cuts small"))
+    .filter_map(text => (try text.strip_prefix("Estimate ")).replace(",", " ").cut(' ').0.to_int())
+    .reversed()
+}
+
+pub fn download_from(tab: BrowserTab, screen: Str) -> Text {
+  tab.click(screen)
+  tab.click("Download CSV")
+  tab.downloads().last()?.text() else panic("nothing was downloaded")
 }
 
 pub fn replace_text(tab: BrowserTab, field: Str, text: Str) {

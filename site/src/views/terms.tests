@@ -1,7 +1,12 @@
 import test_tabs { css, open_tab }
-import ./helpers { class_from, open_small_school, pull, replace_text, set_score }
+import ./helpers {
+  class_from, download_from, estimated_cuts, move_on, open_own_terms, open_small_school, pull,
+  replace_text, set_score, twelve_from,
+}
 
 with test_tabs
+
+const same_questions = "These subtotals are on the questions that the new exam shares"
 
 test "the example makes way for a teacher's own marks, and every screen copes with none" {
   tab = open_tab("/")
@@ -150,4 +155,31 @@ test "no command or file erases work, unless she agrees to lose the work that's 
   }
 
   expect tab.stored(:local, "workbook") == saved
+}
+
+test "after moving on, there's no estimate until last term's subtotals are confirmed" {
+  set_time_limit(120s)
+  tab = open_own_terms()
+  expect estimated_cuts(tab) == [24, 36, 45]
+  tab.click("Follow the estimate")
+  move_on(tab)
+  tab.paste("This term's marks", twelve_from(20, lowest_subtotal: 7))
+  for _ in 0..2 {
+    expect estimated_cuts(tab) == []
+    expect tab.has_text(css(".verdict"), "Last term's subtotals need confirming")
+    expect download_from(tab, "Table")
+        .lines()
+        .count(row => row.ends_with(",No estimate to check it against"))
+      == 61
+    tab.click("Marks")
+    expect tab.has_text(css(".obstacle"), "Last term's subtotals need confirming")
+    tab.reload()
+  }
+
+  tab.click("Marks")
+  replace_text(tab, "Last term's marks", twelve_from(20, lowest_subtotal: 7))
+  expect estimated_cuts(tab) == []
+  tab.click("Marks")
+  tab.click(same_questions)
+  expect estimated_cuts(tab)[0] == 24
 }
