@@ -172,3 +172,15 @@ pub fn Workbook.next_term(self) -> Workbook {
 
   Workbook { evidence, levels: @levels }
 }
+
+// Only the teacher knows which questions the next exam shares, so no marks can speak for her.
+pub proof fn no_marks_give_an_estimate_after_moving_on(workbook: Workbook, other: Evidence) {
+  claim if workbook.next_term() returns next
+      and with_marks_of(next.evidence, other).advice() returns advice {
+    advice is none
+  }
+}
+
+spec fn with_marks_of(evidence: Evidence, other: Evidence) -> Evidence {
+  Evidence { ..evidence, last: other.last, this: other.this, shared_marks: other.shared_marks, standard: other.standard }
+}

@@ -1,4 +1,4 @@
-import test_tabs { css, open_tab }
+import test_tabs { BrowserTab, css, open_tab }
 import ./helpers {
   class_from, download_from, estimated_cuts, move_on, open_own_terms, open_small_school, pull,
   replace_text, set_score, twelve_from,
@@ -182,4 +182,43 @@ test "after moving on, there's no estimate until last term's subtotals are confi
   tab.click("Marks")
   tab.click(same_questions)
   expect estimated_cuts(tab)[0] == 24
+}
+
+// All that shows, prints or downloads on the screens that have results.
+fn results_in(tab: BrowserTab) -> List<Text> {
+  tab.click("Curve")
+  var found: List<Text> = [tab.screen(), "{tab.count(css(".chart *"))} shapes"]
+  tab.click("vs estimate")
+  tab.click("Set a score…")
+  tab.type("Raw mark", "24")
+  found.push(tab.screen())
+  tab.press("escape")
+  for screen in ["Learners", "Table"] {
+    found.push(download_from(tab, screen))
+    found.push(tab.screen())
+  }
+
+  found
+}
+
+test "after moving on, last term's marks change no result on any screen, however they come" {
+  set_time_limit(240s)
+  tab = open_own_terms()
+  move_on(tab)
+  tab.paste("This term's marks", twelve_from(20))
+  before = results_in(tab)
+  tab.click("Marks")
+  other = twelve_from(40, lowest_subtotal: 7)
+  match each("keys", "paste", "file") {
+    "keys" => for _ in 0..2 { tab.press_in("Last term's marks", "backspace") }
+    "paste" => replace_text(tab, "Last term's marks", other)
+    else => {
+      tab.add_file("class.csv", "text/csv", other.bytes)
+      tab.drop_files(css(".term-last"), ["class.csv"])
+      tab.click("Replace")
+    }
+  }
+
+  tab.reload()
+  expect results_in(tab) == before
 }
