@@ -17,7 +17,9 @@ It opens on two invented terms. **Paste your own** clears them.
 3. **Learners.** Search, sort or download everyone's results.
 4. **Table.** Print or download the conversion table.
 
-**Terms → Move on to next term** makes this term and its conversion the standard for the next. The marks, the levels and the curve are saved. The list of pulls lasts until the page is reloaded. The page asks before a file or a command erases the teacher's own marks or curve, and erases nothing if another tab has saved since it asked. If the exam's full marks change, her curve is set aside until they change back or a pull replaces it.
+**Terms → Move on to next term** makes this term and its conversion the standard for the next. The next exam may share other questions with it, so there's then no estimate until the teacher ticks, on last term's card, that its subtotals are on the questions that the new exam shares. If they aren't, she pastes them again first. Only that tick answers the question, and she can take it back. The example, terms that start from empty, and work that was saved before the page asked this need no tick.
+
+The marks, the levels and the curve are saved. The list of pulls lasts until the page is reloaded. The page asks before a file or a command erases the teacher's own marks or curve, and erases nothing if another tab has saved since it asked. If the exam's full marks change, her curve is set aside until they change back or a pull replaces it.
 
 ## Open questions
 
@@ -27,7 +29,6 @@ The brief leaves these open, and a school may want other answers.
 - **Is a total of 0 real?** A spreadsheet adds up an absent learner's empty cells to 0, so each 0 is left out until the teacher ticks it. A tick lasts while she changes other rows one at a time. She's asked again if its own row changes or has an exact twin, if several rows change at once, or if she opens a file. A total whose shared questions are marked absent is left out until she corrects it. A total with a blank subtotal gets a score, but doesn't shape the estimate.
 - **How few is too few?** Fewer than five learners within 5% of the paper, rounded up to a whole mark, in either term. With under ten learners in a term there's no estimate. Whenever there's none, the table flags every mark.
 - **Should full marks always score what they did last term?** Follow the estimate gives no marks and full marks last term's scores, whatever the estimate says. So on a much easier exam, full marks can earn a higher level than its fair one, and **vs estimate** names whoever does. The alternative is that a perfect paper may miss the top level.
-- **Do all terms share the same questions?** Move on keeps this term's subtotals. If the next exam shares other questions with this one, she has to paste last term's subtotals again. The page can't tell, and doesn't ask.
 - **Is a subtotal of 0 real?** Beside a total above 0 it counts, with no tick, though the learner may have missed the shared questions. Five such rows move the example's estimated pass mark from 24 to 25.
 - **Is every row a learner?** A row such as "Average, 28, 12" or "Out of, 60, 20" counts as one.
 - **Is one browser enough?** There's no backup to download, and a browser that's killed can lose its last minute of saves. Saved work that can't be read is kept under the storage key "workbook.unread", where the page can't open it.
@@ -42,6 +43,7 @@ The brief leaves these open, and a school may want other answers.
 | An absence is never a zero | A cell with no digit in it never becomes a mark. Each learner is read from their own row, and has a name that nobody else has. A 0 counts only if that name is ticked. No edit to the marks makes a 0 count, unless the very same row was ticked and at most one other has gone and one has come. A learner with no mark has no score or level, and is left out of the group that the estimate is given | Splitting pasted text into cells, choosing the columns, and knowing the words for an absence |
 | Each pull lists whose level changes | For any two curves that cover the learners' marks, the list has everyone whose level differs and nobody else, with their own scores and levels. The curve in use covers them | That each pull compares the right two curves, which is checked after every event in the page tests |
 | A pass means the same from term to term | Move on to next term hands over the very curve that the table's rows came from, with the same levels, marks and ticks. If a typed table is accepted, each listed mark gets its listed score, and no mark below the first that's listed for a score reaches it. Follow the estimate gives every mark but 0 and full marks the level of its fair score, and comes within a point of that score. Those two score what they did last term. The curve that **vs estimate** starts from has every mark's fair score | Working out the fair scores, reading a typed table's lines and accepting a good one, that a carried table reads back once it's edited, and upgrading the first version's saved work |
+| After Move on, nothing rests on an estimate until last term's subtotals are confirmed | Move on always leaves them unconfirmed. While they are, there's no estimate, whatever the marks and last term's conversion | That only the tick confirms them, that it brings the estimate back, and that no screen or download gets an estimate another way |
 
 The proofs are about calls that return, and stop at the rules' files. Which values the screens pass to the rules is only tested, as is all that the page draws, prints, downloads and erases. That a mark is on the curve which scores it is also checked on every call.
 

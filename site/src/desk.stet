@@ -16,7 +16,7 @@ pub live evidence = @workbook.evidence
 pub live levels = @workbook.levels
 pub live curve = @workbook.curve()
 pub live learners = @evidence.learners(:this)
-pub live obstacle = @evidence.obstacle()
+pub live obstacles = @evidence.obstacles()
 pub live advice = @evidence.advice()
 pub live fair_curve = @advice?.fair_curve()
 
@@ -51,6 +51,10 @@ pub fn replace_marks(term: Term, text: Str) {
 
 pub fn set_tick(term: Term, name: Str, is_ticked: Bool) {
   @saved.change(it => it.evidence.sheet(term).set_tick(name, is_ticked))
+}
+
+pub fn confirm_subtotals(is_ticked: Bool) {
+  @saved.change(it => it.evidence.confirm_subtotals(is_ticked))
 }
 
 pub fn set_shared_marks(marks: FullMarks) { @saved.change(it => it.evidence.shared_marks = marks) }

@@ -23,12 +23,18 @@ pub type Sheet {
 
 pub Sheet is Json
 
+// Whether last term's subtotals are on the questions that this term's exam shares. That's only
+// asked after moving on, since they were entered for the exam before.
+pub type Confirmation = not_asked | waiting | given
+pub Confirmation is Json
+
 // This is apart from the curve, so that a pull doesn't make the page estimate again.
 pub data Evidence {
   last: Sheet = Sheet {},
   this: Sheet = Sheet {},
   shared_marks: FullMarks = 20,
   standard: Standard = :typed(""),
+  last_subtotals: Confirmation = :not_asked,
 }
 
 pub Evidence is Json {
@@ -56,7 +62,7 @@ pub data Workbook {
 
 pub Workbook is Json { is_saved = true }
 
-pub type Obstacle = no_estimate(NoEstimate) | bad_last_table(TableError)
+pub type Obstacle = unconfirmed_subtotals | no_estimate(NoEstimate) | bad_last_table(TableError)
 
 pub fn Sheet.new(name: Str, full_marks: FullMarks, pasted: Str) -> Sheet {
   claim result.real_zeros.is_empty()
@@ -117,20 +123,38 @@ pub fn Evidence.learners(self, term: Term) -> List<Learner> { @sheet(term).learn
 
 pub fn Evidence.group(self, term: Term) -> Group { Group.of(@learners(term), @paper(term)) }
 
+pub fn Evidence.confirm_subtotals(edit self, is_ticked: Bool) {
+  claim identical(self, Evidence { ..old self, last_subtotals: @last_subtotals })
+  claim (@last_subtotals == :not_asked) == (old @last_subtotals == :not_asked)
+  claim @last_subtotals != if is_ticked { :waiting } else { :given }
+
+  if @last_subtotals == :not_asked { return }
+  @last_subtotals = if is_ticked { :given } else { :waiting }
+}
+
 // Says why there's no advice. Unlike the advice itself, this is quick enough to follow typing.
-pub fn Evidence.obstacle(self) -> Obstacle? {
+pub fn Evidence.obstacles(self) -> List<Obstacle> {
+  var found = List<Obstacle>()
+  if @last_subtotals == :waiting { found.push(:unconfirmed_subtotals) }
+  if @flaw() is some(flaw) { found.push(flaw) }
+  found
+}
+
+fn Evidence.flaw(self) -> Obstacle? {
   _ = @last_curve() catch e { return :bad_last_table(e) }
   check_groups(@group(:this), @group(:last)) catch e { return :no_estimate(e) }
   none
 }
 
 pub fn Evidence.advice(self) -> Advice? {
+  claim if @last_subtotals == :waiting { result is none }
   claim if result is some(advice) { advice.band.size == @this.full_marks + 1 }
   claim if result is some(advice) and @last_curve() returns curve { advice.last_curve == curve }
   claim if result is some(advice) and @group(:this) returns this and @group(:last) returns last {
     min(this.scripts.size, last.scripts.size) >= 10 and advice.estimate.flags_thin_marks(this, last)
   }
 
+  if @last_subtotals == :waiting { return none }
   Advice(Estimate(@group(:this), @group(:last)), @last_curve()) catch _ { return none }
 }
 
@@ -161,13 +185,14 @@ pub fn Workbook.next_term(self) -> Workbook {
 
   // Nothing of this term's is taken for the next one's.
   claim result.evidence.this.pasted.is_empty() and result.evidence.this.real_zeros.is_empty()
-  claim result.drawn is none
+  claim result.drawn is none and result.evidence.last_subtotals == :waiting
 
   evidence = Evidence {
     last: @evidence.this,
     this: Sheet { full_marks: @evidence.this.full_marks },
     shared_marks: @evidence.shared_marks,
     standard: :carried(@curve()),
+    last_subtotals: :waiting,
   }
 
   Workbook { evidence, levels: @levels }
@@ -182,5 +207,11 @@ pub proof fn no_marks_give_an_estimate_after_moving_on(workbook: Workbook, other
 }
 
 spec fn with_marks_of(evidence: Evidence, other: Evidence) -> Evidence {
-  Evidence { ..evidence, last: other.last, this: other.this, shared_marks: other.shared_marks, standard: other.standard }
+  Evidence {
+    ..evidence,
+    last: other.last,
+    this: other.this,
+    shared_marks: other.shared_marks,
+    standard: other.standard,
+  }
 }

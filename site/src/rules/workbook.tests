@@ -26,7 +26,7 @@ test "absent learners make no difference to the estimate, but a real zero does" 
 
 test "a table that can't be read isn't replaced by percentages" {
   evidence = Evidence { ..example.workbook().evidence, standard: :typed("99, 50") }
-  expect evidence.advice() is none and evidence.obstacle() == :bad_last_table(:bad_row(1))
+  expect evidence.advice() is none and evidence.obstacles() == [:bad_last_table(:bad_row(1))]
 }
 
 test "next term is held to this term's conversion" {
@@ -34,8 +34,14 @@ test "next term is held to this term's conversion" {
   var next = Workbook { ..example.workbook(), drawn }.next_term()
   expect next.evidence.title(:last) == "Spring B1" and next.curve() == Curve.percentages(60)
   next.evidence.this.pasted = next.evidence.last.pasted
+  next.evidence.confirm_subtotals(true)
   advice = advice_in(next.evidence)
   expect List.filled_by(61, mark => advice.fair_score(mark).best) == drawn.scores()
+}
+
+test "unconfirmed subtotals don't hide a slip in last term's table" {
+  evidence = Evidence { ..example.workbook().next_term().evidence, standard: :typed("99, 50") }
+  expect evidence.obstacles() == [:unconfirmed_subtotals, :bad_last_table(:bad_row(1))]
 }
 
 // The lines on which a 0 counts, once `name` has been ticked and the marks changed to each edit.

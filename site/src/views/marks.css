@@ -7,3 +7,4 @@
 
 .intro input { width: 11rem; }
 textarea { min-height: 2.4rem; max-height: 8rem; }
+.same-questions { display: grid; gap: 0.3rem; }

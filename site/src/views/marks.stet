@@ -23,16 +23,36 @@ pub view MarksScreen() {
     </label>
   </div>
   <div class="terms">
-    <TermCard term={:last}><LastTable/></TermCard>
+    <TermCard term={:last}><SubtotalsQuestion/><LastTable/></TermCard>
     <TermCard term={:this}/>
   </div>
   <div class="row">
-    if desk.obstacle is some(obstacle) {
-      <p class="alert warning obstacle" role="status">{wording.obstacle(obstacle)}</p>
+    if not desk.obstacles.is_empty() {
+      <p class="alert warning obstacle" role="status">{wording.obstacles(desk.obstacles)}</p>
     }
     <button class="primary end" on.click={screens.show(:curve)}>
       "Shape the curve" <Icon name={icons.arrow_right}/>
     </button>
+  </div>
+}
+
+view SubtotalsQuestion() {
+  answer = desk.evidence.last_subtotals
+
+  if answer == :not_asked { return }
+
+  <div class="alert same-questions" class.warning={answer == :waiting}>
+    <label>
+      <input
+        type="checkbox"
+        checked={answer == :given}
+        on.change={desk.confirm_subtotals(checked)}
+      />
+      "These subtotals are on the questions that the new exam shares"
+    </label>
+    <small>
+      "If they aren't, paste last term's marks again with subtotals that are, and then tick this."
+    </small>
   </div>
 }
 

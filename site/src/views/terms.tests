@@ -46,6 +46,7 @@ test "a pass means the same next term" {
 
   // The next exam is nine marks easier, so the pass mark should go from 24 to 33.
   replace_text(tab, "This term's marks", class_from(29))
+  tab.click(same_questions)
   tab.click("Curve")
   tab.click("Follow the estimate")
   expect tab.texts(css(".cuts b"))[2] == "from mark 33"
@@ -182,6 +183,67 @@ test "after moving on, there's no estimate until last term's subtotals are confi
   tab.click("Marks")
   tab.click(same_questions)
   expect estimated_cuts(tab)[0] == 24
+}
+
+test "the tick for last term's subtotals is saved, can be taken back, and is asked for each term" {
+  set_time_limit(120s)
+  tab = open_own_terms()
+  tab.click("Curve")
+  tab.click("Follow the estimate")
+  move_on(tab)
+  expect tab.has_text(css(".term-last"), "If they aren't, paste last term's marks again")
+  tab.paste("This term's marks", twelve_from(20))
+  tab.click(same_questions)
+  expect tab.count(css(".obstacle")) == 0 and estimated_cuts(tab) == [24, 36, 45]
+  tab.reload()
+  expect estimated_cuts(tab) == [24, 36, 45]
+  for cuts in [List<Int>(), [24, 36, 45]] {
+    tab.click("Marks")
+    tab.click(same_questions)
+    expect estimated_cuts(tab) == cuts
+  }
+
+  move_on(tab)
+  tab.paste("This term's marks", twelve_from(20))
+  expect not tab.is_checked(same_questions) and estimated_cuts(tab) == []
+}
+
+test "nothing else on the Marks screen sets or clears the tick for last term's subtotals" {
+  set_time_limit(120s)
+  is_ticked = each(true, false)
+  tab = open_own_terms()
+  move_on(tab)
+  if is_ticked { tab.click(same_questions) }
+  tab.add_file("class.csv", "text/csv", "Di,0,0".bytes)
+  for (term, card) in [("Last term", "last"), ("This term", "this")] {
+    tab.type("{term}'s name", "B1")
+    tab.type("{term}'s exam out of", "70")
+    replace_text(tab, "{term}'s marks", "Al,9,1")
+    tab.drop_files(css(".term-{card}"), ["class.csv"])
+    tab.click("Replace")
+    tab.click(css(".term-{card} .queries input"))
+    expect tab.is_checked(same_questions) == is_ticked
+  }
+
+  tab.type("Shared questions out of", "15")
+  replace_text(tab, "Last term's conversion", "30, 50")
+  expect tab.is_checked(same_questions) == is_ticked
+}
+
+test "her own curve works while the subtotals wait, and fresh terms aren't asked about" {
+  tab = open_own_terms()
+  expect not tab.is_visible(same_questions)
+  move_on(tab)
+  tab.paste("This term's marks", twelve_from(20))
+  tab.click("Curve")
+  set_score(tab, 20, 50)
+  expect download_from(tab, "Learners").lines()[1]
+    == "Ann,20,50,Pass,No estimate to check it against"
+  tab.click("Terms")
+  tab.click(each("Clear both terms", "Load the example"))
+  tab.click("Erase")
+  tab.click("Marks")
+  expect not tab.is_visible(same_questions)
 }
 
 // All that shows, prints or downloads on the screens that have results.

@@ -16,7 +16,7 @@ pub view Verdict() {
     } else {
       <hgroup>
         <h2>"There's no estimate yet"</h2>
-        if desk.obstacle is some(obstacle) { <p>{wording.obstacle(obstacle)}</p> }
+        <p>{wording.obstacles(desk.obstacles)}</p>
       </hgroup>
     }
   </div>

@@ -8,8 +8,11 @@ pub fn last_term(evidence: Evidence) -> Text {
   if evidence.last.name.is_blank() { "last term" } else { evidence.title(:last) }
 }
 
-pub fn obstacle(found: Obstacle) -> Text {
+pub fn obstacles(found: [Obstacle]) -> Text { found.map(obstacle).join(" ") }
+
+fn obstacle(found: Obstacle) -> Text {
   match found {
+    :unconfirmed_subtotals => "Last term's subtotals need confirming, with the tick under its marks, before there can be an estimate."
     :no_estimate(reason) => no_estimate(reason)
     :bad_last_table(error) => bad_table(error)
   }
