@@ -1,5 +1,5 @@
 import test_tabs { BrowserTab, css, open_tab }
-import ./helpers { replace_text }
+import ./helpers { download_from, estimated_cuts, open_own_terms, replace_text, twelve_from }
 
 with test_tabs
 
@@ -143,4 +143,37 @@ test "last term's conversion is read back as the mark at which each level began"
   replace_text(tab, "Last term's conversion", "120, 50\n160, 70\n200, 80")
   expect tab.texts(css(".last-cuts"))
     == ["So last term had Pass from mark 120, Merit from mark 160, no Distinction."]
+}
+
+const skipped = "This is skipped as a summary row. A learner of this name needs a fuller one."
+
+test "summary rows are named as skipped, and aren't counted, scored or estimated from" {
+  (term, card, lowest) = each(("This term", "this", 20), ("Last term", "last", 26))
+  tab = open_own_terms()
+  marks = "Name, Total, Shared\nOut of, 60, 20\n{twelve_from(lowest)}Average, 26, 10"
+  replace_text(tab, "{term}'s marks", marks)
+  expect estimated_cuts(tab) == [24, 36, 45]
+  expect tab.count(css(".unchecked")) == 0
+  results = download_from(tab, "Learners")
+  expect results.lines()[1..].size == 12
+  tab.click("Marks")
+  expect tally(tab, term: card) == ["12 sat", "0 absent"]
+  expect tab.texts(css(".term-{card} .queries li"))
+    == ["Line 2, Out of: {skipped}", "Line 15, Average: {skipped}"]
+}
+
+test "a summary row is known by its whole name, whatever its cells hold" {
+  tab = open_own_terms()
+  added = "AVERAGE:, 25.5, 9.5\nAverage, 26, 10\nAverage, 0, 0\nTotal, 306, 114\nMax, 28, 12\nJoy Mean, 25, 9"
+  replace_text(tab, "This term's marks", twelve_from(20) + added)
+  expect tally(tab) == ["14 sat", "0 absent"]
+  expect tab.texts(css(".queries li")) == [
+    "Line 13, AVERAGE:: {skipped}",
+    "Line 14, Average: {skipped}",
+    "Line 15, Average: {skipped}",
+    "Line 16, Total: {skipped}",
+  ]
+
+  results = download_from(tab, "Learners")
+  expect results.lines()[13..] == ["Max,28,47,Repeat,", "Joy Mean,25,42,Repeat,"]
 }
