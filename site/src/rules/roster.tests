@@ -171,3 +171,49 @@ test "headings that aren't in doubt are still read, whatever a learner's row say
   )
   expect entries(text).last() == ("Ann", :sat(34, 12))
 }
+
+const summary_labels: List<Text> = [
+  "Average", "Class average", "Mean", "Median", "Total", "Totals", "Sum", "Out of", "Full marks",
+  "Max marks", "Maximum", "Minimum", "Highest", "Lowest",
+]
+
+// Each has its name in `name_column`. One is headless, and two need their own separator.
+data Sample { text: Text, name_column: Size = 0 }
+
+const samples: List<Sample> = [
+  Sample { text: "Ann,34,12\nAnn,0,0\nBo,abs\nCy,99,1" },
+  Sample { text: "Name,Shared,Total\nAnn,12,34\nBo,7,20" },
+  Sample { text: "Name,Notes,Total,Shared\nAnn,Good; keep going,34,12" },
+  Sample { text: "Name;Total;Shared\nLee, Ann;34,0;12" },
+  Sample { text: "No.\tName\tSpring total\tShared\tNotes\n1\tAnn\t34\t12\t", name_column: 1 },
+  Sample { text: "Total,Shared,Learner\n34,12,Ann", name_column: 2 },
+  Sample { text: "Name,Total %,Shared\nAnn,57,12" },
+]
+
+test "summary rows change nothing that's read, wherever they are and whatever they hold" (
+  seed: Int,
+) {
+  var rng = random.new(seed)
+  sample = samples[each(0..samples.size)]
+  var lines = sample.text.lines().map(line => Text(line))
+  for _ in 0..=rng.below(3) {
+    at = rng.below(lines.size + 1)
+    var fillings: List<Text> = ["60", "20", "0", "25.5", "", "absent", "43%", "Total %", "#DIV/0!"]
+
+    // Above the first row, this word could make it a row of headings.
+    if lines[..at].has(sample.text.lines()[0]) { fillings.push("Shared") }
+    var cells =
+      List.filled_by(sample.name_column + rng.below(5), _ => fillings[rng.below(fillings.size)])
+    label = summary_labels[rng.below(summary_labels.size)]
+    spelling = [label, label.upper_ascii(), label.lower_ascii()][rng.below(3)]
+    cells.insert(sample.name_column, spelling + ["", ":", "."][rng.below(3)])
+    lines.insert(at, cells.join([",", ";", "\t"][rng.below(3)]))
+  }
+
+  expect entries(lines.join("\n")) == entries(sample.text)
+}
+
+test "a name that's only like a summary's is a learner's" {
+  name = each("Max", "Min", "Max.", "Joy Mean", "Sum Lee", "Averages", "Total::", ":Total")
+  expect entries("{name},28,12") == [(Text(name), :sat(28, 12))]
+}

@@ -74,3 +74,10 @@ test "a tick doesn't pass to a namesake when the rows are numbered afresh" {
   expect zeros_after("Di,0,0", "Di", ["Di,0,0\nDi,0,0"]).is_empty()
   expect zeros_after("Di,3,1\nDi,0,0\nDi,0,", "Di (2)", ["Di,0,0\nDi,0,"]) == [1]
 }
+
+test "summary rows that come, change and go don't cost a learner their tick" {
+  edits = [
+    "Di,0,0\nAl,9,1\nMean,5,1\nSum,9,1", "Di,0,0\nAl,8,1\nMean,4,1\nSum,8,1", "Di,0,0\nAl,8,1",
+  ]
+  expect zeros_after("Di,0,0\nAl,9,1", "Di", edits) == [1]
+}
