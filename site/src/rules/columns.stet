@@ -35,6 +35,12 @@ pub fn Columns.of(rows: [Row]) -> Columns {
   if rows[1..].any(row => heads_others(row, found)) { Columns { basis: :doubt } } else { found }
 }
 
+// Returns none unless this could be a row of headings.
+pub fn name_columns(row: Row) -> List<Size>? {
+  found = headed_by(row, [])
+  if found.basis == :headings { found.names } else { none }
+}
+
 fn headed_by(first: Row, body: [Row]) -> Columns {
   headings = lowered(first)
   named = named_by(headings)

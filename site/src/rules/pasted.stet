@@ -2,30 +2,36 @@
 import csv
 import unicode
 
-pub data Row { line: Int, cells: List<Text> }
+// A row is joined if a cell in quotes runs over several lines.
+pub data Row { line: Int, cells: List<Text>, is_joined: Bool }
 
-// Leaves out the rows that have nothing in them.
-pub fn rows(text: Str) -> List<Row> {
+// Leaves out the rows that have nothing in them. The first that isn't an aside says whether this is
+// a sheet with commas.
+pub fn rows(text: Str, is_aside: fn(Row) -> Bool = is_never_aside) -> List<Row> {
   claim every later, row in result {
     every earlier in 0..later { result[earlier].line < row.line }
   }
 
   lines = text.replace("\r\n", "\n").replace("\r", "\n").lines()
-  var found = List<Row>(), next = 0, is_comma_sheet = false
+  var found = List<Row>(), next = 0, is_comma_sheet = false, is_settled = false
   for index in 0..lines.size {
     if index < next { continue }
     (cells, line_count) = first_row(lines[index..], is_comma_sheet)
     next = index + line_count
     if cells.all(cell => cell.is_empty()) { continue }
-    if found.is_empty() {
+    row = Row { line: index + 1, cells, is_joined: line_count > 1 }
+    if not is_settled and not is_aside(row) {
       is_comma_sheet = separator_in(lines[index..next].join(""), false) == ','
+      is_settled = true
     }
 
-    found.push(Row { line: index + 1, cells })
+    found.push(row)
   }
 
   found
 }
+
+pub fn is_never_aside(_row: Row) -> Bool { false }
 
 // A row may leave off the empty cells at its end.
 pub fn Row.cell(self, column: Size) -> Str { @cells.get(column) else "" }

@@ -2,6 +2,7 @@
 import unicode
 import ./columns { Columns }
 import ./entries { Entry, Paper, read_cell, read_entry }
+import ./layout { Layout, name_in }
 import ./pasted { Row }
 
 pub data Learner {
@@ -10,10 +11,11 @@ pub data Learner {
   cells: List<Text>,
   entry: Entry,
   has_repeated_name: Bool = false,
+  is_joined: Bool = false,
 }
 
-// Every row but the headings becomes a learner, even if it can't be read, so that nobody drops out
-// unseen. `real_zeros` names the learners who are known to have sat the exam and earned nothing.
+// Every row but the headings and the summaries becomes a learner, even if it can't be read.
+// `real_zeros` names the learners who are known to have sat the exam and earned nothing.
 pub fn read(text: Str, paper: Paper, real_zeros: [Text] = []) -> List<Learner> {
   // A 0 only counts for a learner whose name is ticked, and nobody else has that name or line.
   claim every learner in result {
@@ -29,9 +31,8 @@ pub fn read(text: Str, paper: Paper, real_zeros: [Text] = []) -> List<Learner> {
   }
 
   // Each learner has the line and the cells of their own row.
-  spec all = pasted.rows(text)
-  spec found = Columns.of(all)
-  spec body = all[if found.basis == :headings { 1 } else { 0 }..]
+  spec found = Layout.of(text).columns
+  spec body = Layout.of(text).learners
   claim result.size == body.size
   claim every at, learner in result {
     learner.line == body[at].line
@@ -39,10 +40,8 @@ pub fn read(text: Str, paper: Paper, real_zeros: [Text] = []) -> List<Learner> {
       and learner.entry == entry_in(body[at], found, paper, real_zeros.has(learner.name))
   }
 
-  rows = pasted.rows(text)
-  columns = Columns.of(rows)
-  learner_rows = rows[if columns.basis == :headings { 1 } else { 0 }..]
-  written = learner_rows.map(row => name_in(row, columns))
+  Layout { columns, learners: learner_rows, .. } = Layout.of(text)
+  written = learner_rows.map(row => name_in(row, columns.names))
   names = told_apart(written)
   List.filled_by(names.size, at => Learner {
     line: learner_rows[at].line,
@@ -50,6 +49,7 @@ pub fn read(text: Str, paper: Paper, real_zeros: [Text] = []) -> List<Learner> {
     cells: learner_rows[at].cells,
     entry: entry_in(learner_rows[at], columns, paper, real_zeros.has(names[at])),
     has_repeated_name: names[at] != written[at],
+    is_joined: learner_rows[at].is_joined,
   })
 }
 
@@ -76,11 +76,6 @@ fn told_apart(written: [Text]) -> List<Text> {
   }
 
   names
-}
-
-fn name_in(row: Row, columns: Columns) -> Text {
-  parts = columns.names.map(column => Text(row.cell(column))).filter(part => not part.is_empty())
-  if parts.is_empty() { "Unnamed" } else { parts.join(" ") }
 }
 
 fn entry_in(row: Row, columns: Columns, paper: Paper, is_zero_confirmed: Bool) -> Entry {

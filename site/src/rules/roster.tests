@@ -81,7 +81,7 @@ test "a namesake isn't given a name that someone else really has" {
 }
 
 test "any text can be read" (text: Text) {
-  expect read(text, paper).size >= pasted.rows(text).size - 1
+  expect read(text, paper).size + Layout.of(text).summaries.size >= pasted.rows(text).size - 1
 }
 
 test "a semicolon or a line break in a note doesn't move a learner's marks" {
@@ -211,6 +211,16 @@ test "summary rows change nothing that's read, wherever they are and whatever th
   }
 
   expect entries(lines.join("\n")) == entries(sample.text)
+}
+
+test "a summary row above the headings isn't taken for them, and needn't follow them" {
+  above = each("Out of, Shared 20, Total 60", "Out of, 60, 20", "Out of, 60, 20\nMean;;25,5;9,5")
+  expect entries("{above}\nNo.;Name;Total;Shared\n1;Lee, Ann;34;12") == [("Lee, Ann", :sat(34, 12))]
+}
+
+test "a summary's name is its whole name, from the columns that have the learners' names" {
+  text = "First name,Surname,Total,Shared,Notes\nClass,average,26,10\n,Mean :,26,10\nJoy,Mean,25,9,Average"
+  expect entries(text) == [("Joy Mean", :sat(25, 9))]
 }
 
 test "a name that's only like a summary's is a learner's" {

@@ -177,3 +177,15 @@ test "a summary row is known by its whole name, whatever its cells hold" {
   results = download_from(tab, "Learners")
   expect results.lines()[13..] == ["Max,28,47,Repeat,", "Joy Mean,25,42,Repeat,"]
 }
+
+test "a summary row on line 1 doesn't hide the headings, or the lines that its quotes take in" {
+  tab = open_marks()
+  replace_text(tab, "This term's marks", "Out of,20,60\nName,Anchor,Mark\nMean,\"\nAnn,12,34\"")
+  expect tab.texts(css(".term-this .columns"))
+    == ["Totals are read from “Mark”, and shared subtotals from “Anchor”."]
+  expect tab.texts(css(".queries li")) == [
+    "Line 1, Out of: {skipped}",
+    "Line 3, Mean: {skipped}",
+    "Line 3, Mean: A cell in quotes runs over several lines, so they count as one row.",
+  ]
+}

@@ -3,16 +3,16 @@ import icons { Icon }
 import uploads
 import widgets/toasts
 import ../desk
-import ../rules/columns { Columns }
 import ../rules/estimate { Term }
 import ../rules/example
-import ../rules/pasted
+import ../rules/layout { Layout }
 import ../rules/roster { Learner }
 import ./erasing
 
 pub view TermCard(term: Term, children: view()) {
   live sheet = desk.evidence.sheet(term)
   live learners = desk.evidence.learners(term)
+  live layout = Layout.of(@sheet.pasted)
 
   <uploads.DropZone class="card stack term-{term.name}" on.files={open_file(term, value)}>
     <div class="row">
@@ -57,22 +57,31 @@ pub view TermCard(term: Term, children: view()) {
       on.input={desk.edit_marks(term, value)}
     ></textarea>
     <Tally learners={@learners}/>
-    if columns_note(@sheet.pasted) is some(note) { <small class="muted columns">{note}</small> }
+    if columns_note(@layout) is some(note) { <small class="muted columns">{note}</small> }
     <ul class="queries">
       for learner in @learners { <Queries term={term} learner={learner}/> }
+      for summary in @layout.summaries {
+        place = "Line {summary.line}, {summary.name}: "
+
+        <li>
+          <b>{place}</b>
+          "This is skipped as a summary row. A learner of this name needs a fuller one."
+        </li>
+        if summary.is_joined { <JoinedLines place={place}/> }
+      }
     </ul>
     children()
   </uploads.DropZone>
 }
 
-fn columns_note(text: Str) -> Text? {
-  rows = pasted.rows(text)
-  (first, columns) = (try rows.first(), Columns.of(rows))
-  match columns.basis {
-    :headings => "Totals are read from “{first.cell(columns.total)}”, and shared subtotals from “{first.cell(columns.shared)}”."
-    :position => "Totals are read from the second column, and shared subtotals from the third."
-    :doubt => none
+fn columns_note(layout: Layout) -> Text? {
+  columns = layout.columns
+  if layout.headings is some(row) {
+    return "Totals are read from “{row.cell(columns.total)}”, and shared subtotals from “{row.cell(columns.shared)}”."
   }
+
+  if columns.basis == :doubt or layout.learners.is_empty() { return none }
+  "Totals are read from the second column, and shared subtotals from the third."
 }
 
 view Tally(learners: [Learner]) {
@@ -116,9 +125,11 @@ view Queries(term: Term, learner: Learner) {
   if learner.has_repeated_name {
     <li><b>{place}</b>"This name is on an earlier line too. They count as different people."</li>
   }
-  if learner.cells.any(cell => cell.has('\n')) {
-    <li><b>{place}</b>"A cell in quotes runs over several lines, so they count as one row."</li>
-  }
+  if learner.is_joined { <JoinedLines place={place}/> }
+}
+
+view JoinedLines(place: Str) {
+  <li><b>{place}</b>"A cell in quotes runs over several lines, so they count as one row."</li>
 }
 
 action open_file(term: Term, files: List<File>) {

@@ -1,0 +1,90 @@
+// Sorts a term's pasted rows into its headings, its learners and a spreadsheet's summary rows.
+import ./columns { Columns, name_columns }
+import ./pasted { Row }
+
+// Max and Min are people's names.
+const summary_names: List<Text> = [
+  "average", "class average", "mean", "median", "total", "totals", "sum", "out of", "full marks",
+  "max marks", "maximum", "minimum", "highest", "lowest",
+]
+
+pub data Summary { key line: Int, name: Text, is_joined: Bool }
+
+pub data Layout { columns: Columns, headings: Row?, learners: List<Row>, summaries: List<Summary> }
+
+// The summary rows are taken out first, so that they have no say in which column is which.
+pub fn Layout.of(text: Str) -> Layout {
+  claim every row in result.learners { not is_summary_name(name_in(row, result.columns.names)) }
+  claim every later, row in result.learners {
+    every earlier in 0..later { result.learners[earlier].line < row.line }
+  }
+
+  // Nobody drops out unseen.
+  claim every row in rows_in(text) {
+    result.headings == row
+      or result.learners.has(row)
+      or result.summaries.any(summary => summary.line == row.line)
+  }
+
+  claim every summary in result.summaries { is_summary_name(summary.name) }
+
+  rows = rows_in(text)
+  (top, names) = headings_in(rows) else (0, [0])
+  above = rows[..top].filter_map(row => summary_above(row, names))
+  summaries = above + rows[top..].filter_map(row => summary_in(row, names))
+  others = rows[top..].filter(row => summary_in(row, names) is none)
+  columns = Columns { ..Columns.of(others), names }
+  if columns.basis == :headings {
+    Layout { columns, headings: others[0], learners: others[1..], summaries }
+  } else {
+    Layout { columns, headings: none, learners: others, summaries }
+  }
+}
+
+pub fn name_in(row: Row, names: [Size]) -> Text {
+  parts = names.map(column => Text(row.cell(column))).filter(part => not part.is_empty())
+  if parts.is_empty() { "Unnamed" } else { parts.join(" ") }
+}
+
+pub fn is_summary_name(name: Str) -> Bool {
+  bare = name.strip_suffix(":") else name.strip_suffix(".") else name
+  summary_names.has(bare.trim().lower_ascii())
+}
+
+fn rows_in(text: Str) -> List<Row> { pasted.rows(text, is_aside: may_be_summary) }
+
+// Returns the place of the headings and their columns of names, if only summaries are above them.
+fn headings_in(rows: [Row]) -> (Size, List<Size>)? {
+  claim if result is some((top, names)) {
+    top < rows.size and every row in rows[..top] { summary_above(row, names) is not none }
+  }
+
+  top = try rows.find_where(row => not may_be_summary(row))
+  names = try names_headed_by(rows[top])
+  if rows[..top].all(row => summary_above(row, names) is not none) { (top, names) } else { none }
+}
+
+// "Total, Shared, Name" is a row of headings, but "Out of, Total 60, Shared 20" is a summary.
+fn names_headed_by(row: Row) -> List<Size>? {
+  names = try name_columns(row)
+  if summary_in(row, names) is none { names } else { none }
+}
+
+// Until the headings have been found, the names could be in any column.
+fn may_be_summary(row: Row) -> Bool {
+  row.cells.any(cell => is_summary_name(cell)) and names_headed_by(row) is none
+}
+
+// A row above the headings needn't follow them.
+fn summary_above(row: Row, names: [Size]) -> Summary? {
+  summary_in(row, names) else summary_in(row, [0])
+}
+
+fn summary_in(row: Row, names: [Size]) -> Summary? {
+  name = name_in(row, names)
+  if is_summary_name(name) {
+    Summary { line: row.line, name, is_joined: row.is_joined }
+  } else {
+    none
+  }
+}
