@@ -189,3 +189,28 @@ test "a summary row on line 1 doesn't hide the headings, or the lines that its q
     "Line 3, Mean: A cell in quotes runs over several lines, so they count as one row.",
   ]
 }
+
+fn subtotal_tick(name: Str) -> Text { "{name} answered the shared questions and earned 0" }
+
+test "a subtotal of 0 keeps its score, but waits for a tick before it shapes the estimate" {
+  set_time_limit(120s)
+  tab = open_own_terms()
+  replace_text(tab, "This term's marks", twelve_from(20) + "Nia, 28, 0\nNed, 29, 0")
+  expect estimated_cuts(tab) == [24, 36, 45]
+  expect tab.has_text(css(".unchecked"), "This term has 2 subtotals of 0 waiting for a tick.")
+  results = download_from(tab, "Learners")
+  expect results.lines()[13..] == ["Nia,28,47,Repeat,", "Ned,29,48,Repeat,"]
+  tab.click("Marks")
+  expect tally(tab) == ["14 sat", "0 absent", "2 subtotals waiting"]
+  for name in ["Nia", "Ned"] { tab.click(subtotal_tick(name)) }
+  expect tally(tab) == ["14 sat", "0 absent"]
+  tab.reload()
+  expect estimated_cuts(tab)[0] == 26 and tab.count(css(".unchecked")) == 0
+
+  tab.click("Marks")
+  tab.press_in("This term's marks", "ctrl+a")
+  tab.paste("This term's marks", twelve_from(20) + "Nia, 28, 0\nNed, 30, 0")
+  expect tab.is_checked(subtotal_tick("Nia")) and not tab.is_checked(subtotal_tick("Ned"))
+  tab.click(subtotal_tick("Nia"))
+  expect estimated_cuts(tab) == [24, 36, 45]
+}
