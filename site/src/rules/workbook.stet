@@ -176,6 +176,18 @@ pub proof fn curve_covers_every_learner(workbook: Workbook) {
   }
 }
 
+// The group is all that the estimate sees of a term, and each 0 in it is a ticked learner's.
+pub proof fn no_zero_shapes_the_estimate_unticked(evidence: Evidence, term: Term) {
+  claim if evidence.learners(term) returns learners and evidence.group(term) returns group {
+    every script in group.scripts {
+      (script.mark > 0 and script.shared > 0) or any learner in learners {
+        learner.entry == :sat(script.mark, script.shared)
+          and evidence.sheet(term).real_zeros.has(learner.name)
+      }
+    }
+  }
+}
+
 // This term and its conversion become the standard that the next exam is held to.
 pub fn Workbook.next_term(self) -> Workbook {
   // It hands over the very curve that the table was printed from, with the same levels and marks.
