@@ -4,8 +4,11 @@ import ./units { FullMarks, Mark }
 
 pub data Paper { full_marks: FullMarks, shared_marks: FullMarks }
 
+// Only a learner whose subtotal is counted shapes the estimate.
+pub type Subtotal = counted(Mark) | blank
+
 pub type Entry =
-  | sat(mark: Mark, shared: Mark?)
+  | sat(mark: Mark, shared: Subtotal)
   | absent
   // A spreadsheet adds up an absent learner's empty cells to 0, so a 0 waits for the teacher's
   // word.
@@ -54,7 +57,7 @@ pub fn read_entry(total: Cell, shared: Cell, paper: Paper, is_zero_confirmed: Bo
     total == :number(mark) and mark <= paper.full_marks and (mark > 0 or is_zero_confirmed)
   }
 
-  claim if result is :sat(_, some(subtotal)) { shared == :number(subtotal) }
+  claim if result is :sat(_, :counted(subtotal)) { shared == :number(subtotal) }
   claim if total is :absence or shared is :absence { result is not :sat(_, _) }
 
   // Whoever has a proper mark gets it, and nobody who has earned anything is called absent.
@@ -63,8 +66,8 @@ pub fn read_entry(total: Cell, shared: Cell, paper: Paper, is_zero_confirmed: Bo
       and (mark > 0 or is_zero_confirmed) {
     match shared {
       :number(subtotal) if 0 <= subtotal <= min(mark, paper.shared_marks) =>
-        result is :sat(_, some(_))
-      :blank => result is :sat(_, none)
+        result is :sat(_, :counted(_))
+      :blank => result is :sat(_, :blank)
       else => result is not :sat(_, _)
     }
   }
@@ -91,11 +94,11 @@ pub fn read_entry(total: Cell, shared: Cell, paper: Paper, is_zero_confirmed: Bo
 fn check_marks(mark: Int, shared: Int?, paper: Paper) -> Entry {
   if mark < 0 { return :unreadable(:bad_total) }
   if mark > paper.full_marks { return :unreadable(:total_too_high) }
-  subtotal = shared else return :sat(mark, none)
+  subtotal = shared else return :sat(mark, :blank)
   if subtotal < 0 { return :unreadable(:bad_subtotal) }
   if subtotal > paper.shared_marks { return :unreadable(:subtotal_too_high) }
   if subtotal > mark { return :unreadable(:subtotal_over_total) }
-  :sat(mark, Mark(subtotal))
+  :sat(mark, :counted(Mark(subtotal)))
 }
 
 pub fn Entry.mark(self) -> Mark? {

@@ -5,12 +5,12 @@ fn entry(total: Str, shared: Str, is_zero_confirmed: Bool = false) -> Entry {
 }
 
 test "whole marks are read, however a spreadsheet shows them" {
-  expect entry(each("34", "34.0", "34,00", "034"), "12") == :sat(34, 12)
-  expect entry("60", "20") == :sat(60, 20)
-  expect entry("5", "0") == :sat(5, 0)
+  expect entry(each("34", "34.0", "34,00", "034"), "12") == :sat(34, :counted(12))
+  expect entry("60", "20") == :sat(60, :counted(20))
+  expect entry("5", "0") == :sat(5, :counted(0))
 }
 
-test "a blank subtotal isn't a subtotal of zero" { expect entry("34", "") == :sat(34, none) }
+test "a blank subtotal isn't a subtotal of zero" { expect entry("34", "") == :sat(34, :blank) }
 
 test "the usual ways of writing an absence are all absences" {
   expect entry(each("", "absent", "ABS", "Abs.", "-", "—", "#N/A"), each("", "abs", "0")) == :absent
@@ -27,7 +27,7 @@ test "every word for an absence is known, and a letter O isn't a zero" {
 
 test "a total of zero only counts once it's confirmed" {
   expect entry("0", each("", "0")) == :unconfirmed_zero
-  expect entry("0", "0", is_zero_confirmed: true) == :sat(0, 0)
+  expect entry("0", "0", is_zero_confirmed: true) == :sat(0, :counted(0))
 }
 
 test "anything else is a fault, and not a guess" {

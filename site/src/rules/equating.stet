@@ -16,14 +16,14 @@ pub data Group { paper: Paper, scripts: List<Script> }
 pub fn Group.of(learners: [Learner], paper: Paper) -> Group {
   // Only those who sat the exam count, each once and with their own marks.
   claim result.paper == paper
-  claim result.scripts.size == learners.count(learner => learner.entry is :sat(_, some(_)))
+  claim result.scripts.size == learners.count(learner => learner.entry is :sat(_, :counted(_)))
   claim every script: Script {
     result.scripts.count(it => it == script)
-      == learners.count(learner => learner.entry == :sat(script.mark, script.shared))
+      == learners.count(learner => learner.entry == :sat(script.mark, :counted(script.shared)))
   }
 
   claim every script in result.scripts {
-    any learner in learners { learner.entry == :sat(script.mark, script.shared) }
+    any learner in learners { learner.entry == :sat(script.mark, :counted(script.shared)) }
   }
 
   claim every mark in 0..=paper.full_marks {
@@ -37,12 +37,12 @@ pub fn Group.of(learners: [Learner], paper: Paper) -> Group {
 // How many have a subtotal, and a total within a twentieth of full marks of this one, rounded up.
 pub spec fn sat_near(learners: [Learner], mark: Int, full_marks: Int) -> Int {
   learners.count(learner => {
-    learner.entry is :sat(own, some(_)) and 20 * ((own - mark).abs() - 1) < full_marks
+    learner.entry is :sat(own, :counted(_)) and 20 * ((own - mark).abs() - 1) < full_marks
   })
 }
 
 fn script_of(learner: Learner) -> Script? {
-  :sat(mark, some(shared)) = learner.entry else return none
+  :sat(mark, :counted(shared)) = learner.entry else return none
   Script { mark, shared }
 }
 

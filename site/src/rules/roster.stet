@@ -82,7 +82,9 @@ fn entry_in(row: Row, columns: Columns, paper: Paper, is_zero_confirmed: Bool) -
   // Nobody gets a mark or a subtotal but the one in that column of their row.
   claim if result is :sat(mark, shared) {
     read_cell(row.cell(columns.total)) == :number(mark)
-      and if shared is some(subtotal) { read_cell(row.cell(columns.shared)) == :number(subtotal) }
+      and if shared is :counted(subtotal) {
+        read_cell(row.cell(columns.shared)) == :number(subtotal)
+      }
   }
 
   if columns.basis == :doubt { return :unreadable(:unclear_headings) }

@@ -9,15 +9,15 @@ fn entries(text: Str) -> List<(Text, Entry)> {
 test "tabs, commas and semicolons can be mixed, and a name can hold a comma" {
   text = "Lee, Ann\t34\t12\r\n\"Roy, Bo\", 20 ,7\nCy;41,0;15\n\"Di\" Wu\t9\t3"
   expect entries(text) == [
-    ("Lee, Ann", :sat(34, 12)), ("Roy, Bo", :sat(20, 7)), ("Cy", :sat(41, 15)),
-    ("\"Di\" Wu", :sat(9, 3)),
+    ("Lee, Ann", :sat(34, :counted(12))), ("Roy, Bo", :sat(20, :counted(7))),
+    ("Cy", :sat(41, :counted(15))), ("\"Di\" Wu", :sat(9, :counted(3))),
   ]
 }
 
 test "headings say which column is which" {
   text = "\u{feff}First name,Surname,Shared total,Reading total,Total\nAnn,Lee,12,19,34"
-  expect entries(text) == [("Ann Lee", :sat(34, 12))]
-  expect entries("Learner\tAnchor\tRaw mark\nAnn\t12\t34") == [("Ann", :sat(34, 12))]
+  expect entries(text) == [("Ann Lee", :sat(34, :counted(12)))]
+  expect entries("Learner\tAnchor\tRaw mark\nAnn\t12\t34") == [("Ann", :sat(34, :counted(12)))]
 }
 
 test "the raw mark is found among percentages and parts of the exam, in any order" {
@@ -27,12 +27,12 @@ test "the raw mark is found among percentages and parts of the exam, in any orde
   (start, step) = (each(0..4), each(1, 3))
   order = List.filled_by(4, at => columns[(start + step * at) % 4])
   text = "{order.map(it => it.0).join(",")}\n{order.map(it => it.1).join(",")}"
-  expect entries(text) == [("Ana", :sat(34, 12))]
+  expect entries(text) == [("Ana", :sat(34, :counted(12)))]
 }
 
 test "a raw mark is preferred to a total, and a mark to a score" {
   expect entries("Name,{each("Total,Raw mark", "Score,Mark")},Shared\nAna,57,34,12")
-    == [("Ana", :sat(34, 12))]
+    == [("Ana", :sat(34, :counted(12)))]
 }
 
 test "headings that leave the total in doubt aren't trusted" {
@@ -48,9 +48,9 @@ test "headings that leave the total in doubt aren't trusted" {
 }
 
 test "a first learner isn't mistaken for headings" {
-  expect entries("Mark Commons,34,12") == [("Mark Commons", :sat(34, 12))]
+  expect entries("Mark Commons,34,12") == [("Mark Commons", :sat(34, :counted(12)))]
   first = each("Bo,55%,60%", "Bo,absent,,missed the exam", "Bo,lost exam,", "Nom,Note,Commun")
-  expect entries("{first}\nAnn,34,12")[1] == ("Ann", :sat(34, 12))
+  expect entries("{first}\nAnn,34,12")[1] == ("Ann", :sat(34, :counted(12)))
 }
 
 test "empty rows are skipped, and the others keep their line numbers" {
@@ -70,7 +70,8 @@ test "a decimal comma doesn't shift the columns" {
 test "confirming a zero doesn't confirm a namesake's" {
   learners = read("Ann,0,0\nann,0,0\n,3,1", paper, real_zeros: ["Ann"])
   expect learners.map(learner => learner.name) == ["Ann", "ann (2)", "Unnamed"]
-  expect learners.map(learner => learner.entry) == [:sat(0, 0), :unconfirmed_zero, :sat(3, 1)]
+  expect learners.map(learner => learner.entry)
+    == [:sat(0, :counted(0)), :unconfirmed_zero, :sat(3, :counted(1))]
 }
 
 test "a namesake isn't given a name that someone else really has" {
@@ -87,12 +88,12 @@ test "any text can be read" (text: Text) {
 test "a semicolon or a line break in a note doesn't move a learner's marks" {
   note = each("Good; keep going", "\"Good; keep, going\"", "\"Came late\nby bus\"")
   expect entries("Name,Notes,Total,Shared\nAnn,{note},34,12\nBo,,20,7")
-    == [("Ann", :sat(34, 12)), ("Bo", :sat(20, 7))]
+    == [("Ann", :sat(34, :counted(12))), ("Bo", :sat(20, :counted(7)))]
 }
 
 test "a heading may be wrapped over two lines" {
   expect entries("Name\t\"Shared\n(out of 20)\"\t\"Total\n(out of 60)\"\nAnn\t12\t34")
-    == [("Ann", :sat(34, 12))]
+    == [("Ann", :sat(34, :counted(12)))]
 }
 
 test "a row that's added by hand under a wider sheet isn't called absent, or given its subtotal" {
@@ -106,7 +107,8 @@ test "under any headings, a typed row gets its own marks or is left out until ch
   headings.truncate(each(3..=6))
   var rng = random.new(seed)
   rng.shuffle(edit headings)
-  (row, expected) = each(("Ann, 34, 12", Entry.sat(34, 12)), ("Ann, absent", Entry.absent))
+  (row, expected) =
+    each(("Ann, 34, 12", Entry.sat(34, :counted(12))), ("Ann, absent", Entry.absent))
   entry = read("{headings.join("\t")}\n{row}", paper)[0].entry
   expect entry == expected or entry is :unreadable(_)
 }
@@ -136,7 +138,7 @@ test "headings are found beside numbered questions, and a learner's name beside 
     "No.,Student,Total,Shared\n1,Ann,34,12",
     "Total,Shared,Learner\n34,12,Ann",
   )
-  expect entries(text) == [("Ann", :sat(34, 12))]
+  expect entries(text) == [("Ann", :sat(34, :counted(12)))]
 }
 
 // Ann earned 34 and 12, and every other column has a number that would pass for either.
@@ -157,7 +159,7 @@ test "whatever else a sheet has, a learner gets their own marks or is left out u
   rng.shuffle(edit columns)
   headings = "{each("", "Spring B1,,\n")}Name,{columns.map(it => it.0).join(",")}"
   entry = entries("{headings}\nAnn,{columns.map(it => it.1).join(",")}").last()?.1
-  expect entry == :sat(34, 12) or entry is some(:unreadable(_))
+  expect entry == :sat(34, :counted(12)) or entry is some(:unreadable(_))
 }
 
 test "headings that aren't in doubt are still read, whatever a learner's row says" {
@@ -169,7 +171,7 @@ test "headings that aren't in doubt are still read, whatever a learner's row say
     "First name,Surname,Total,Shared\nMark,Commons,,\nAnn,,34,12",
     "Mark Lee,34,12,shared a desk\nAnn,34,12",
   )
-  expect entries(text).last() == ("Ann", :sat(34, 12))
+  expect entries(text).last() == ("Ann", :sat(34, :counted(12)))
 }
 
 const summary_labels: List<Text> = [
@@ -215,15 +217,16 @@ test "summary rows change nothing that's read, wherever they are and whatever th
 
 test "a summary row above the headings isn't taken for them, and needn't follow them" {
   above = each("Out of, Shared 20, Total 60", "Out of, 60, 20", "Out of, 60, 20\nMean;;25,5;9,5")
-  expect entries("{above}\nNo.;Name;Total;Shared\n1;Lee, Ann;34;12") == [("Lee, Ann", :sat(34, 12))]
+  expect entries("{above}\nNo.;Name;Total;Shared\n1;Lee, Ann;34;12")
+    == [("Lee, Ann", :sat(34, :counted(12)))]
 }
 
 test "a summary's name is its whole name, from the columns that have the learners' names" {
   text = "First name,Surname,Total,Shared,Notes\nClass,average,26,10\n,Mean :,26,10\nJoy,Mean,25,9,Average"
-  expect entries(text) == [("Joy Mean", :sat(25, 9))]
+  expect entries(text) == [("Joy Mean", :sat(25, :counted(9)))]
 }
 
 test "a name that's only like a summary's is a learner's" {
   name = each("Max", "Min", "Max.", "Joy Mean", "Sum Lee", "Averages", "Total::", ":Total")
-  expect entries("{name},28,12") == [(Text(name), :sat(28, 12))]
+  expect entries("{name},28,12") == [(Text(name), :sat(28, :counted(12)))]
 }

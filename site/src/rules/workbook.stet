@@ -181,7 +181,7 @@ pub proof fn no_zero_shapes_the_estimate_unticked(evidence: Evidence, term: Term
   claim if evidence.learners(term) returns learners and evidence.group(term) returns group {
     every script in group.scripts {
       (script.mark > 0 and script.shared > 0) or any learner in learners {
-        learner.entry == :sat(script.mark, script.shared)
+        learner.entry == :sat(script.mark, :counted(script.shared))
           and evidence.sheet(term).real_zeros.has(learner.name)
       }
     }

@@ -116,11 +116,11 @@ view Queries(term: Term, learner: Learner) {
         </label>
       </li>
     }
-    :sat(_, none) => <li>
+    :sat(_, :blank) => <li>
       <b>{place}</b>
       "There's no shared subtotal, so this mark gets a score but doesn't shape the estimate."
     </li>
-    :sat(_, some(_)) | :absent => {}
+    :sat(_, :counted(_)) | :absent => {}
   }
   if learner.has_repeated_name {
     <li><b>{place}</b>"This name is on an earlier line too. They count as different people."</li>
