@@ -23,6 +23,7 @@ The marks, the levels and the curve are saved. The list of pulls lasts until the
 
 ## Which marks count
 
+- **A subtotal of 0 waits for a tick of its own,** if the total is above 0, since the learner may have missed the shared questions. Until then they keep their score and level, but don't shape the estimate, and every screen says how many subtotals are waiting. The tick lasts just as the one for a total of 0 does. A ticked total of 0 needs no second tick.
 - **Summary rows are skipped,** and the Marks screen names their lines. A row is one if its whole name, ignoring capitals and a closing colon or full stop, is Average, Class average, Mean, Median, Total, Totals, Sum, Out of, Full marks, Max marks, Maximum, Minimum, Highest or Lowest. A learner of such a name needs a fuller one. Max and Min are learners. Any other summary row still counts as a learner, and so does one whose label isn't in the column of names. A first line such as "Total, Shared, Name" is still the headings.
 
 ## Open questions
@@ -33,7 +34,6 @@ The brief leaves these open, and a school may want other answers.
 - **Is a total of 0 real?** A spreadsheet adds up an absent learner's empty cells to 0, so each 0 is left out until the teacher ticks it. A tick lasts while she changes other rows one at a time. She's asked again if its own row changes or has an exact twin, if several rows change at once, or if she opens a file. A total whose shared questions are marked absent is left out until she corrects it. A total with a blank subtotal gets a score, but doesn't shape the estimate.
 - **How few is too few?** Fewer than five learners within 5% of the paper, rounded up to a whole mark, in either term. With under ten learners in a term there's no estimate. Whenever there's none, the table flags every mark.
 - **Should full marks always score what they did last term?** Follow the estimate gives no marks and full marks last term's scores, whatever the estimate says. So on a much easier exam, full marks can earn a higher level than its fair one, and **vs estimate** names whoever does. The alternative is that a perfect paper may miss the top level.
-- **Is a subtotal of 0 real?** Beside a total above 0 it counts, with no tick, though the learner may have missed the shared questions. Five such rows move the example's estimated pass mark from 24 to 25.
 - **Is one browser enough?** There's no backup to download, and a browser that's killed can lose its last minute of saves. Saved work that can't be read is kept under the storage key "workbook.unread", where the page can't open it.
 
 ## Its rules
@@ -48,6 +48,7 @@ The brief leaves these open, and a school may want other answers.
 | A pass means the same from term to term | Move on to next term hands over the very curve that the table's rows came from, with the same levels, marks and ticks. If a typed table is accepted, each listed mark gets its listed score, and no mark below the first that's listed for a score reaches it. Follow the estimate gives every mark but 0 and full marks the level of its fair score, and comes within a point of that score. Those two score what they did last term. The curve that **vs estimate** starts from has every mark's fair score | Working out the fair scores, reading a typed table's lines and accepting a good one, that a carried table reads back once it's edited, and upgrading the first version's saved work |
 | After Move on, nothing rests on an estimate until last term's subtotals are confirmed | Move on always leaves them unconfirmed. While they are, there's no estimate, whatever the marks and last term's conversion | That only the tick confirms them, that it brings the estimate back, and that no screen or download gets an estimate another way |
 | A summary row changes no result, count or estimate | No learner is read from a row that the page takes for a summary. Every other row is a learner's or the headings | Knowing a summary's name, and that such a row doesn't sway the choice of columns, the other learners or their ticks |
+| No 0 shapes the estimate without a tick | Each total or subtotal of 0 that the estimate is given belongs to a learner who has the tick for it. A learner whose subtotal is waiting still has their mark. No edit to the marks makes a subtotal of 0 count, but on the same terms as a total of 0 | That a tick does last, that a file clears them all, and counting those that wait |
 
 The proofs are about calls that return, and stop at the rules' files. Which values the screens pass to the rules is only tested, as is all that the page draws, prints, downloads and erases. That a mark is on the curve which scores it is also checked on every call.
 

@@ -1,4 +1,5 @@
 import test_tabs { css, open_blank_tab, open_tab }
+import ./views/helpers { estimated_cuts, twelve_from }
 
 with test_tabs
 
@@ -60,6 +61,29 @@ test "the first version's saved work keeps its marks, its ticks and the table th
   expect tab.texts(css(".term-last .badge")) == ["2 sat", "0 absent"]
   expect tab.value("Shared questions out of") == "15"
   expect tab.value("Last term's conversion").contains(expected)
+}
+
+// This was saved after moving on, and has a tick under Nia's name from when her total was 0.
+test "older work keeps its curve and its estimate, but its subtotals of 0 wait for their ticks" {
+  (last, this) = (twelve_from(26), twelve_from(20) + "Nia,28,0\nNed,29,0")
+  straight = `{"handles":[{"mark":0,"score":0},{"mark":60,"score":100}]}`
+  saved = `{"evidence":{"stet_version":2,"last":{"full_marks":60,"pasted":"`
+    + last
+    + `"},`
+    + `"this":{"full_marks":60,"pasted":"`
+    + this
+    + `","real_zeros":["Nia"]},`
+    + `"standard":{"carried":`
+    + straight
+    + `}},`
+    + `"drawn":{"handles":[{"mark":0,"score":0},{"mark":26,"score":50},{"mark":60,"score":100}]}}`
+  tab = open_blank_tab()
+  tab.store(:local, "workbook", saved.replace("\n", `\n`))
+  tab.visit("/")
+  expect estimated_cuts(tab) == [24, 36, 45] and tab.texts(css(".cuts b"))[2] == "from mark 26"
+  expect tab.has_text(css(".unchecked"), "This term has 2 subtotals of 0 waiting")
+  tab.click("Marks")
+  expect tab.count(css(".same-questions")) == 0
 }
 
 test "nothing that's done at random makes the page panic" {

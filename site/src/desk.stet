@@ -2,6 +2,7 @@
 import storage
 import ./pulls
 import ./rules/curve { Curve }
+import ./rules/entries { Zero }
 import ./rules/estimate { Term }
 import ./rules/example
 import ./rules/levels { Levels }
@@ -37,8 +38,7 @@ pub fn set_full_marks(term: Term, marks: FullMarks) {
 }
 
 pub fn edit_marks(term: Term, text: Str) {
-  paper = @evidence.paper(term)
-  @saved.change(it => it.evidence.sheet(term).edit_marks(text, paper))
+  @saved.change(it => it.evidence.sheet(term).edit_marks(text))
 }
 
 // A file is another class, however like this one it looks, so it starts with no ticks.
@@ -49,8 +49,8 @@ pub fn replace_marks(term: Term, text: Str) {
   })
 }
 
-pub fn set_tick(term: Term, name: Str, is_ticked: Bool) {
-  @saved.change(it => it.evidence.sheet(term).set_tick(name, is_ticked))
+pub fn set_tick(term: Term, zero: Zero, name: Str, is_ticked: Bool) {
+  @saved.change(it => it.evidence.sheet(term).set_tick(zero, name, is_ticked))
 }
 
 pub fn confirm_subtotals(is_ticked: Bool) {

@@ -4,8 +4,12 @@ import ./units { FullMarks, Mark }
 
 pub data Paper { full_marks: FullMarks, shared_marks: FullMarks }
 
-// Only a learner whose subtotal is counted shapes the estimate.
-pub type Subtotal = counted(Mark) | blank
+// Only a learner whose subtotal is counted shapes the estimate. A 0 waits for the teacher's word,
+// since the learner may have missed the shared questions.
+pub type Subtotal = counted(Mark) | blank | waiting
+
+// Each of these has a tick of its own. The tick for a total covers its subtotal too.
+pub type Zero = total | subtotal
 
 pub type Entry =
   | sat(mark: Mark, shared: Subtotal)
@@ -51,13 +55,22 @@ pub fn read_cell(text: Str) -> Cell {
   :number(whole.to_int() else return :other)
 }
 
-pub fn read_entry(total: Cell, shared: Cell, paper: Paper, is_zero_confirmed: Bool) -> Entry {
+pub fn read_entry(
+  total: Cell,
+  shared: Cell,
+  paper: Paper,
+  is_zero_confirmed: Bool,
+  is_zero_subtotal_confirmed: Bool,
+) -> Entry {
   // Nobody gets a mark but the one that's written for them, and a 0 only once it's confirmed.
   claim if result is :sat(mark, _) {
     total == :number(mark) and mark <= paper.full_marks and (mark > 0 or is_zero_confirmed)
   }
 
-  claim if result is :sat(_, :counted(subtotal)) { shared == :number(subtotal) }
+  claim if result is :sat(mark, :counted(subtotal)) {
+    shared == :number(subtotal) and (subtotal > 0 or mark == 0 or is_zero_subtotal_confirmed)
+  }
+
   claim if total is :absence or shared is :absence { result is not :sat(_, _) }
 
   // Whoever has a proper mark gets it, and nobody who has earned anything is called absent.
@@ -65,6 +78,7 @@ pub fn read_entry(total: Cell, shared: Cell, paper: Paper, is_zero_confirmed: Bo
       and 0 <= mark <= paper.full_marks
       and (mark > 0 or is_zero_confirmed) {
     match shared {
+      :number(0) if mark > 0 and not is_zero_subtotal_confirmed => result is :sat(_, :waiting)
       :number(subtotal) if 0 <= subtotal <= min(mark, paper.shared_marks) =>
         result is :sat(_, :counted(_))
       :blank => result is :sat(_, :blank)
@@ -86,23 +100,33 @@ pub fn read_entry(total: Cell, shared: Cell, paper: Paper, is_zero_confirmed: Bo
     (:number(0), :absence) => :absent
     (:number(_), :absence) => :unreadable(:partly_absent)
     (:number(0), :blank | :number(0)) if not is_zero_confirmed => :unconfirmed_zero
-    (:number(mark), :blank) => check_marks(mark, none, paper)
-    (:number(mark), :number(subtotal)) => check_marks(mark, subtotal, paper)
+    (:number(mark), :blank) => check_marks(mark, none, paper, is_zero_subtotal_confirmed)
+    (:number(mark), :number(subtotal)) =>
+      check_marks(mark, subtotal, paper, is_zero_subtotal_confirmed)
   }
 }
 
-fn check_marks(mark: Int, shared: Int?, paper: Paper) -> Entry {
+fn check_marks(mark: Int, shared: Int?, paper: Paper, is_zero_subtotal_confirmed: Bool) -> Entry {
   if mark < 0 { return :unreadable(:bad_total) }
   if mark > paper.full_marks { return :unreadable(:total_too_high) }
   subtotal = shared else return :sat(mark, :blank)
   if subtotal < 0 { return :unreadable(:bad_subtotal) }
   if subtotal > paper.shared_marks { return :unreadable(:subtotal_too_high) }
   if subtotal > mark { return :unreadable(:subtotal_over_total) }
+  if subtotal == 0 and mark > 0 and not is_zero_subtotal_confirmed { return :sat(mark, :waiting) }
   :sat(mark, :counted(Mark(subtotal)))
 }
 
 pub fn Entry.mark(self) -> Mark? {
   if self is :sat(mark, _) { mark } else { none }
+}
+
+// Whether this has that kind of 0, and it has been ticked.
+pub fn Entry.counts(self, zero: Zero) -> Bool {
+  match zero {
+    :total => self is :sat(0, _)
+    :subtotal => self is :sat(mark, :counted(0)) and mark > 0
+  }
 }
 
 pub fn Entry.needs_checking(self) -> Bool { self is :unconfirmed_zero | :unreadable(_) }

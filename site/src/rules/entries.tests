@@ -1,13 +1,24 @@
 const paper = Paper { full_marks: 60, shared_marks: 20 }
 
-fn entry(total: Str, shared: Str, is_zero_confirmed: Bool = false) -> Entry {
-  read_entry(read_cell(total), read_cell(shared), paper, is_zero_confirmed)
+fn entry(
+  total: Str,
+  shared: Str,
+  is_zero_confirmed: Bool = false,
+  is_zero_subtotal_confirmed: Bool = false,
+) -> Entry {
+  read_entry(
+    read_cell(total),
+    read_cell(shared),
+    paper,
+    is_zero_confirmed,
+    is_zero_subtotal_confirmed,
+  )
 }
 
 test "whole marks are read, however a spreadsheet shows them" {
   expect entry(each("34", "34.0", "34,00", "034"), "12") == :sat(34, :counted(12))
   expect entry("60", "20") == :sat(60, :counted(20))
-  expect entry("5", "0") == :sat(5, :counted(0))
+  expect entry("5", "0", is_zero_subtotal_confirmed: true) == :sat(5, :counted(0))
 }
 
 test "a blank subtotal isn't a subtotal of zero" { expect entry("34", "") == :sat(34, :blank) }
@@ -28,6 +39,13 @@ test "every word for an absence is known, and a letter O isn't a zero" {
 test "a total of zero only counts once it's confirmed" {
   expect entry("0", each("", "0")) == :unconfirmed_zero
   expect entry("0", "0", is_zero_confirmed: true) == :sat(0, :counted(0))
+}
+
+test "a subtotal of zero waits, and neither tick stands in for the other" {
+  expect entry("5", each("0", "0.0", "00", "-0"), is_zero_confirmed: each(true, false))
+    == :sat(5, :waiting)
+  expect entry("0", "0", is_zero_subtotal_confirmed: true) == :unconfirmed_zero
+  expect entry("61", "0") == :unreadable(:total_too_high)
 }
 
 test "anything else is a fault, and not a guess" {

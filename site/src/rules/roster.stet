@@ -15,12 +15,24 @@ pub data Learner {
 }
 
 // Every row but the headings and the summaries becomes a learner, even if it can't be read.
-// `real_zeros` names the learners who are known to have sat the exam and earned nothing.
-pub fn read(text: Str, paper: Paper, real_zeros: [Text] = []) -> List<Learner> {
+// `real_zeros` names the learners who are known to have sat the exam and earned nothing, and
+// `real_zero_subtotals` those who are known to have earned nothing on the shared questions.
+pub fn read(
+  text: Str,
+  paper: Paper,
+  real_zeros: [Text] = [],
+  real_zero_subtotals: [Text] = [],
+) -> List<Learner> {
   // A 0 only counts for a learner whose name is ticked, and nobody else has that name or line.
   claim every learner in result {
     if learner.entry is :sat(mark, _) {
       mark <= paper.full_marks and (mark > 0 or real_zeros.has(learner.name))
+    }
+  }
+
+  claim every learner in result {
+    if learner.entry is :sat(mark, :counted(0)) {
+      mark == 0 or real_zero_subtotals.has(learner.name)
     }
   }
 
@@ -37,7 +49,13 @@ pub fn read(text: Str, paper: Paper, real_zeros: [Text] = []) -> List<Learner> {
   claim every at, learner in result {
     learner.line == body[at].line
       and learner.cells == body[at].cells
-      and learner.entry == entry_in(body[at], found, paper, real_zeros.has(learner.name))
+      and learner.entry == entry_in(
+        body[at],
+        found,
+        paper,
+        real_zeros.has(learner.name),
+        real_zero_subtotals.has(learner.name),
+      )
   }
 
   Layout { columns, learners: learner_rows, .. } = Layout.of(text)
@@ -47,7 +65,13 @@ pub fn read(text: Str, paper: Paper, real_zeros: [Text] = []) -> List<Learner> {
     line: learner_rows[at].line,
     name: names[at],
     cells: learner_rows[at].cells,
-    entry: entry_in(learner_rows[at], columns, paper, real_zeros.has(names[at])),
+    entry: entry_in(
+      learner_rows[at],
+      columns,
+      paper,
+      real_zeros.has(names[at]),
+      real_zero_subtotals.has(names[at]),
+    ),
     has_repeated_name: names[at] != written[at],
     is_joined: learner_rows[at].is_joined,
   })
@@ -78,7 +102,13 @@ fn told_apart(written: [Text]) -> List<Text> {
   names
 }
 
-fn entry_in(row: Row, columns: Columns, paper: Paper, is_zero_confirmed: Bool) -> Entry {
+fn entry_in(
+  row: Row,
+  columns: Columns,
+  paper: Paper,
+  is_zero_confirmed: Bool,
+  is_zero_subtotal_confirmed: Bool,
+) -> Entry {
   // Nobody gets a mark or a subtotal but the one in that column of their row.
   claim if result is :sat(mark, shared) {
     read_cell(row.cell(columns.total)) == :number(mark)
@@ -100,6 +130,7 @@ fn entry_in(row: Row, columns: Columns, paper: Paper, is_zero_confirmed: Bool) -
     read_cell(row.cell(columns.shared)),
     paper,
     is_zero_confirmed,
+    is_zero_subtotal_confirmed,
   )
 }
 

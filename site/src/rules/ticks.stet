@@ -1,34 +1,40 @@
 // Which ticks outlast a change to the pasted marks. A tick is the teacher's word about one row of
 // one class, so if it's in any doubt which row that now is, she's asked again.
+import ./entries { Zero }
 import ./roster { Learner }
 
-// Returns the names, in `after`, of the learners who stay ticked.
-pub fn kept(before: [Learner], after: [Learner]) -> List<Text> {
+// Returns the names, in `after`, of the learners who stay ticked for this kind of 0.
+pub fn kept(zero: Zero, before: [Learner], after: [Learner]) -> List<Text> {
   claim every name in result {
     any learner in after {
-      learner.name == name and inherits_tick(learner, before, after)
+      learner.name == name and inherits_tick(zero, learner, before, after)
     }
   }
 
   claim every learner in after {
-    if inherits_tick(learner, before, after) { result.has(learner.name) }
+    if inherits_tick(zero, learner, before, after) { result.has(learner.name) }
   }
 
   if count_missing(before, after) > 1 or count_missing(after, before) > 1 { return [] }
-  zeros = before.filter(learner => learner.entry is :sat(0, _))
+  ticked = before.filter(learner => learner.entry.counts(zero))
   after.filter_map(learner => {
-    is_kept = zeros.any(zero => zero.cells == learner.cells)
+    is_kept = ticked.any(earlier => earlier.cells == learner.cells)
       and count_alike(before, learner) == 1
       and count_alike(after, learner) == 1
     if is_kept { learner.name } else { none }
   })
 }
 
-// This very row counted as a 0 before, it can't be taken for another, and it's still the same
+// This very row counted with this 0 before, it can't be taken for another, and it's still the same
 // class, since at most one row has gone and one has come.
-pub spec fn inherits_tick(learner: Learner, before: [Learner], after: [Learner]) -> Bool {
+pub spec fn inherits_tick(
+  zero: Zero,
+  learner: Learner,
+  before: [Learner],
+  after: [Learner],
+) -> Bool {
   (any earlier in before {
-    earlier.cells == learner.cells and earlier.entry is :sat(0, _)
+    earlier.cells == learner.cells and earlier.entry.counts(zero)
   })
     and before.count(other => other.cells == learner.cells) == 1
     and after.count(other => other.cells == learner.cells) == 1

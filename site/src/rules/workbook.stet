@@ -3,7 +3,7 @@ import json { Json }
 import ./advice { Advice }
 import ./awards { is_covered }
 import ./curve { Curve }
-import ./entries { Paper }
+import ./entries { Paper, Zero }
 import ./equating { Group }
 import ./estimate { Estimate, NoEstimate, Term, check_groups }
 import ./levels { Levels }
@@ -11,7 +11,10 @@ import ./roster { Learner }
 import ./standard { Standard }
 import ./table_text { TableError }
 import ./ticks { inherits_tick }
-import ./units { FullMarks }
+import ./units { FullMarks, max_mark }
+
+// Ticks are kept by this, so that a slip in what the exam is out of doesn't cost a row its tick.
+const longest_paper = Paper { full_marks: max_mark, shared_marks: max_mark }
 
 // Other files can't write the marks or the ticks, so none can change the one and forget the other.
 pub type Sheet {
@@ -19,6 +22,7 @@ pub type Sheet {
   pub full_marks: FullMarks = 100,
   pub readonly pasted: Text = "",
   real_zeros: List<Text> = [],
+  real_zero_subtotals: List<Text> = [],
 }
 
 pub Sheet is Json
@@ -65,43 +69,62 @@ pub Workbook is Json { is_saved = true }
 pub type Obstacle = unconfirmed_subtotals | no_estimate(NoEstimate) | bad_last_table(TableError)
 
 pub fn Sheet.new(name: Str, full_marks: FullMarks, pasted: Str) -> Sheet {
-  claim result.real_zeros.is_empty()
+  claim result.real_zeros.is_empty() and result.real_zero_subtotals.is_empty()
 
   Sheet { name, full_marks, pasted }
 }
 
-pub fn Sheet.set_tick(edit self, name: Str, is_ticked: Bool) {
-  claim @real_zeros.has(name) == is_ticked
-  claim every other: Text {
-    other == name or @real_zeros.has(other) == old @real_zeros.has(other)
+pub fn Sheet.set_tick(edit self, zero: Zero, name: Str, is_ticked: Bool) {
+  claim @ticked(zero).has(name) == is_ticked
+  claim every kind: Zero {
+    every other: Text {
+      (kind == zero and other == name) or @ticked(kind).has(other) == old @ticked(kind).has(other)
+    }
   }
 
   claim @pasted == old @pasted
 
-  @real_zeros.retain(other => other != name)
-  if is_ticked { @real_zeros.push(name) }
+  edit names = @ticked(zero)
+  names.retain(other => other != name)
+  if is_ticked { names.push(name) }
 }
 
-pub fn Sheet.edit_marks(edit self, text: Str, paper: Paper) {
+pub fn Sheet.edit_marks(edit self, text: Str) {
   // No change to the marks makes a 0 count, unless the same row of the same class was ticked.
-  claim if (old self).learners(paper) returns before
-      and roster.read(text, paper) returns unticked
-      and @learners(paper) returns after {
-    every at, learner in after {
-      if learner.entry is :sat(0, _) { inherits_tick(unticked[at], before, unticked) }
+  claim every paper: Paper {
+    if (old self).learners(longest_paper) returns before
+        and roster.read(text, longest_paper) returns unticked
+        and @learners(paper) returns after {
+      every at, learner in after {
+        (if learner.entry is :sat(0, _) { inherits_tick(:total, unticked[at], before, unticked) })
+          and if learner.entry is :sat(mark, :counted(0)) and mark > 0 {
+            inherits_tick(:subtotal, unticked[at], before, unticked)
+          }
+      }
     }
   }
 
   claim @pasted == text
 
-  if not @real_zeros.is_empty() {
-    @real_zeros = ticks.kept(@learners(paper), roster.read(text, paper))
+  if not (@real_zeros.is_empty() and @real_zero_subtotals.is_empty()) {
+    (before, after) = (@learners(longest_paper), roster.read(text, longest_paper))
+    @real_zeros = ticks.kept(:total, before, after)
+    @real_zero_subtotals = ticks.kept(:subtotal, before, after)
   }
 
   @pasted = text
 }
 
-fn Sheet.learners(self, paper: Paper) -> List<Learner> { roster.read(@pasted, paper, @real_zeros) }
+fn Sheet.ticked(self, zero: Zero) -> edit List<Text> {
+  match zero {
+    :total => @real_zeros
+    :subtotal => @real_zero_subtotals
+  }
+}
+
+fn Sheet.learners(self, paper: Paper) -> List<Learner> {
+  roster.read(@pasted, paper, @real_zeros, @real_zero_subtotals)
+}
 
 pub fn Evidence.sheet(self, term: Term) -> edit Sheet {
   match term {
@@ -182,7 +205,9 @@ pub proof fn no_zero_shapes_the_estimate_unticked(evidence: Evidence, term: Term
     every script in group.scripts {
       (script.mark > 0 and script.shared > 0) or any learner in learners {
         learner.entry == :sat(script.mark, :counted(script.shared))
-          and evidence.sheet(term).real_zeros.has(learner.name)
+          and evidence.sheet(term)
+            .ticked(if script.mark == 0 { :total } else { :subtotal })
+            .has(learner.name)
       }
     }
   }
@@ -197,11 +222,12 @@ pub fn Workbook.next_term(self) -> Workbook {
 
   // Nothing of this term's is taken for the next one's.
   claim result.evidence.this.pasted.is_empty() and result.evidence.this.real_zeros.is_empty()
+  claim result.evidence.this.real_zero_subtotals.is_empty()
   claim result.drawn is none and result.evidence.last_subtotals == :waiting
 
   evidence = Evidence {
     last: @evidence.this,
-    this: Sheet { full_marks: @evidence.this.full_marks },
+    this: Sheet("", @evidence.this.full_marks, ""),
     shared_marks: @evidence.shared_marks,
     standard: :carried(@curve()),
     last_subtotals: :waiting,

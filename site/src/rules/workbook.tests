@@ -1,6 +1,8 @@
 import ./example
 import ./helpers { curve_of }
 
+const paper = Paper { full_marks: 60, shared_marks: 20 }
+
 fn advice_in(evidence: Evidence) -> Advice { evidence.advice() else panic("there's no estimate") }
 
 // These figures come from a separate program, which inverts the blurred percentiles by bisection.
@@ -45,12 +47,18 @@ test "unconfirmed subtotals don't hide a slip in last term's table" {
 }
 
 // The lines on which a 0 counts, once `name` has been ticked and the marks changed to each edit.
+// Both ticks have the same rules, so this tries each.
 fn zeros_after(text: Str, name: Str, edits: [Str]) -> List<Int> {
-  paper = Paper { full_marks: 60, shared_marks: 20 }
-  var sheet = Sheet("", 60, text)
-  sheet.set_tick(name, true)
-  for edited in edits { sheet.edit_marks(edited, paper) }
-  sheet.learners(paper).filter(it => it.entry is :sat(0, _)).map(it => it.line)
+  zero = each(Zero.total, Zero.subtotal)
+  var sheet = Sheet("", 60, with_only(zero, text))
+  sheet.set_tick(zero, name, true)
+  for edited in edits { sheet.edit_marks(with_only(zero, edited)) }
+  sheet.learners(paper).filter(it => it.entry.counts(zero)).map(it => it.line)
+}
+
+// For the subtotal's tick, each total of 0 becomes 7.
+fn with_only(zero: Zero, text: Str) -> Text {
+  if zero == :total { text } else { text.replace(",0,", ",7,").replace(", 0,", ", 7,") }
 }
 
 test "a tick stays with its row while other rows are mended, added and removed" {
@@ -80,4 +88,20 @@ test "summary rows that come, change and go don't cost a learner their tick" {
     "Di,0,0\nAl,9,1\nMean,5,1\nSum,9,1", "Di,0,0\nAl,8,1\nMean,4,1\nSum,8,1", "Di,0,0\nAl,8,1",
   ]
   expect zeros_after("Di,0,0\nAl,9,1", "Di", edits) == [1]
+}
+
+test "a tick for one kind of 0 doesn't pass to the other" {
+  (zero, row, changed) = each((Zero.total, "Di,0,0", "Di,7,0"), (Zero.subtotal, "Di,7,0", "Di,0,0"))
+  var sheet = Sheet("", 60, row)
+  sheet.set_tick(zero, "Di", true)
+  sheet.edit_marks(changed)
+  expect sheet.learners(paper)[0].entry is :sat(7, :waiting) | :unconfirmed_zero
+}
+
+test "a subtotal's tick outlasts a slip in what the exam is out of" {
+  var sheet = Sheet("", 60, "Nia,28,0")
+  sheet.set_tick(:subtotal, "Nia", true)
+  sheet.full_marks = 6
+  sheet.edit_marks("Nia,28,0\nAl,9,1")
+  expect sheet.learners(paper)[0].entry == :sat(28, :counted(0))
 }

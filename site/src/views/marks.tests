@@ -1,5 +1,7 @@
 import test_tabs { BrowserTab, css, open_tab }
-import ./helpers { download_from, estimated_cuts, open_own_terms, replace_text, twelve_from }
+import ./helpers {
+  download_from, estimated_cuts, move_on, open_own_terms, replace_text, twelve_from,
+}
 
 with test_tabs
 
@@ -213,4 +215,30 @@ test "a subtotal of 0 keeps its score, but waits for a tick before it shapes the
   expect tab.is_checked(subtotal_tick("Nia")) and not tab.is_checked(subtotal_tick("Ned"))
   tab.click(subtotal_tick("Nia"))
   expect estimated_cuts(tab) == [24, 36, 45]
+}
+
+test "a subtotal's tick moves on with its term, but doesn't answer for the term or for a file" {
+  tab = open_own_terms()
+  marks = twelve_from(20) + "Nia, 28, 0"
+  replace_text(tab, "This term's marks", marks)
+  tab.click(subtotal_tick("Nia"))
+  move_on(tab)
+  expect tab.is_checked(subtotal_tick("Nia")) and tally(tab, term: "last") == ["13 sat", "0 absent"]
+  expect not tab.is_checked(css(".same-questions input"))
+
+  tab.add_file("class.csv", "text/csv", marks.bytes)
+  tab.drop_files(css(".term-last"), ["class.csv"])
+  tab.click("Replace")
+  expect tally(tab, term: "last") == ["13 sat", "0 absent", "1 subtotal waiting"]
+}
+
+test "a ticked total of 0 needs no second tick" {
+  tab = open_own_terms()
+  replace_text(tab, "This term's marks", twelve_from(20) + "Oz, 0, 0")
+  tab.click("Oz sat the exam and earned 0")
+  expect tally(tab) == ["13 sat", "0 absent"] and tab.count(css(".queries input")) == 1
+  tab.click("Table")
+  tab.set_printing(true)
+  expect tab.count(css(".unchecked")) == 0
+  expect tab.has_text(css(".footnotes"), "from 12 learners then and 13 now.")
 }

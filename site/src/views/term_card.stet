@@ -86,6 +86,7 @@ fn columns_note(layout: Layout) -> Text? {
 
 view Tally(learners: [Learner]) {
   waiting = learners.count(learner => learner.entry.needs_checking())
+  subtotals = learners.count(learner => learner.entry is :sat(_, :waiting))
 
   <p class="row tally">
     <span class="badge primary">
@@ -94,6 +95,9 @@ view Tally(learners: [Learner]) {
     <span class="badge">"{learners.count(learner => learner.entry is :absent)} absent"</span>
     if waiting > 0 {
       <span class="badge danger">"{waiting} left out until checked"</span>
+    }
+    if subtotals > 0 {
+      <span class="badge warning">"{subtotals.with_noun("subtotal", "subtotals")} waiting"</span>
     }
   </p>
 }
@@ -110,9 +114,23 @@ view Queries(term: Term, learner: Learner) {
           <input
             type="checkbox"
             checked={learner.entry is :sat(_, _)}
-            on.change={desk.set_tick(term, learner.name, checked)}
+            on.change={desk.set_tick(term, :total, learner.name, checked)}
           />
           "{learner.name} sat the exam and earned 0"
+        </label>
+      </li>
+    }
+    :sat(_, :waiting) | :sat(_, :counted(0)) => {
+      <li>
+        <b>{place}</b>
+        "A subtotal of 0 may mean that the shared questions were missed. This mark gets a score, but only shapes the estimate if you tick this."
+        <label>
+          <input
+            type="checkbox"
+            checked={learner.entry.counts(:subtotal)}
+            on.change={desk.set_tick(term, :subtotal, learner.name, checked)}
+          />
+          "{learner.name} answered the shared questions and earned 0"
         </label>
       </li>
     }

@@ -31,11 +31,18 @@ pub view ExampleNotice() {
 
 pub view UncheckedNotices() {
   for term in Term.all {
-    count = desk.evidence.learners(term).count(learner => learner.entry.needs_checking())
-    if count > 0 {
+    learners = desk.evidence.learners(term)
+    rows = learners.count(learner => learner.entry.needs_checking())
+    subtotals = learners.count(learner => learner.entry is :sat(_, :waiting))
+    if rows + subtotals > 0 {
       <p class="alert warning unchecked">
         <span>
-          "{term.label} has {count.with_noun("row", "rows")} left out until checked. "
+          if rows > 0 {
+            "{term.label} has {rows.with_noun("row", "rows")} left out until checked. "
+          }
+          if subtotals > 0 {
+            "{term.label} has {subtotals.with_noun("subtotal", "subtotals")} of 0 waiting for a tick. "
+          }
           <button class="link screen-only" on.click={screens.show(:marks)}>
             "Check the marks"
           </button>

@@ -92,6 +92,24 @@ test "rows that are left out are mentioned wherever the results are, even on pap
   expect tab.texts(css(".unchecked")) == ["Last term has 2 rows left out until checked."]
 }
 
+test "subtotals that are waiting are mentioned wherever rows left out are, even on paper" {
+  tab = open_own_terms()
+  replace_text(tab, "Last term's marks", twelve_from(26) + "Nia,28,0\nNed,99,1")
+  replace_text(tab, "This term's marks", twelve_from(20) + "Nia,28,0\nNed,29,0")
+  notices: List<Text> = [
+    "Last term has 1 row left out until checked. Last term has 1 subtotal of 0 waiting for a tick.",
+    "This term has 2 subtotals of 0 waiting for a tick.",
+  ]
+  for screen in ["Curve", "Learners", "Table"] {
+    tab.click(screen)
+    expect tab.texts(css(".unchecked")) == notices.map(notice => "{notice} Check the marks")
+  }
+
+  tab.set_printing(true)
+  expect tab.texts(css(".unchecked")) == notices
+  expect tab.has_text(css(".footnotes"), "from 12 learners then and 12 now.")
+}
+
 test "a table that's dropped on last term's conversion doesn't erase last term's marks" {
   tab = open_small_school()
   tab.click("Marks")
