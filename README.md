@@ -23,18 +23,17 @@ The marks, the levels and the curve are saved. The list of pulls lasts until the
 
 ## Which marks count
 
+- **Marks are whole,** on an exam out of at most 500, and scores run from 0 to 100. A row with 34.5 is named and left out, and never rounded.
+- **A total of 0 is left out until the teacher ticks it,** since a spreadsheet adds up an absent learner's empty cells to 0. A tick lasts while she changes other learners' rows one at a time. She's asked again if its own row changes or has an exact twin, if several learners' rows change at once, or if she opens a file.
+- **A total with a blank subtotal** gets a score, but doesn't shape the estimate. One whose shared questions are marked absent is left out until she corrects it.
 - **A subtotal of 0 waits for a tick of its own,** if the total is above 0, since the learner may have missed the shared questions. Until then they keep their score and level, but don't shape the estimate, and every screen says how many subtotals are waiting. The tick lasts just as the one for a total of 0 does. A ticked total of 0 needs no second tick.
 - **Summary rows are skipped,** and the Marks screen names their lines. A row is one if its whole name, ignoring capitals and a closing colon or full stop, is Average, Class average, Mean, Median, Total, Totals, Sum, Out of, Full marks, Max marks, Maximum, Minimum, Highest or Lowest. A learner of such a name needs a fuller one. Max and Min are learners. Any other summary row still counts as a learner, and so does one whose label isn't in the column of names. A first line such as "Total, Shared, Name" is still the headings.
 
-## Open questions
+## Limits
 
-The brief leaves these open, and a school may want other answers.
-
-- **Are there half marks?** The page takes whole marks, on an exam out of at most 500, and reports scores from 0 to 100. A row with 34.5 is named and left out, and never rounded.
-- **Is a total of 0 real?** A spreadsheet adds up an absent learner's empty cells to 0, so each 0 is left out until the teacher ticks it. A tick lasts while she changes other rows one at a time. She's asked again if its own row changes or has an exact twin, if several rows change at once, or if she opens a file. A total whose shared questions are marked absent is left out until she corrects it. A total with a blank subtotal gets a score, but doesn't shape the estimate.
-- **How few is too few?** Fewer than five learners within 5% of the paper, rounded up to a whole mark, in either term. With under ten learners in a term there's no estimate. Whenever there's none, the table flags every mark.
-- **Should full marks always score what they did last term?** Follow the estimate gives no marks and full marks last term's scores, whatever the estimate says. So on a much easier exam, full marks can earn a higher level than its fair one, and **vs estimate** names whoever does. The alternative is that a perfect paper may miss the top level.
-- **Is one browser enough?** There's no backup to download, and a browser that's killed can lose its last minute of saves. Saved work that can't be read is kept under the storage key "workbook.unread", where the page can't open it.
+- **Too few** means fewer than five learners within 5% of the paper, rounded up to a whole mark, in either term. With under ten learners in a term there's no estimate. Whenever there's none, the table flags every mark.
+- **Follow the estimate gives no marks and full marks last term's scores,** whatever the estimate says. So on a much easier exam, full marks can earn a higher level than its fair one, and **vs estimate** names whoever does.
+- **There's no backup file,** and a browser that's killed can lose its last minute of saves. Saved work that can't be read is kept under the storage key "workbook.unread", where the page can't open it.
 
 ## Its rules
 
