@@ -34,7 +34,11 @@ pub spec fn inherits_tick(
   after: [Learner],
 ) -> Bool {
   (any earlier in before {
-    earlier.cells == learner.cells and earlier.entry.counts(zero)
+    earlier.cells == learner.cells and match earlier.entry {
+      :sat(0, _) => zero == :total
+      :sat(_, :counted(0)) => zero == :subtotal
+      else => false
+    }
   })
     and before.count(other => other.cells == learner.cells) == 1
     and after.count(other => other.cells == learner.cells) == 1
