@@ -264,6 +264,17 @@ test "her own curve works while the subtotals wait, and fresh terms aren't asked
   expect not tab.is_visible(same_questions)
 }
 
+test "a tick in one tab doesn't answer for a term that another tab moves on to" {
+  (tab, other) = (open_own_terms(), open_tab("/"))
+  move_on(tab)
+  tab.paste("This term's marks", twelve_from(20))
+  tab.click(same_questions)
+  expect estimated_cuts(other) == [30, 42, 51]
+  move_on(other)
+  tab.paste("This term's marks", twelve_from(20))
+  expect not tab.is_checked(same_questions) and estimated_cuts(other) == []
+}
+
 // All that shows, prints or downloads on the screens that have results.
 fn results_in(tab: BrowserTab) -> List<Text> {
   tab.click("Curve")
