@@ -4,6 +4,7 @@ import ./curve { higher_mark_never_scores_lower }
 import ./estimate { Term }
 import ./equating { sat_near }
 import ./reports { table_rows }
+import ./support { learners_near }
 import ./workbook { Workbook }
 
 pub proof fn no_mark_is_missing_or_outscored_by_a_lower_one(workbook: Workbook) {
@@ -31,6 +32,14 @@ pub proof fn no_mark_with_few_learners_goes_unflagged(workbook: Workbook) {
       and table_rows(workbook.curve(), workbook.levels, advice?.estimate) returns rows {
     every mark in 0..=full_marks {
       sat_near(learners, mark, full_marks) >= 5 or rows[mark].is_thin
+    }
+  }
+
+  // The estimate's group has as many near each mark as the class does.
+  prove if workbook.evidence.learners(Term.this) returns learners
+      and workbook.evidence.group(Term.this) returns group {
+    every mark in 0..=full_marks {
+      learners_near(group, mark) == sat_near(learners, mark, full_marks)
     }
   }
 }
