@@ -29,6 +29,23 @@ The marks, the levels and the curve are saved. The list of pulls lasts until the
 - **A subtotal of 0 waits for a tick of its own,** if the total is above 0, since the learner may have missed the shared questions. Until then they keep their score and level, but don't shape the estimate, and every screen says how many subtotals are waiting. The tick lasts just as the one for a total of 0 does. A ticked total of 0 needs no second tick.
 - **Summary rows are skipped,** and the Marks screen names their lines. A row is one if its whole name, ignoring capitals and a closing colon or full stop, is Average, Class average, Mean, Median, Total, Totals, Sum, Out of, Full marks, Max marks, Maximum, Minimum, Highest or Lowest. A learner of such a name needs a fuller one. Max and Min are learners. Any other summary row still counts as a learner, and so does one whose label isn't in the column of names. A first line such as "Total, Shared, Name" is still the headings.
 
+## Question by question
+
+The Marks screen offers **One subtotal**, which is the default and is described above, or **Question by question**, where the page adds up the subtotals. Switching erases no marks and no list. The choice, the list and its ticks are saved.
+
+- **Both terms need headings.** Names and totals are found as above, and no Shared column is needed.
+- **The list** has a line for each shared question: last term's heading, this term's, and what it's out of, as in "Q3, Q7, 5". The page never pairs columns itself. Headings match whole, ignoring capitals and outer spaces, and may be numbers.
+- **A line is faulty** if a heading is missing from its term, is there twice, is a name's or the total's, or is on an earlier line for that term, or if the question isn't out of a whole number above 0. Each is named, and there's no estimate while there's one.
+- **Use** starts on. Once off, it stays off while the question's two headings stay on one line of the list. A subtotal adds up the questions in use, and is out of their full marks together. With none in use there's no estimate. Only the teacher takes a question out of use, and that never changes a total, a score, a level or her curve.
+- **A blank is never 0.** If a question in use is blank, absent, not whole or out of range, or the subtotal is more than the total, the learner keeps their score but doesn't shape the estimate. The Marks screen names the line and those questions, and the other screens and the printout count these learners.
+- **A mark above 0 on any listed question,** used or not, beside a total that's blank, absent or 0, leaves the row out until it's corrected.
+- **A subtotal of 0 waits for its tick,** as above. Editing the list, or switching, clears those ticks in both terms. Taking a question in or out of use doesn't.
+- **Averages.** Whenever there's an estimate, each listed question shows both terms' averages and the change. An average covers the learners who shape the estimate and have a proper mark for that question. A question is judged only with ten such marks in each term, and only if three questions have them.
+- **A question stands out,** as easier or harder, if its change differs from the judged questions' median change by at least 15 points, and by more than 2.5 standard errors. That's judged on unrounded figures. While it's in use, the Curve screen and the printout warn of it. The printout lists the questions used and those left out.
+- **Move on** keeps the choice and all of this term's columns, and empties the list. A new list takes the place of the tick on last term's subtotals, which One subtotal still needs.
+
+**Terms** has a second example, with a leaked question.
+
 ## Limits
 
 - **Too few** means fewer than five learners within 5% of the paper, rounded up to a whole mark, in either term. With under ten learners in a term there's no estimate. Whenever there's none, the table flags every mark.
