@@ -1,5 +1,6 @@
 // Sorts a term's pasted rows into its headings, its learners and a spreadsheet's summary rows.
 import ./columns { Columns, name_columns }
+import ./mode { Mode }
 import ./pasted { Row }
 
 // Max and Min are people's names.
@@ -13,14 +14,14 @@ pub data Summary { key line: Int, name: Text, is_joined: Bool }
 pub data Layout { columns: Columns, headings: Row?, learners: List<Row>, summaries: List<Summary> }
 
 // The summary rows are taken out first, so that they have no say in which column is which.
-pub fn Layout.of(text: Str) -> Layout {
+pub fn Layout.of(text: Str, mode: Mode = :one_subtotal) -> Layout {
   claim every row in result.learners { not is_summary_name(name_in(row, result.columns.names)) }
   claim every later, row in result.learners {
     every earlier in 0..later { result.learners[earlier].line < row.line }
   }
 
   // Nobody drops out unseen.
-  claim every row in rows_in(text) {
+  claim every row in rows_in(text, mode) {
     result.headings == row
       or result.learners.has(row)
       or result.summaries.any(summary => summary.line == row.line)
@@ -28,12 +29,12 @@ pub fn Layout.of(text: Str) -> Layout {
 
   claim every summary in result.summaries { is_summary_name(summary.name) }
 
-  rows = rows_in(text)
-  (top, names) = headings_in(rows) else (0, [0])
+  rows = rows_in(text, mode)
+  (top, names) = headings_in(rows, mode) else (0, [0])
   above = rows[..top].filter_map(row => summary_above(row, names))
   summaries = above + rows[top..].filter_map(row => summary_in(row, names))
   others = rows[top..].filter(row => summary_in(row, names) is none)
-  columns = Columns { ..Columns.of(others), names }
+  columns = Columns { ..Columns.of(others, mode), names }
   if columns.basis == :headings {
     Layout { columns, headings: others[0], learners: others[1..], summaries }
   } else {
@@ -51,28 +52,30 @@ pub fn is_summary_name(name: Str) -> Bool {
   summary_names.has(bare.trim().lower_ascii())
 }
 
-fn rows_in(text: Str) -> List<Row> { pasted.rows(text, is_aside: may_be_summary) }
+fn rows_in(text: Str, mode: Mode) -> List<Row> {
+  pasted.rows(text, is_aside: row => may_be_summary(row, mode))
+}
 
 // Returns the place of the headings and their columns of names, if only summaries are above them.
-fn headings_in(rows: [Row]) -> (Size, List<Size>)? {
+fn headings_in(rows: [Row], mode: Mode) -> (Size, List<Size>)? {
   claim if result is some((top, names)) {
     top < rows.size and every row in rows[..top] { summary_above(row, names) is not none }
   }
 
-  top = try rows.find_where(row => not may_be_summary(row))
-  names = try names_headed_by(rows[top])
+  top = try rows.find_where(row => not may_be_summary(row, mode))
+  names = try names_headed_by(rows[top], mode)
   if rows[..top].all(row => summary_above(row, names) is not none) { (top, names) } else { none }
 }
 
 // "Total, Shared, Name" is a row of headings, but "Out of, Total 60, Shared 20" is a summary.
-fn names_headed_by(row: Row) -> List<Size>? {
-  names = try name_columns(row)
+fn names_headed_by(row: Row, mode: Mode) -> List<Size>? {
+  names = try name_columns(row, mode)
   if summary_in(row, names) is none { names } else { none }
 }
 
 // Until the headings have been found, the names could be in any column.
-fn may_be_summary(row: Row) -> Bool {
-  row.cells.any(cell => is_summary_name(cell)) and names_headed_by(row) is none
+fn may_be_summary(row: Row, mode: Mode) -> Bool {
+  row.cells.any(cell => is_summary_name(cell)) and names_headed_by(row, mode) is none
 }
 
 // A row above the headings needn't follow them.

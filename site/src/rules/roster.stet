@@ -113,13 +113,14 @@ fn entry_in(
   claim if result is :sat(mark, shared) {
     read_cell(row.cell(columns.total)) == :number(mark)
       and if shared is :counted(subtotal) {
-        read_cell(row.cell(columns.shared)) == :number(subtotal)
+        columns.shared is some(column) and read_cell(row.cell(column)) == :number(subtotal)
       }
   }
 
   if columns.basis == :doubt { return :unreadable(:unclear_headings) }
+  shared_column = columns.shared else panic("pasted subtotals have a column")
   if row.cells.size < 2 { return :unreadable(:no_columns) }
-  if may_be_shifted(row, columns) { return :unreadable(:missing_columns) }
+  if may_be_shifted(row, columns.total, shared_column) { return :unreadable(:missing_columns) }
   if row.cells.size > columns.count
       and row.cells[columns.count..].any(cell => not cell.is_empty()) {
     return :unreadable(:extra_columns)
@@ -127,7 +128,7 @@ fn entry_in(
 
   read_entry(
     read_cell(row.cell(columns.total)),
-    read_cell(row.cell(columns.shared)),
+    read_cell(row.cell(shared_column)),
     paper,
     is_zero_confirmed,
     is_zero_subtotal_confirmed,
@@ -135,8 +136,8 @@ fn entry_in(
 }
 
 // A short row was probably typed as a name, a total and a subtotal, whatever the headings say.
-fn may_be_shifted(row: Row, columns: Columns) -> Bool {
-  (columns.total, columns.shared) != (1, 2)
-    and row.cells.size <= max(columns.total, columns.shared)
+fn may_be_shifted(row: Row, total: Size, shared: Size) -> Bool {
+  (total, shared) != (1, 2)
+    and row.cells.size <= max(total, shared)
     and read_cell(row.cell(row.cells.size - 1)) != :absence
 }

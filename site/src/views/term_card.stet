@@ -76,8 +76,8 @@ pub view TermCard(term: Term, children: view()) {
 
 fn columns_note(layout: Layout) -> Text? {
   columns = layout.columns
-  if layout.headings is some(row) {
-    return "Totals are read from “{row.cell(columns.total)}”, and shared subtotals from “{row.cell(columns.shared)}”."
+  if layout.headings is some(row) and columns.shared is some(shared) {
+    return "Totals are read from “{row.cell(columns.total)}”, and shared subtotals from “{row.cell(shared)}”."
   }
 
   if columns.basis == :doubt or layout.learners.is_empty() { return none }
