@@ -6,7 +6,15 @@ pub data Paper { full_marks: FullMarks, shared_marks: FullMarks }
 
 // Only a learner whose subtotal is counted shapes the estimate. A 0 waits for the teacher's word,
 // since the learner may have missed the shared questions.
-pub type Subtotal = counted(Mark) | blank | waiting
+pub type Subtotal =
+  | counted(Mark)
+  | blank
+  | waiting
+  // The rest are for a subtotal that the page adds up. These questions have no proper mark.
+  | gaps(headings: List<Text>)
+  | over_total
+  // No question is in use, or the list is faulty.
+  | not_added
 
 // Each of these has a tick of its own. The tick for a total covers its subtotal too.
 pub type Zero = total | subtotal
@@ -31,6 +39,9 @@ pub table Fault       | message: Str {
   total_too_high      | "The total is more than the exam is out of."
   subtotal_too_high   | "The subtotal is more than the shared questions are out of."
   subtotal_over_total | "The shared subtotal is more than the total."
+  no_headings         | "Question by question needs clear headings. On line 1, head the names Name and the raw marks Total."
+  unheaded_cells      | "There are more cells than headings."
+  marks_without_total | "There's a mark on a listed question, but the total is blank, absent or 0."
 }
 
 pub type Cell = blank | absence | number(Int) | other
@@ -128,5 +139,7 @@ pub fn Entry.counts(self, zero: Zero) -> Bool {
     :subtotal => self is :sat(mark, :counted(0)) and mark > 0
   }
 }
+
+pub fn Entry.has_gap(self) -> Bool { self is :sat(_, :gaps(_) | :over_total) }
 
 pub fn Entry.needs_checking(self) -> Bool { self is :unconfirmed_zero | :unreadable(_) }

@@ -119,6 +119,17 @@ pub fn places(questions: [Question], term: Term, layout: Layout) -> List<Place> 
   })
 }
 
+// The columns of marks that have a listed heading, even on a line that's faulty.
+pub fn columns_headed(questions: [Question], term: Term, layout: Layout) -> List<Size> {
+  (wanted, headings) = (keys_for(questions, term), keys_in(layout))
+  List.filled_by(headings.size, column => Size(column)).filter(column => {
+    not headings[column].is_empty()
+      and wanted.has(headings[column])
+      and not layout.columns.names.has(column)
+      and column != layout.columns.total
+  })
+}
+
 fn keys_for(questions: [Question], term: Term) -> List<Text> {
   questions.map(question => unicode.name_key(question.heading(term)))
 }

@@ -2,8 +2,15 @@
 import unicode
 import ./columns { Columns }
 import ./entries { Entry, Paper, read_cell, read_entry }
+import ./estimate { Term }
 import ./layout { Layout, name_in }
+import ./mode { Mode }
 import ./pasted { Row }
+import ./questions { QuestionList }
+import ./sums { Recipe, subtotal_in }
+
+// Where a term's subtotals come from.
+pub type Source = column | questions(QuestionList, Term)
 
 pub data Learner {
   key line: Int,
@@ -14,6 +21,10 @@ pub data Learner {
   is_joined: Bool = false,
 }
 
+pub fn Source.mode(self) -> Mode {
+  if self is :column { :one_subtotal } else { :by_question }
+}
+
 // Every row but the headings and the summaries becomes a learner, even if it can't be read.
 // `real_zeros` names the learners who are known to have sat the exam and earned nothing, and
 // `real_zero_subtotals` those who are known to have earned nothing on the shared questions.
@@ -22,6 +33,7 @@ pub fn read(
   paper: Paper,
   real_zeros: [Text] = [],
   real_zero_subtotals: [Text] = [],
+  source: Source = :column,
 ) -> List<Learner> {
   // A 0 only counts for a learner whose name is ticked, and nobody else has that name or line.
   claim every learner in result {
@@ -43,22 +55,24 @@ pub fn read(
   }
 
   // Each learner has the line and the cells of their own row.
-  spec found = Layout.of(text).columns
-  spec body = Layout.of(text).learners
+  spec found = Layout.of(text, source.mode())
+  spec body = found.learners
   claim result.size == body.size
   claim every at, learner in result {
     learner.line == body[at].line
       and learner.cells == body[at].cells
       and learner.entry == entry_in(
         body[at],
-        found,
+        found.columns,
+        recipe_for(source, found),
         paper,
         real_zeros.has(learner.name),
         real_zero_subtotals.has(learner.name),
       )
   }
 
-  Layout { columns, learners: learner_rows, .. } = Layout.of(text)
+  sheet = Layout.of(text, source.mode())
+  (columns, learner_rows, recipe) = (sheet.columns, sheet.learners, recipe_for(source, sheet))
   written = learner_rows.map(row => name_in(row, columns.names))
   names = told_apart(written)
   List.filled_by(names.size, at => Learner {
@@ -68,6 +82,7 @@ pub fn read(
     entry: entry_in(
       learner_rows[at],
       columns,
+      recipe,
       paper,
       real_zeros.has(names[at]),
       real_zero_subtotals.has(names[at]),
@@ -102,9 +117,15 @@ fn told_apart(written: [Text]) -> List<Text> {
   names
 }
 
+fn recipe_for(source: Source, sheet: Layout) -> Recipe? {
+  :questions(list, term) = source else return none
+  Recipe.of(list, term, sheet)
+}
+
 fn entry_in(
   row: Row,
   columns: Columns,
+  recipe: Recipe?,
   paper: Paper,
   is_zero_confirmed: Bool,
   is_zero_subtotal_confirmed: Bool,
@@ -112,20 +133,22 @@ fn entry_in(
   // Nobody gets a mark or a subtotal but the one in that column of their row.
   claim if result is :sat(mark, shared) {
     read_cell(row.cell(columns.total)) == :number(mark)
-      and if shared is :counted(subtotal) {
+      and if shared is :counted(subtotal) and recipe is none {
         columns.shared is some(column) and read_cell(row.cell(column)) == :number(subtotal)
       }
+  }
+
+  if recipe is some(given) {
+    entry = total_in(row, columns, given, paper, is_zero_confirmed)
+    mark = entry.mark() else return entry
+    return :sat(mark, subtotal_in(row, given.used, mark, is_zero_subtotal_confirmed))
   }
 
   if columns.basis == :doubt { return :unreadable(:unclear_headings) }
   shared_column = columns.shared else panic("pasted subtotals have a column")
   if row.cells.size < 2 { return :unreadable(:no_columns) }
   if may_be_shifted(row, columns.total, shared_column) { return :unreadable(:missing_columns) }
-  if row.cells.size > columns.count
-      and row.cells[columns.count..].any(cell => not cell.is_empty()) {
-    return :unreadable(:extra_columns)
-  }
-
+  if has_extra_cells(row, columns) { return :unreadable(:extra_columns) }
   read_entry(
     read_cell(row.cell(columns.total)),
     read_cell(row.cell(shared_column)),
@@ -133,6 +156,37 @@ fn entry_in(
     is_zero_confirmed,
     is_zero_subtotal_confirmed,
   )
+}
+
+// Reads a row of questions as far as its total, which doesn't depend on the questions in use.
+fn total_in(
+  row: Row,
+  columns: Columns,
+  recipe: Recipe,
+  paper: Paper,
+  is_zero_confirmed: Bool,
+) -> Entry {
+  if columns.basis != :headings { return :unreadable(:no_headings) }
+  if row.cells.size < 2 or may_be_short(row, columns) { return :unreadable(:missing_columns) }
+  if has_extra_cells(row, columns) { return :unreadable(:unheaded_cells) }
+  total = read_cell(row.cell(columns.total))
+  if total is :blank | :absence | :number(0) and recipe.finds_marks(row) {
+    return :unreadable(:marks_without_total)
+  }
+
+  read_entry(total, :blank, paper, is_zero_confirmed, false)
+}
+
+fn has_extra_cells(row: Row, columns: Columns) -> Bool {
+  row.cells.size > columns.count and row.cells[columns.count..].any(cell => not cell.is_empty())
+}
+
+// A row of questions may leave off those after its total. But if that leaves just three cells, it
+// could have been typed as a name, a total and a subtotal.
+fn may_be_short(row: Row, columns: Columns) -> Bool {
+  columns.total != 1
+    and row.cells.size <= max(columns.total, min(3, columns.count - 1))
+    and read_cell(row.cell(row.cells.size - 1)) != :absence
 }
 
 // A short row was probably typed as a name, a total and a subtotal, whatever the headings say.

@@ -138,7 +138,16 @@ view Queries(term: Term, learner: Learner) {
       <b>{place}</b>
       "There's no shared subtotal, so this mark gets a score but doesn't shape the estimate."
     </li>
-    :sat(_, :counted(_)) | :absent => {}
+    :sat(_, :gaps(headings)) => <li>
+      <b>{place}</b>
+      "There's no proper mark for {headings.join(", ")}, so this total gets a score but doesn't shape the estimate. "
+      "A mark has to be whole, from 0 to what its question is out of."
+    </li>
+    :sat(_, :over_total) => <li>
+      <b>{place}</b>
+      "The questions in use add up to more than the total, so it gets a score but doesn't shape the estimate."
+    </li>
+    :sat(_, :counted(_) | :not_added) | :absent => {}
   }
   if learner.has_repeated_name {
     <li><b>{place}</b>"This name is on an earlier line too. They count as different people."</li>
