@@ -37,9 +37,7 @@ pub fn set_full_marks(term: Term, marks: FullMarks) {
   @saved.change(it => it.evidence.sheet(term).full_marks = marks)
 }
 
-pub fn edit_marks(term: Term, text: Str) {
-  @saved.change(it => it.evidence.sheet(term).edit_marks(text))
-}
+pub fn edit_marks(term: Term, text: Str) { @saved.change(it => it.evidence.edit_marks(term, text)) }
 
 // A file is another class, however like this one it looks, so it starts with no ticks.
 pub fn replace_marks(term: Term, text: Str) {

@@ -3,20 +3,21 @@
 import ./entries { Zero }
 import ./roster { Learner }
 
-// Returns the names, in `after`, of the learners who stay ticked for this kind of 0.
-pub fn kept(zero: Zero, before: [Learner], after: [Learner]) -> List<Text> {
+// Returns the names, in `after`, of the learners who stay ticked for this kind of 0. `resting`
+// names those in `before` whose tick stands even though they have no such 0 just now.
+pub fn kept(zero: Zero, before: [Learner], after: [Learner], resting: [Text] = []) -> List<Text> {
   claim every name in result {
     any learner in after {
-      learner.name == name and inherits_tick(zero, learner, before, after)
+      learner.name == name and inherits_tick(zero, learner, before, after, resting)
     }
   }
 
   claim every learner in after {
-    if inherits_tick(zero, learner, before, after) { result.has(learner.name) }
+    if inherits_tick(zero, learner, before, after, resting) { result.has(learner.name) }
   }
 
   if count_missing(before, after) > 1 or count_missing(after, before) > 1 { return [] }
-  ticked = before.filter(learner => learner.entry.counts(zero))
+  ticked = before.filter(learner => learner.entry.counts(zero) or resting.has(learner.name))
   after.filter_map(learner => {
     is_kept = ticked.any(earlier => earlier.cells == learner.cells)
       and count_alike(before, learner) == 1
@@ -25,20 +26,22 @@ pub fn kept(zero: Zero, before: [Learner], after: [Learner]) -> List<Text> {
   })
 }
 
-// This very row counted with this 0 before, it can't be taken for another, and it's still the same
-// class, since at most one row has gone and one has come.
+// This very row counted with this 0 before or had a resting tick, it can't be taken for another,
+// and it's still the same class, since at most one row has gone and one has come.
 pub spec fn inherits_tick(
   zero: Zero,
   learner: Learner,
   before: [Learner],
   after: [Learner],
+  resting: [Text],
 ) -> Bool {
   (any earlier in before {
-    earlier.cells == learner.cells and match earlier.entry {
-      :sat(0, _) => zero == :total
-      :sat(_, :counted(0)) => zero == :subtotal
-      else => false
-    }
+    earlier.cells == learner.cells
+      and (resting.has(earlier.name) or match earlier.entry {
+        :sat(0, _) => zero == :total
+        :sat(_, :counted(0)) => zero == :subtotal
+        else => false
+      })
   })
     and before.count(other => other.cells == learner.cells) == 1
     and after.count(other => other.cells == learner.cells) == 1

@@ -6,8 +6,11 @@ import ./curve { Curve }
 import ./entries { Paper, Zero }
 import ./equating { Group }
 import ./estimate { Estimate, NoEstimate, Term, check_groups }
+import ./layout { Layout }
 import ./levels { Levels }
-import ./roster { Learner }
+import ./mode { Mode }
+import ./questions { FaultyLine, QuestionList, faulty_lines }
+import ./roster { Learner, Source }
 import ./standard { Standard }
 import ./table_text { TableError }
 import ./ticks { inherits_tick }
@@ -39,6 +42,8 @@ pub data Evidence {
   shared_marks: FullMarks = 20,
   standard: Standard = :typed(""),
   last_subtotals: Confirmation = :not_asked,
+  mode: Mode = :one_subtotal,
+  questions: QuestionList = QuestionList(""),
 }
 
 pub Evidence is Json {
@@ -66,7 +71,12 @@ pub data Workbook {
 
 pub Workbook is Json { is_saved = true }
 
-pub type Obstacle = unconfirmed_subtotals | no_estimate(NoEstimate) | bad_last_table(TableError)
+pub type Obstacle =
+  | unconfirmed_subtotals
+  | faulty_list
+  | no_question_in_use
+  | no_estimate(NoEstimate)
+  | bad_last_table(TableError)
 
 pub fn Sheet.new(name: Str, full_marks: FullMarks, pasted: Str) -> Sheet {
   claim result.real_zeros.is_empty() and result.real_zero_subtotals.is_empty()
@@ -89,17 +99,23 @@ pub fn Sheet.set_tick(edit self, zero: Zero, name: Str, is_ticked: Bool) {
   if is_ticked { names.push(name) }
 }
 
-pub fn Sheet.edit_marks(edit self, text: Str) {
+pub fn Sheet.edit_marks(edit self, text: Str, mode: Mode = :one_subtotal) {
   // No change to the marks makes a 0 count, unless the same row of the same class was ticked.
+  spec ticked_before = if mode == :by_question { old @real_zero_subtotals } else { [] }
   claim every paper: Paper {
-    if (old self).learners(longest_paper) returns before
-        and roster.read(text, longest_paper) returns unticked
-        and @learners(paper) returns after {
-      every at, learner in after {
-        (if learner.entry is :sat(0, _) { inherits_tick(:total, unticked[at], before, unticked) })
-          and if learner.entry is :sat(mark, :counted(0)) and mark > 0 {
-            inherits_tick(:subtotal, unticked[at], before, unticked)
-          }
+    every source: Source {
+      if source.mode() == mode
+          and (old self).learners(longest_paper, unlisted(mode)) returns before
+          and roster.read(text, longest_paper, source: unlisted(mode)) returns unticked
+          and @learners(paper, source) returns after {
+        every at, learner in after {
+          (if learner.entry is :sat(0, _) {
+            inherits_tick(:total, unticked[at], before, unticked, [])
+          })
+            and if learner.entry is :sat(mark, :counted(0)) and mark > 0 {
+              inherits_tick(:subtotal, unticked[at], before, unticked, ticked_before)
+            }
+        }
       }
     }
   }
@@ -107,12 +123,24 @@ pub fn Sheet.edit_marks(edit self, text: Str) {
   claim @pasted == text
 
   if not (@real_zeros.is_empty() and @real_zero_subtotals.is_empty()) {
-    (before, after) = (@learners(longest_paper), roster.read(text, longest_paper))
+    before = @learners(longest_paper, unlisted(mode))
+    after = roster.read(text, longest_paper, source: unlisted(mode))
+
+    // A subtotal that the page adds up may be 0 again once a question is taken out of use.
+    resting: List<Text> = if mode == :by_question { @real_zero_subtotals } else { [] }
     @real_zeros = ticks.kept(:total, before, after)
-    @real_zero_subtotals = ticks.kept(:subtotal, before, after)
+    @real_zero_subtotals = ticks.kept(:subtotal, before, after, resting: resting)
   }
 
   @pasted = text
+}
+
+// Ticks are kept as if no question were listed, so that they don't depend on the list.
+fn unlisted(mode: Mode) -> Source {
+  match mode {
+    :one_subtotal => :column
+    :by_question => :questions(QuestionList(""), :this)
+  }
 }
 
 fn Sheet.ticked(self, zero: Zero) -> edit List<Text> {
@@ -122,8 +150,8 @@ fn Sheet.ticked(self, zero: Zero) -> edit List<Text> {
   }
 }
 
-fn Sheet.learners(self, paper: Paper) -> List<Learner> {
-  roster.read(@pasted, paper, @real_zeros, @real_zero_subtotals)
+fn Sheet.learners(self, paper: Paper, source: Source = :column) -> List<Learner> {
+  roster.read(@pasted, paper, @real_zeros, @real_zero_subtotals, source)
 }
 
 pub fn Evidence.sheet(self, term: Term) -> edit Sheet {
@@ -139,12 +167,67 @@ pub fn Evidence.title(self, term: Term) -> Text {
 }
 
 pub fn Evidence.paper(self, term: Term) -> Paper {
-  Paper { full_marks: @sheet(term).full_marks, shared_marks: @shared_marks }
+  shared_marks: Int = if @mode == :by_question { @questions.full_marks() } else { @shared_marks }
+  Paper { full_marks: @sheet(term).full_marks, shared_marks }
 }
 
-pub fn Evidence.learners(self, term: Term) -> List<Learner> { @sheet(term).learners(@paper(term)) }
+pub fn Evidence.layout(self, term: Term) -> Layout { Layout.of(@sheet(term).pasted, @mode) }
+
+pub fn Evidence.learners(self, term: Term) -> List<Learner> {
+  source: Source = if @mode == :by_question { :questions(@questions, term) } else { :column }
+  @sheet(term).learners(@paper(term), source)
+}
 
 pub fn Evidence.group(self, term: Term) -> Group { Group.of(@learners(term), @paper(term)) }
+
+pub fn Evidence.edit_marks(edit self, term: Term, text: Str) {
+  mode = @mode
+  @sheet(term).edit_marks(text, mode)
+}
+
+pub fn Evidence.choose(edit self, mode: Mode) {
+  // Switching erases nothing but the ticks on subtotals of 0.
+  claim if mode == old @mode {
+    identical(self, old self)
+  } else {
+    identical(self, Evidence { ..without_subtotal_ticks(old self), mode })
+  }
+
+  if mode == @mode { return }
+  @mode = mode
+  @untick_subtotals()
+}
+
+pub fn Evidence.edit_questions(edit self, text: Str) {
+  claim @questions.text == text
+  claim identical(self, Evidence { ..without_subtotal_ticks(old self), questions: @questions })
+
+  @questions.edit_text(text)
+  @untick_subtotals()
+}
+
+// A tick is her word about a 0 on certain questions, and not on any others.
+fn Evidence.untick_subtotals(edit self) {
+  @last.real_zero_subtotals.clear()
+  @this.real_zero_subtotals.clear()
+}
+
+spec fn without_subtotal_ticks(evidence: Evidence) -> Evidence {
+  Evidence {
+    ..evidence,
+    last: Sheet { ..evidence.last, real_zero_subtotals: [] },
+    this: Sheet { ..evidence.this, real_zero_subtotals: [] },
+  }
+}
+
+pub fn Evidence.faulty_lines(self) -> List<FaultyLine> {
+  faulty_lines(@questions.all(), @layout(:last), @layout(:this))
+}
+
+// Question by question, a new list takes the place of the tick.
+pub fn Evidence.confirmation(self) -> Confirmation {
+  if @mode == :by_question { :not_asked } else { @last_subtotals }
+}
 
 pub fn Evidence.confirm_subtotals(edit self, is_ticked: Bool) {
   claim identical(self, Evidence { ..old self, last_subtotals: @last_subtotals })
@@ -158,26 +241,38 @@ pub fn Evidence.confirm_subtotals(edit self, is_ticked: Bool) {
 // Says why there's no advice. Unlike the advice itself, this is quick enough to follow typing.
 pub fn Evidence.obstacles(self) -> List<Obstacle> {
   var found = List<Obstacle>()
-  if @last_subtotals == :waiting { found.push(:unconfirmed_subtotals) }
+  if @confirmation() == :waiting { found.push(:unconfirmed_subtotals) }
   if @flaw() is some(flaw) { found.push(flaw) }
   found
 }
 
 fn Evidence.flaw(self) -> Obstacle? {
   _ = @last_curve() catch e { return :bad_last_table(e) }
+  if @list_flaw() is some(flaw) { return flaw }
   check_groups(@group(:this), @group(:last)) catch e { return :no_estimate(e) }
   none
 }
 
+fn Evidence.list_flaw(self) -> Obstacle? {
+  if @mode == :one_subtotal { return none }
+  if not @faulty_lines().is_empty() { return :faulty_list }
+  if @questions.used().is_empty() { :no_question_in_use } else { none }
+}
+
 pub fn Evidence.advice(self) -> Advice? {
-  claim if @last_subtotals == :waiting { result is none }
+  claim if @mode == :one_subtotal and @last_subtotals == :waiting { result is none }
+  claim if @mode == :by_question and result is not none {
+    (if @faulty_lines() returns lines { lines.is_empty() })
+      and if @questions.used() returns used { not used.is_empty() }
+  }
+
   claim if result is some(advice) { advice.band.size == @this.full_marks + 1 }
   claim if result is some(advice) and @last_curve() returns curve { advice.last_curve == curve }
   claim if result is some(advice) and @group(:this) returns this and @group(:last) returns last {
     min(this.scripts.size, last.scripts.size) >= 10 and advice.estimate.flags_thin_marks(this, last)
   }
 
-  if @last_subtotals == :waiting { return none }
+  if @confirmation() == :waiting or @list_flaw() is not none { return none }
   Advice(Estimate(@group(:this), @group(:last)), @last_curve()) catch _ { return none }
 }
 
@@ -219,11 +314,13 @@ pub fn Workbook.next_term(self) -> Workbook {
   claim result.evidence.last_curve() == @curve()
   claim result.levels == @levels and result.evidence.last == @evidence.this
   claim result.evidence.shared_marks == @evidence.shared_marks
+  claim result.evidence.mode == @evidence.mode
 
   // Nothing of this term's is taken for the next one's.
   claim result.evidence.this.pasted.is_empty() and result.evidence.this.real_zeros.is_empty()
   claim result.evidence.this.real_zero_subtotals.is_empty()
   claim result.drawn is none and result.evidence.last_subtotals == :waiting
+  claim result.evidence.questions == QuestionList("")
 
   evidence = Evidence {
     last: @evidence.this,
@@ -231,12 +328,15 @@ pub fn Workbook.next_term(self) -> Workbook {
     shared_marks: @evidence.shared_marks,
     standard: :carried(@curve()),
     last_subtotals: :waiting,
+    mode: @evidence.mode,
+    questions: QuestionList(""),
   }
 
   Workbook { evidence, levels: @levels }
 }
 
-// Only the teacher knows which questions the next exam shares, so no marks can speak for her.
+// Only the teacher knows which questions the next exam shares, so no marks can speak for her, and
+// nor can switching.
 pub proof fn no_marks_give_an_estimate_after_moving_on(workbook: Workbook, other: Evidence) {
   claim if workbook.next_term() returns next
       and with_marks_of(next.evidence, other).advice() returns advice {
@@ -251,5 +351,6 @@ spec fn with_marks_of(evidence: Evidence, other: Evidence) -> Evidence {
     this: other.this,
     shared_marks: other.shared_marks,
     standard: other.standard,
+    mode: other.mode,
   }
 }

@@ -1,3 +1,4 @@
+import random
 import ./example
 import ./helpers { curve_of }
 
@@ -104,4 +105,108 @@ test "a subtotal's tick outlasts a slip in what the exam is out of" {
   sheet.full_marks = 6
   sheet.edit_marks("Nia,28,0\nAl,9,1")
   expect sheet.learners(paper)[0].entry == :sat(28, :counted(0))
+}
+
+fn by_question(last: Str, this: Str, list: Str) -> Evidence {
+  Evidence {
+    last: Sheet("", 60, last),
+    this: Sheet("", 60, this),
+    mode: :by_question,
+    questions: QuestionList(list),
+  }
+}
+
+fn set_use(edit evidence: Evidence, line: Size, is_used: Bool) {
+  question = copy evidence.questions.all()[line - 1]
+  evidence.questions.set_use(question, is_used)
+}
+
+// Returns a class's marks on questions 1 to 4, in any order of columns, and then the same class
+// with the subtotals that a teacher would add up by hand. Question n is out of n + 2.
+fn invented_class(edit rng: random.Rng, prefix: Str, used: [Int]) -> (Text, Text) {
+  var order: List<Int> = [1, 2, 3, 4]
+  rng.shuffle(edit order)
+  var sheet = "Name,{order.map(it => "{prefix}{it}").join(",")},Total\n", by_hand = ""
+  for learner in 0..12 + rng.below(12) {
+    total = 5 + rng.below(56)
+    var cells = List<Text>(), subtotal: Int? = 0
+    for question in order {
+      is_proper = rng.below(15) > 0
+      mark = rng.below(question + 3)
+      cells.push(
+        if is_proper { "{mark}" } else { ["", "abs", "1.5", "{question + 3}"][rng.below(4)] }
+      )
+      if used.has(question) {
+        subtotal = if is_proper { subtotal.map(it => it + mark) } else { none }
+      }
+    }
+
+    sheet.add("L{learner},{cells.join(",")},{total}\n")
+    by_hand.add(
+      "L{learner},{total},{if subtotal is some(sum) and sum <= total { "{sum}" } else { "" }}\n"
+    )
+  }
+
+  (sheet, by_hand)
+}
+
+test "the estimate is what it would be from subtotals added up by hand, and no total changes" (
+  seed: Int,
+) {
+  set_time_limit(120s)
+  var rng = random.new(seed)
+  used: List<Int> = [1, 2, 3, 4].filter(_ => rng.below(3) > 0)
+  (last, last_by_hand) = invented_class(edit rng, "", used)
+  (this, this_by_hand) = invented_class(edit rng, "Q", used)
+  var evidence = by_question(last, this, "1,Q1,3\n2,Q2,4\n3,Q3,5\n4,Q4,6")
+  for line in 1..=4 { set_use(edit evidence, line, used.has(line)) }
+  by_hand = Evidence {
+    last: Sheet("", 60, last_by_hand),
+    this: Sheet("", 60, this_by_hand),
+    shared_marks: max(1, used.sum(question => question + 2)),
+  }
+
+  expect evidence.advice() == by_hand.advice()
+  expect (evidence.advice() is none) == not evidence.obstacles().is_empty()
+  for term in Term.all {
+    expect evidence.learners(term).map(it => it.entry.mark())
+      == by_hand.learners(term).map(it => it.entry.mark())
+  }
+}
+
+test "questions that come to more than the exam give no estimate, however many marks that is" {
+  sheet = "Name,Total,A,B\nAnn,34,1,2"
+  evidence = by_question(sheet, sheet, "A,A,{each(56, 600, 4_000_000_000)}\nB,B,5")
+  expect evidence.advice() is none
+    and evidence.obstacles() == [:no_estimate(:shared_over_total(:last))]
+}
+
+test "question by question, both kinds of tick outlast other rows' edits, whatever is in use" {
+  class = "Name,A,B,Total\nNia,0,3,28\nOz,0,0,0\n"
+  var evidence = by_question("", class, "A,A,5\nB,B,5")
+  evidence.this.set_tick(:subtotal, "Nia", true)
+  evidence.this.set_tick(:total, "Oz", true)
+  set_use(edit evidence, 2, each(true, false))
+  evidence.edit_marks(:this, class + "Al,1,1,9")
+  set_use(edit evidence, 2, false)
+  expect evidence.learners(:this)[..2].map(it => it.entry)
+    == [:sat(28, :counted(0)), :sat(0, :counted(0))]
+  evidence.edit_marks(:this, class.replace("0,3", "0,4") + "Al,1,1,9")
+  expect evidence.learners(:this)[0].entry == :sat(28, :waiting)
+}
+
+test "editing the list or switching clears both terms' ticks on subtotals, but not on totals" {
+  class = "Name,Total,Shared,A\nNia,28,0,0\nOz,0,0,0"
+  var evidence = by_question(class, class, "A,A,5")
+  for term in Term.all {
+    evidence.sheet(term).set_tick(:subtotal, "Nia", true)
+    evidence.sheet(term).set_tick(:total, "Oz", true)
+  }
+
+  evidence.choose(:by_question)
+  expect evidence.group(:last).scripts.size == 2
+  if each(true, false) { evidence.edit_questions("A,A,6") } else { evidence.choose(:one_subtotal) }
+  for term in Term.all {
+    expect evidence.learners(term).map(it => it.entry) == [:sat(28, :waiting), :sat(0, :counted(0))]
+  }
 }

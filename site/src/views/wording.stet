@@ -13,6 +13,9 @@ pub fn obstacles(found: [Obstacle]) -> Text { found.map(obstacle).join(" ") }
 fn obstacle(found: Obstacle) -> Text {
   match found {
     :unconfirmed_subtotals => "Last term's subtotals need confirming, with the tick under its marks, before there can be an estimate."
+    :faulty_list => "There's no estimate while a line in the list of shared questions is faulty."
+    :no_question_in_use =>
+      "An estimate needs at least one shared question that's listed and in use."
     :no_estimate(reason) => no_estimate(reason)
     :bad_last_table(error) => bad_table(error)
   }
