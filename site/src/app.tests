@@ -86,6 +86,25 @@ test "older work keeps its curve and its estimate, but its subtotals of 0 wait f
   expect tab.count(css(".same-questions")) == 0
 }
 
+test "work from before there was a choice opens on One subtotal, with its curve, ticks and estimate" {
+  (last, this) = (twelve_from(26), twelve_from(20) + "Nia,28,0\nNed,29,0")
+  saved =
+    `{"evidence":{"stet_version":2,"last_subtotals":"given","last":{"full_marks":60,"pasted":"`
+      + last
+      + `"},"this":{"full_marks":60,"pasted":"`
+      + this
+      + `","real_zero_subtotals":["Nia","Ned"]}},`
+      + `"drawn":{"handles":[{"mark":0,"score":0},{"mark":22,"score":50},{"mark":60,"score":100}]}}`
+  tab = open_blank_tab()
+  tab.store(:local, "workbook", saved.replace("\n", `\n`))
+  tab.visit("/")
+  expect estimated_cuts(tab)[0] == 26 and tab.texts(css(".cuts b"))[2] == "from mark 22"
+  tab.click("Marks")
+  expect tab.texts(css("[aria-pressed=true]")) == ["One subtotal"]
+  expect tab.is_checked(css(".same-questions input"))
+  expect tab.is_checked("Nia answered the shared questions and earned 0")
+}
+
 test "nothing that's done at random makes the page panic" {
   set_time_limit(240s)
   open_tab("/").run_random_steps(150)

@@ -6,6 +6,8 @@ import ./rules/entries { Zero }
 import ./rules/estimate { Term }
 import ./rules/example
 import ./rules/levels { Levels }
+import ./rules/mode { Mode }
+import ./rules/questions { Question }
 import ./rules/units { FullMarks }
 import ./rules/workbook { Sheet, Workbook }
 
@@ -53,6 +55,14 @@ pub fn set_tick(term: Term, zero: Zero, name: Str, is_ticked: Bool) {
 
 pub fn confirm_subtotals(is_ticked: Bool) {
   @saved.change(it => it.evidence.confirm_subtotals(is_ticked))
+}
+
+pub fn choose(mode: Mode) { @saved.change(it => it.evidence.choose(mode)) }
+
+pub fn edit_questions(text: Str) { @saved.change(it => it.evidence.edit_questions(text)) }
+
+pub fn set_use(question: Question, is_used: Bool) {
+  @saved.change(it => it.evidence.questions.set_use(question, is_used))
 }
 
 pub fn set_shared_marks(marks: FullMarks) { @saved.change(it => it.evidence.shared_marks = marks) }

@@ -1,4 +1,5 @@
 // The teacher's list of shared questions, and where each of them is in a term's marks.
+import fields
 import json { Json }
 import unicode
 import ./entries { read_cell }
@@ -10,6 +11,7 @@ pub type OutOf = u32 where it > 0
 
 // One line of the list. It has no `out_of` unless the rest of the line is a whole number above 0.
 pub data Question { key line: Int, last: Text, this: Text, out_of: OutOf? }
+pub Question is fields.Fields
 
 // A question is known by its two headings, wherever its line is and whatever it's out of.
 data Pair { last: Text, this: Text }

@@ -83,3 +83,65 @@ pub fn set_score(tab: BrowserTab, mark: Int, score: Int) {
   tab.type("Its score", "{score}")
   tab.press("enter")
 }
+
+pub const last_questions = """
+  Name,Total,Q1,Q2,Q3,Q4,Q5
+  Ann,26,1,1,1,1,1
+  Bo,27,2,1,1,1,1
+  Cy,28,2,2,1,1,1
+  Di,29,2,2,2,1,1
+  Ed,30,2,2,2,2,1
+  Flo,31,3,2,2,2,1
+  Gus,32,3,3,2,2,2
+  Hal,33,3,3,3,2,2
+  Ida,34,3,3,3,3,2
+  Jo,35,4,3,3,3,2
+  Kim,36,4,4,3,3,2
+  Lou,37,4,4,4,3,2
+  """
+
+pub const this_questions = """
+  Name,Q1,Q2,Q3,Q4,Q5,Q6,Total
+  Ann,4,0,1,1,1,1,20
+  Bo,4,1,2,1,1,1,21
+  Cy,4,1,2,2,1,1,22
+  Di,4,2,2,2,2,1,23
+  Ed,4,2,2,2,2,2,24
+  Flo,4,2,3,2,2,2,25
+  Gus,5,3,3,3,2,2,26
+  Hal,5,3,3,3,3,2,27
+  Ida,5,3,3,3,3,3,28
+  Jo,5,4,4,3,3,3,29
+  Kim,5,4,4,4,3,3,30
+  Lou,5,5,4,4,4,3,31
+  """
+
+pub const four_lines = "Q1, Q3, 5\nQ2, Q4, 5\nQ3, Q5, 5\nQ4, Q6, 5\n"
+
+// This question leaked.
+pub const fifth_line = "Q5, Q1, 5"
+pub const use_fifth = "Use Q5, Q1"
+
+// Starts from empty terms, and ends on the Marks screen.
+pub fn open_questions(
+  this: Str = this_questions,
+  list: Str = four_lines + fifth_line,
+) -> BrowserTab {
+  tab = open_tab("/")
+  tab.click("Paste your own")
+  tab.click("Question by question")
+  for (term, marks) in [("Last term", last_questions), ("This term", this)] {
+    tab.type("{term}'s exam out of", "60")
+    tab.paste("{term}'s marks", marks)
+  }
+
+  if not list.is_empty() { set_list(tab, list) }
+  tab
+}
+
+// This is one edit, as when she pastes over the whole list.
+pub fn set_list(tab: BrowserTab, list: Str) {
+  tab.click("Marks")
+  tab.press_in("List of shared questions", "ctrl+a")
+  tab.paste("List of shared questions", list)
+}

@@ -8,3 +8,4 @@
 .intro input { width: 11rem; }
 textarea { min-height: 2.4rem; max-height: 8rem; }
 .same-questions { display: grid; gap: 0.3rem; }
+.choices { align-items: end; }

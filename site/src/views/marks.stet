@@ -1,31 +1,51 @@
 // The screen on which both terms' marks are entered.
 import icons { Icon }
 import ../desk
+import ../rules/mode { Mode }
 import ../screens
+import ./shared_questions { QuestionsCard }
 import ./term_card { TermCard }
 import ./wording
 
 pub view MarksScreen() {
+  live is_by_question = desk.evidence.mode == :by_question
+
   <div class="intro">
     <hgroup>
       <h2>"Paste two terms of marks"</h2>
       <p>
-        "Copy three columns from your spreadsheet: the name, the total, and the subtotal on the questions that both exams share. They stay in this browser."
+        if @is_by_question {
+          "Copy your spreadsheet with its headings: the name, the total, and a column for each question. Then list the shared questions below. The marks stay in this browser."
+        } else {
+          "Copy three columns from your spreadsheet: the name, the total, and the subtotal on the questions that both exams share. They stay in this browser."
+        }
       </p>
     </hgroup>
-    <label>
-      "Shared questions out of"
-      <input
-        inputmode="numeric"
-        value={desk.evidence.shared_marks}
-        on.change={desk.set_shared_marks(value)}
-      />
-    </label>
+    <div class="row choices">
+      if not @is_by_question {
+        <label>
+          "Shared questions out of"
+          <input
+            inputmode="numeric"
+            value={desk.evidence.shared_marks}
+            on.change={desk.set_shared_marks(value)}
+          />
+        </label>
+      }
+      <div class="segmented" role="group" aria-label="How the shared questions are given">
+        for mode in Mode.all {
+          <button aria-pressed={mode == desk.evidence.mode} on.click={desk.choose(mode)}>
+            {mode.label}
+          </button>
+        }
+      </div>
+    </div>
   </div>
   <div class="terms">
     <TermCard term={:last}><SubtotalsQuestion/><LastTable/></TermCard>
     <TermCard term={:this}/>
   </div>
+  if @is_by_question { <QuestionsCard/> }
   <div class="row">
     if not desk.obstacles.is_empty() {
       <p class="alert warning obstacle" role="status">{wording.obstacles(desk.obstacles)}</p>
@@ -37,7 +57,7 @@ pub view MarksScreen() {
 }
 
 view SubtotalsQuestion() {
-  answer = desk.evidence.last_subtotals
+  answer = desk.evidence.confirmation()
 
   if answer == :not_asked { return }
 

@@ -6,13 +6,15 @@ import ../desk
 import ../rules/estimate { Term }
 import ../rules/example
 import ../rules/layout { Layout }
+import ../rules/mode { Mode }
 import ../rules/roster { Learner }
 import ./erasing
 
 pub view TermCard(term: Term, children: view()) {
   live sheet = desk.evidence.sheet(term)
+  live mode = desk.evidence.mode
   live learners = desk.evidence.learners(term)
-  live layout = Layout.of(@sheet.pasted)
+  live layout = Layout.of(@sheet.pasted, @mode)
 
   <uploads.DropZone class="card stack term-{term.name}" on.files={open_file(term, value)}>
     <div class="row">
@@ -51,13 +53,13 @@ pub view TermCard(term: Term, children: view()) {
     <textarea
       on.paste={event.stop_propagation()}
       aria-label="{term.label}'s marks"
-      placeholder="Name, Total, Shared\nAna Costa, 41, 13\nWei Lin, absent"
+      placeholder={sample_marks(@mode)}
       spellcheck="false"
       value={@sheet.pasted}
       on.input={desk.edit_marks(term, value)}
     ></textarea>
     <Tally learners={@learners}/>
-    if columns_note(@layout) is some(note) { <small class="muted columns">{note}</small> }
+    if columns_note(@layout, @mode) is some(note) { <small class="muted columns">{note}</small> }
     <ul class="queries">
       for learner in @learners { <Queries term={term} learner={learner}/> }
       for summary in @layout.summaries {
@@ -74,8 +76,17 @@ pub view TermCard(term: Term, children: view()) {
   </uploads.DropZone>
 }
 
-fn columns_note(layout: Layout) -> Text? {
+table sample_marks(mode: Mode) -> Str {
+  :one_subtotal => "Name, Total, Shared\nAna Costa, 41, 13\nWei Lin, absent"
+  :by_question  => "Name, Total, Q1, Q2, Q3\nAna Costa, 41, 4, 2, 5\nWei Lin, absent"
+}
+
+fn columns_note(layout: Layout, mode: Mode) -> Text? {
   columns = layout.columns
+  if mode == :by_question {
+    return "Totals are read from “{(try layout.headings).cell(columns.total)}”."
+  }
+
   if layout.headings is some(row) and columns.shared is some(shared) {
     return "Totals are read from “{row.cell(columns.total)}”, and shared subtotals from “{row.cell(shared)}”."
   }
@@ -87,6 +98,7 @@ fn columns_note(layout: Layout) -> Text? {
 view Tally(learners: [Learner]) {
   waiting = learners.count(learner => learner.entry.needs_checking())
   subtotals = learners.count(learner => learner.entry is :sat(_, :waiting))
+  gaps = learners.count(learner => learner.entry.has_gap())
 
   <p class="row tally">
     <span class="badge primary">
@@ -99,6 +111,7 @@ view Tally(learners: [Learner]) {
     if subtotals > 0 {
       <span class="badge warning">"{subtotals.with_noun("subtotal", "subtotals")} waiting"</span>
     }
+    if gaps > 0 { <span class="badge warning">"{gaps} with gaps"</span> }
   </p>
 }
 

@@ -34,7 +34,8 @@ pub view UncheckedNotices() {
     learners = desk.evidence.learners(term)
     rows = learners.count(learner => learner.entry.needs_checking())
     subtotals = learners.count(learner => learner.entry is :sat(_, :waiting))
-    if rows + subtotals > 0 {
+    gaps = learners.count(learner => learner.entry.has_gap())
+    if rows + subtotals + gaps > 0 {
       <p class="alert warning unchecked">
         <span>
           if rows > 0 {
@@ -42,6 +43,9 @@ pub view UncheckedNotices() {
           }
           if subtotals > 0 {
             "{term.label} has {subtotals.with_noun("subtotal", "subtotals")} of 0 waiting for a tick. "
+          }
+          if gaps > 0 {
+            "{term.label} has {gaps.with_noun("learner", "learners")} scored but left out of the estimate, for a gap or a slip in the shared questions. "
           }
           <button class="link screen-only" on.click={screens.show(:marks)}>
             "Check the marks"
@@ -68,6 +72,7 @@ action start_next_term() {
 
   detail = "This term's marks and conversion become last term's. "
     + "The marks from {wording.last_term(desk.evidence)} are erased."
+    + list_warning()
   if await erasing.agrees("Move on to next term?", detail, "Move on") {
     desk.open(desk.workbook.next_term())
     screens.show(:marks)
@@ -97,5 +102,13 @@ fn may_erase(detail: Text) -> Bool {
   is_untouched = [example.workbook(), Workbook {}].any(
     it => Workbook { ..it, levels: desk.levels } == desk.workbook
   )
-  is_untouched or await erasing.agrees("Erase this work?", detail, "Erase")
+  is_untouched or await erasing.agrees("Erase this work?", detail + list_warning(), "Erase")
+}
+
+fn list_warning() -> Str {
+  if desk.evidence.questions.text.is_blank() {
+    ""
+  } else {
+    " Your list of shared questions is erased too."
+  }
 }

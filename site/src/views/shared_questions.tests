@@ -1,0 +1,182 @@
+import test_tabs { BrowserTab, css, open_tab }
+import ./helpers {
+  download_from, estimated_cuts, fifth_line, four_lines, last_questions, move_on, open_questions,
+  set_list, this_questions, use_fifth,
+}
+
+with test_tabs
+
+fn tally(tab: BrowserTab, term: Str = "this") -> List<Text> {
+  tab.click("Marks")
+  tab.texts(css(".term-{term} .badge"))
+}
+
+// Each learner's name, mark, score and level.
+fn results(tab: BrowserTab) -> List<Text> {
+  text = download_from(tab, "Learners")
+  text.lines()[1..].map(line => line.split(',').list()[..4].join(" "))
+}
+
+fn toggle(tab: BrowserTab, tick: Str) {
+  tab.click("Marks")
+  tab.click(tick)
+}
+
+fn printed(tab: BrowserTab, part: Literal) -> List<Text> {
+  tab.click("Table")
+  tab.set_printing(true)
+  found = tab.texts(css(part))
+  tab.set_printing(false)
+  found
+}
+
+test "learners are scored before there's a list, and the list brings the estimate" {
+  set_time_limit(120s)
+  tab = open_questions(list: "")
+  expect tally(tab, term: "last") == ["12 sat", "0 absent"] and tally(tab) == ["12 sat", "0 absent"]
+  expect tab.count(css(".queries li")) == 0 and not tab.is_visible("Shared questions out of")
+  expect tab.texts(css(".term-this .columns")) == ["Totals are read from “Total”."]
+  expect tab.has_text(css(".obstacle"), "needs at least one shared question")
+  expect results(tab)[0] == "Ann 20 33 Repeat" and estimated_cuts(tab) == []
+  set_list(tab, four_lines + fifth_line)
+  expect tab.texts(css(".out-of")) == ["The shared questions are out of 25."]
+  expect estimated_cuts(tab)[0] == 21
+}
+
+test "taking a question out of use changes the estimate, but not her curve or any result" {
+  set_time_limit(120s)
+  tab = open_questions()
+  tab.click("Curve")
+  tab.click("Follow the estimate")
+  before = results(tab)
+  toggle(tab, use_fifth)
+  for _ in 0..2 {
+    tab.click("Marks")
+    expect tab.texts(css(".out-of")) == ["The shared questions are out of 20."]
+    expect estimated_cuts(tab) == [24, 36, 45] and tab.texts(css(".cuts b"))[2] == "from mark 21"
+    expect results(tab) == before
+    tab.reload()
+  }
+
+  for number in 1..=4 { toggle(tab, "Use Q{number}, Q{number + 2}") }
+  expect estimated_cuts(tab) == [] and results(tab) == before
+  expect tab.count(css(".unchecked")) == 0
+}
+
+test "a faulty line is named, and there's no estimate until it's mended" {
+  set_time_limit(120s)
+  tab = open_questions()
+  bad_number = "The line has to end with what the question is out of, as a whole number above 0."
+  for (line, fault) in [
+    ("Q9, Q1, 5", "Last term's marks have no heading “Q9”."),
+    ("Q1, Q1, 5", "Last term's “Q1” is already on line 1."),
+    ("Total, Total, 5", "Last term's “Total” is the total. This term's “Total” is the total."),
+    ("Q5, Name, 5", "This term's “Name” is a column of names."),
+    ("Q5, Q1, 0", bad_number),
+    ("Q5, Q1", bad_number),
+  ] {
+    set_list(tab, four_lines + line)
+    expect tab.texts(css(".faults li")) == ["Line 5: {fault}"]
+    expect estimated_cuts(tab) == [] and tab.has_text(css(".verdict"), "is faulty")
+    expect results(tab)[0] == "Ann 20 33 Repeat"
+  }
+
+  set_list(tab, four_lines + " q5 , q1, 5")
+  expect tab.count(css(".faults li")) == 0 and estimated_cuts(tab)[0] == 21
+}
+
+test "a learner with a gap keeps their score, is named and counted, and doesn't shape the estimate" {
+  set_time_limit(120s)
+  added =
+    "\nNia,4,0,,2,2,2,28\nNed,4,0,6,2,2,2,29\nOz,,,,,,,absent\nPia,4,0,2,2,2,2,\nRaj,,,3,2,2,2,25"
+  tab = open_questions(this: this_questions + added)
+  tab.click(use_fifth)
+  expect tally(tab) == ["15 sat", "1 absent", "1 left out until checked", "2 with gaps"]
+  expect tab.texts(css(".queries li")).map(text => Text(text.cut_text(", so").0)) == [
+    "Line 14, Nia: There's no proper mark for Q3",
+    "Line 15, Ned: There's no proper mark for Q3",
+    "Line 17, Pia: There's a mark on a listed question, but the total is blank, absent or 0.",
+  ]
+
+  scored: List<Text> = [
+    "Nia 28 47 Repeat", "Ned 29 48 Repeat", "Oz   Absent", "Pia   Not checked", "Raj 25 42 Repeat",
+  ]
+  expect results(tab)[12..] == scored and estimated_cuts(tab)[0] == 24
+  for screen in ["Curve", "Learners"] {
+    tab.click(screen)
+    expect tab.has_text(css(".unchecked"), "This term has 2 learners scored but left out")
+  }
+
+  expect printed(tab, ".unchecked")[0].contains("This term has 2 learners scored but left out")
+  expect printed(tab, ".footnotes")[0].contains("from 12 learners then and 13 now.")
+
+  toggle(tab, use_fifth)
+  expect tab.has_text(css(".term-this .queries"), "Line 18, Raj: There's no proper mark for Q1,")
+  expect results(tab)[12..] == scored and estimated_cuts(tab)[0] == 21
+  expect printed(tab, ".footnotes")[0].contains("from 12 learners then and 12 now.")
+}
+
+test "a subtotal that's more than its total is named and counted" {
+  tab = open_questions(this: this_questions + "\nNia,5,0,5,5,5,5,24")
+  expect tally(tab) == ["13 sat", "0 absent", "1 with gaps"]
+  expect tab.has_text(
+    css(".term-this .queries"),
+    "Line 14, Nia: The questions in use add up to more",
+  )
+}
+
+test "questions that add up to 0 wait for a tick, which lasts until the list is edited" {
+  set_time_limit(120s)
+  tab = open_questions(this: this_questions + "\nNia,5,3,0,0,0,0,28\nNed,5,3,0,0,0,0,29")
+  expect tally(tab) == ["14 sat", "0 absent"]
+  tab.click(use_fifth)
+  expect tally(tab) == ["14 sat", "0 absent", "2 subtotals waiting"]
+  expect estimated_cuts(tab)[0] == 24
+  for name in ["Nia", "Ned"] {
+    toggle(tab, "{name} answered the shared questions and earned 0")
+  }
+
+  expect estimated_cuts(tab)[0] == 26
+  for _ in 0..2 { toggle(tab, use_fifth) }
+  expect tally(tab) == ["14 sat", "0 absent"] and estimated_cuts(tab)[0] == 26
+  set_list(tab, four_lines)
+  expect tally(tab) == ["14 sat", "0 absent", "2 subtotals waiting"]
+}
+
+test "after moving on, a new list takes the place of the tick, which one subtotal still needs" {
+  set_time_limit(120s)
+  tab = open_questions()
+  tab.click(use_fifth)
+  tab.click("Curve")
+  tab.click("Follow the estimate")
+  move_on(tab)
+  expect tab.value("List of shared questions") == ""
+    and tab.value("Last term's marks") == this_questions
+  expect tally(tab, term: "last") == ["12 sat", "0 absent"]
+    and tab.count(css(".same-questions")) == 0
+  tab.paste("This term's marks", this_questions)
+  expect estimated_cuts(tab) == []
+  set_list(tab, "Q2, Q2, 5\nQ3, Q3, 5")
+  expect estimated_cuts(tab) == [24, 36, 45]
+  toggle(tab, "One subtotal")
+  expect tab.count(css(".same-questions")) == 1 and estimated_cuts(tab) == []
+  toggle(tab, "Question by question")
+  expect estimated_cuts(tab) == [24, 36, 45]
+}
+
+test "switching erases no marks, list or Use tick, and another tab follows it" {
+  (tab, other) = (open_questions(), open_tab("/"))
+  tab.click(use_fifth)
+  toggle(other, "One subtotal")
+  expect tab.value("Shared questions out of") == "20"
+  tab.click("Question by question")
+  expect other.value("List of shared questions") == four_lines + fifth_line
+  expect other.value("Last term's marks") == last_questions and not other.is_checked(use_fifth)
+}
+
+test "she's told that her list will go before a command erases it" {
+  tab = open_questions()
+  tab.click("Terms")
+  tab.click(each("Move on to next term", "Clear both terms", "Load the example"))
+  expect tab.has_text(css("dialog"), "Your list of shared questions is erased too.")
+}
