@@ -6,6 +6,20 @@ pub fn mean(numbers: [Int]) -> F64 {
 
 pub fn standard_deviation(numbers: [Int]) -> F64 { covariance(numbers, numbers).sqrt() }
 
+// The sample variance, divided by how many numbers there are.
+pub fn variance_of_mean(numbers: [Int]) -> F64 {
+  require numbers.size >= 2
+
+  covariance(numbers, numbers) / F64(numbers.size - 1)
+}
+
+pub fn median(take numbers: List<F64>) -> F64 {
+  require not numbers.is_empty()
+
+  numbers.sort_with((a, b) => a < b)
+  (numbers[(numbers.size - 1) / 2] + numbers[numbers.size / 2]) / 2.0
+}
+
 pub fn correlation(first: [Int], second: [Int]) -> F64 {
   covariance(first, second) / (standard_deviation(first) * standard_deviation(second))
 }

@@ -6,12 +6,14 @@ import ./curve { Curve }
 import ./entries { Paper, Zero }
 import ./equating { Group }
 import ./estimate { Estimate, NoEstimate, Term, check_groups }
+import ./findings { Finding, Sample, Samples, judge }
 import ./layout { Layout }
 import ./levels { Levels }
 import ./mode { Mode }
-import ./questions { FaultyLine, QuestionList, faulty_lines }
+import ./questions { FaultyLine, Question, QuestionList, faulty_lines }
 import ./roster { Learner, Source }
 import ./standard { Standard }
+import ./sums { parts_in }
 import ./table_text { TableError }
 import ./ticks { inherits_tick }
 import ./units { FullMarks, max_mark }
@@ -222,6 +224,24 @@ spec fn without_subtotal_ticks(evidence: Evidence) -> Evidence {
 
 pub fn Evidence.faulty_lines(self) -> List<FaultyLine> {
   faulty_lines(@questions.all(), @layout(:last), @layout(:this))
+}
+
+// Has every listed question, used or not, unless the list is faulty or set aside.
+pub fn Evidence.findings(self) -> List<Finding> {
+  if @mode == :one_subtotal { return [] }
+  listed = @questions.all()
+  (last, this) = (@samples(listed, :last) else return [], @samples(listed, :this) else return [])
+  judge(List.filled_by(listed.size, at => Samples {
+    question: listed[at],
+    last: last[at],
+    this: this[at],
+  }))
+}
+
+fn Evidence.samples(self, listed: [Question], term: Term) -> List<Sample>? {
+  parts = try parts_in(listed, term, @layout(term))
+  learners = @learners(term)
+  parts.map(part => Sample.of(part, learners))
 }
 
 // Question by question, a new list takes the place of the tick.

@@ -210,3 +210,12 @@ test "editing the list or switching clears both terms' ticks on subtotals, but n
     expect evidence.learners(term).map(it => it.entry) == [:sat(28, :waiting), :sat(0, :counted(0))]
   }
 }
+
+test "an average covers those who shape the estimate and have a proper mark for that question" {
+  rows =
+    "Al,9,1,4\nBo,9,3,\nCy,9,2,6\nDi,9,,0\nEd,9,0,0\nFlo,1,5,0\nGus,abs,0,0\nHal,99,5,0\nMean,9,5,0"
+  var evidence = by_question("Name,Total,A,B\n{rows}", "Name,Total,B,A\nIda,9,,1", "A,A,5\nB,B,5")
+  set_use(edit evidence, 2, false)
+  expect evidence.findings().map(it => (it.last, it.this))
+    == [(some(40.0), some(20.0)), (some(80.0), none)]
+}
