@@ -5,6 +5,7 @@ import ./rules/curve { Curve }
 import ./rules/entries { Zero }
 import ./rules/estimate { Term }
 import ./rules/example
+import ./rules/findings { Finding }
 import ./rules/levels { Levels }
 import ./rules/mode { Mode }
 import ./rules/questions { Question }
@@ -22,6 +23,9 @@ pub live learners = @evidence.learners(:this)
 pub live obstacles = @evidence.obstacles()
 pub live advice = @evidence.advice()
 pub live fair_curve = @advice?.fair_curve()
+
+// This asks the obstacles, and not the advice, so that it's quick enough to follow typing.
+pub live findings: List<Finding> = if @obstacles.is_empty() { @evidence.findings() } else { [] }
 
 pub fn open(other: Workbook) {
   pulls.forget()

@@ -4,11 +4,12 @@ import icons { Icon }
 import extra/data_table { Query }
 import ../desk
 import ../rules/example
+import ../rules/questions { Question }
 import ../rules/reports { TableRow, table_csv, table_rows }
 import ../rules/support { least_support }
 import ./cuts { Cuts }
 import ./level_chip { LevelChip }
-import ./verdict { WeakLinkWarning, explanation }
+import ./verdict { StandOutWarnings, WeakLinkWarning, explanation }
 import ./wording
 
 pub view TableScreen() {
@@ -42,6 +43,7 @@ pub view TableScreen() {
     </div>
     <Footnotes/>
     <WeakLinkWarning/>
+    <StandOutWarnings/>
   </article>
 }
 
@@ -83,9 +85,18 @@ view Footnotes() {
     } else {
       <p>"† There's no estimate, so none of these scores has been checked against last term."</p>
     }
+    list = desk.evidence.questions
+    if desk.evidence.mode == :by_question and not list.all().is_empty() {
+      <p class="questions-used">"Shared questions used: {named(list.used())}."</p>
+      <p class="questions-left-out">"Left out: {named(list.all().filter(it => not list.uses(it)))}."</p>
+    }
     if example.is_in(desk.evidence) {
       <p class="warning">"This rests on invented example marks."</p>
     }
     <p>"An absent learner gets no score and no level."</p>
   </footer>
+}
+
+fn named(questions: [Question]) -> Text {
+  if questions.is_empty() { "none" } else { questions.map(wording.question).join(", ") }
 }

@@ -1,6 +1,7 @@
 // The list of shared questions, and what the page made of each line.
 import extra/data_table { Query }
 import ../desk
+import ../rules/findings { Finding, least_judged, least_marks, least_points, whole }
 import ../rules/questions { FaultyLine, LineFault, Question }
 
 pub view QuestionsCard() {
@@ -33,6 +34,12 @@ pub view QuestionsCard() {
       if not @list.all().is_empty() {
         <div class="stack">
           <QuestionTable/>
+          if not desk.findings.is_empty() {
+            <small class="muted">
+              "These are the averages of the learners who shape the estimate. A question stands out if its change is at least {least_points} points from the others' usual change, and more than luck would explain. "
+              "To be judged it needs {least_marks} marks in each term, and so do at least {least_judged - 1} others."
+            </small>
+          }
           if @faulty.is_empty() and not @list.used().is_empty() {
             <p class="out-of">"The shared questions are out of {@list.full_marks()}."</p>
           }
@@ -66,12 +73,21 @@ view QuestionTable() {
     data_table.column("use", "Use", has_data: false),
     data_table.column("last", "Last term", sortable: false),
     data_table.column("this", "This term", sortable: false),
+    data_table.column(
+      "change",
+      "Change",
+      hidden: desk.findings.is_empty(),
+      cell_class: "wrap",
+      has_data: false,
+    ),
   ]
   live table =
     data_table.table(@rows, row => "{row.line}", @columns, Query { page_size: @rows.size })
 
   <data_table.Table table={@table} label="Shared questions" cards={false}>
     view cell(row, field) {
+      finding = desk.findings.first_where(it => it.question == row)
+
       match field {
         "use" => <input
           type="checkbox"
@@ -79,9 +95,34 @@ view QuestionTable() {
           checked={desk.evidence.questions.uses(row)}
           on.change={desk.set_use(row, checked)}
         />
-        "last" => "{row.last}"
-        else => "{row.this}"
+        "last" => {
+          "{row.last}"
+          if finding is some(found) { <Average percentage={found.last}/> }
+        }
+        "this" => {
+          "{row.this}"
+          if finding is some(found) { <Average percentage={found.this}/> }
+        }
+        else => if finding is some(found) { <Change finding={found}/> }
       }
     }
   </data_table.Table>
+}
+
+view Average(percentage: F64?) {
+  <b class="average">
+    if percentage is some(it) { " {whole(it)}%" } else { " no marks" }
+  </b>
+}
+
+view Change(finding: Finding) {
+  if finding.change() is some(change) {
+    points = whole(change)
+    "{if points > 0 { "+" } else if points < 0 { "−" } else { "" }}{points.abs()} "
+  }
+  match finding.standing {
+    :easier | :harder => <span class="badge warning">{finding.standing.name}</span>
+    :unjudged => <small class="muted">"not judged"</small>
+    :ordinary => {}
+  }
 }

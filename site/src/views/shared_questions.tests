@@ -22,6 +22,11 @@ fn toggle(tab: BrowserTab, tick: Str) {
   tab.click(tick)
 }
 
+fn averages(tab: BrowserTab) -> List<Text> {
+  tab.click("Marks")
+  tab.texts(css(".shared-questions tbody tr"))
+}
+
 fn printed(tab: BrowserTab, part: Literal) -> List<Text> {
   tab.click("Table")
   tab.set_printing(true)
@@ -131,12 +136,12 @@ test "questions that add up to 0 wait for a tick, which lasts until the list is 
   expect tally(tab) == ["14 sat", "0 absent"]
   tab.click(use_fifth)
   expect tally(tab) == ["14 sat", "0 absent", "2 subtotals waiting"]
-  expect estimated_cuts(tab)[0] == 24
+  expect estimated_cuts(tab)[0] == 24 and averages(tab)[0] == "Q1 55% Q3 55% 0"
   for name in ["Nia", "Ned"] {
     toggle(tab, "{name} answered the shared questions and earned 0")
   }
 
-  expect estimated_cuts(tab)[0] == 26
+  expect estimated_cuts(tab)[0] == 26 and averages(tab)[0] == "Q1 55% Q3 47% −8"
   for _ in 0..2 { toggle(tab, use_fifth) }
   expect tally(tab) == ["14 sat", "0 absent"] and estimated_cuts(tab)[0] == 26
   set_list(tab, four_lines)
@@ -179,4 +184,85 @@ test "she's told that her list will go before a command erases it" {
   tab.click("Terms")
   tab.click(each("Move on to next term", "Clear both terms", "Load the example"))
   expect tab.has_text(css("dialog"), "Your list of shared questions is erased too.")
+}
+
+test "a leaked question stands out, and is warned of for as long as it's in use" {
+  set_time_limit(120s)
+  tab = open_questions()
+  rows: List<Text> = [
+    "Q1 55% Q3 55% 0",
+    "Q2 50% Q4 50% 0",
+    "Q3 45% Q5 45% 0",
+    "Q4 40% Q6 40% 0",
+    "Q5 30% Q1 90% +60 easier",
+  ]
+  fifth = "last term's Q5 (this term's Q1)"
+  others = [1, 2, 3, 4].map(it => "last term's Q{it} (this term's Q{it + 2})").join(", ")
+  warning = "Among the shared questions, {fifth} stands out as easier this term. It's in use, so it may be skewing the estimate."
+  expect averages(tab) == rows
+  tab.click("Curve")
+  expect tab.texts(css(".stands-out")) == ["{warning} Check the questions"]
+  expect printed(tab, ".stands-out") == [warning]
+  expect printed(tab, ".questions-used, .questions-left-out")
+    == ["Shared questions used: {others}, {fifth}.", "Left out: none."]
+
+  toggle(tab, use_fifth)
+  for _ in 0..2 {
+    expect averages(tab) == rows
+    tab.click("Curve")
+    expect tab.count(css(".stands-out")) == 0
+    expect printed(tab, ".questions-used, .questions-left-out, .stands-out")
+      == ["Shared questions used: {others}.", "Left out: {fifth}."]
+    tab.reload()
+  }
+
+  toggle(tab, "One subtotal")
+  expect printed(tab, ".questions-used, .questions-left-out").is_empty()
+}
+
+test "with no estimate, no question has an average or a warning" {
+  tab = open_questions()
+  tab.paste("Last term's conversion", "99, 50")
+  expect averages(tab)[4] == "Q5 Q1"
+  tab.click("Curve")
+  expect tab.count(css(".stands-out")) == 0
+}
+
+// `change` is given a learner's place in the class, a question's number and their mark on it.
+fn this_term_with(change: fn(Int, Int, Int) -> Int) -> Text {
+  var lines = this_questions.lines().map(line => line.split(',').list().map(cell => Text(cell)))
+  for learner in 0..12 {
+    for question in 1..=6 {
+      edit cell = lines[learner + 1][question]
+      cell = "{change(learner, question, cell.to_int() else panic("it's a mark"))}"
+    }
+  }
+
+  lines.map(cells => cells.join(",")).join("\n")
+}
+
+test "a stronger class makes no question stand out" {
+  this = this_term_with((_, question, mark) => mark + [-2, 0, 1, 1, 1, 1][question - 1])
+  expect averages(open_questions(this: this)) == [
+    "Q1 55% Q3 75% +20", "Q2 50% Q4 70% +20", "Q3 45% Q5 65% +20", "Q4 40% Q6 60% +20",
+    "Q5 30% Q1 50% +20",
+  ]
+}
+
+test "a noisy question doesn't stand out, but one that nobody got does" {
+  (zeros, expected, warnings) =
+    each((6, "Q5 30% Q1 50% +20", 0), (12, "Q5 30% Q1 0% −30 harder", 1))
+  this = this_term_with((learner, question, mark) => {
+    if question > 1 { mark } else if learner < zeros { 0 } else { 5 }
+  })
+
+  tab = open_questions(this: this)
+  expect averages(tab)[4] == expected
+  tab.click("Curve")
+  expect tab.texts(css(".stands-out")).count(it => it.contains("as harder")) == warnings
+}
+
+test "with only two questions, nothing is judged" {
+  tab = open_questions(list: "Q4, Q6, 5\n{fifth_line}")
+  expect averages(tab) == ["Q4 40% Q6 40% 0 not judged", "Q5 30% Q1 90% +60 not judged"]
 }

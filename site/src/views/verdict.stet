@@ -3,6 +3,7 @@ import ../desk
 import ../rules/equating { Group }
 import ../rules/estimate { Estimate }
 import ../rules/statistics { mean }
+import ../screens
 import ./wording
 
 pub view Verdict() {
@@ -21,6 +22,20 @@ pub view Verdict() {
     }
   </div>
   <WeakLinkWarning/>
+  <StandOutWarnings/>
+}
+
+pub view StandOutWarnings() {
+  for finding in desk.findings key finding.question.line {
+    if not (finding.stands_out() and desk.evidence.questions.uses(finding.question)) { continue }
+    <p class="alert warning stands-out">
+      <span>
+        "Among the shared questions, {wording.question(finding.question)} stands out as {finding.standing.name} this term. "
+        "It's in use, so it may be skewing the estimate. "
+        <button class="link screen-only" on.click={screens.show(:marks)}>"Check the questions"</button>
+      </span>
+    </p>
+  }
 }
 
 pub view WeakLinkWarning() {

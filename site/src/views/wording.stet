@@ -1,5 +1,6 @@
 // Sentences that several views share.
 import ../rules/estimate { NoEstimate, least_group_size }
+import ../rules/questions { Question }
 import ../rules/table_text { TableError }
 import ../rules/workbook { Evidence, Obstacle }
 
@@ -7,6 +8,8 @@ import ../rules/workbook { Evidence, Obstacle }
 pub fn last_term(evidence: Evidence) -> Text {
   if evidence.last.name.is_blank() { "last term" } else { evidence.title(:last) }
 }
+
+pub fn question(listed: Question) -> Text { "last term's {listed.last} (this term's {listed.this})" }
 
 pub fn obstacles(found: [Obstacle]) -> Text { found.map(obstacle).join(" ") }
 
