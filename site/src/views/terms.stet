@@ -16,7 +16,10 @@ pub view TermsMenu() {
       "Move on to next term"
     </menus.MenuItem>
     <menus.MenuItem on.click={start_empty()}>"Clear both terms"</menus.MenuItem>
-    <menus.MenuItem on.click={load_example()}>"Load the example"</menus.MenuItem>
+    <menus.MenuItem on.click={load_example(example.workbook())}>"Load the example"</menus.MenuItem>
+    <menus.MenuItem on.click={load_example(example.with_leak())}>
+      "Load an example with a leaked question"
+    </menus.MenuItem>
   </menus.Menu>
 }
 
@@ -88,18 +91,18 @@ action start_empty() {
   }
 }
 
-action load_example() {
+action load_example(chosen: Workbook) {
   skip if running
 
   if await may_erase("The example will replace both terms' marks and your curve.") {
-    desk.open(Workbook { ..example.workbook(), levels: desk.levels })
+    desk.open(Workbook { ..chosen, levels: desk.levels })
     screens.show(:curve)
   }
 }
 
 // There's no need to ask if none of it is the teacher's own. Her levels are kept either way.
 fn may_erase(detail: Text) -> Bool {
-  is_untouched = [example.workbook(), Workbook {}].any(
+  is_untouched = [example.workbook(), example.with_leak(), Workbook {}].any(
     it => Workbook { ..it, levels: desk.levels } == desk.workbook
   )
   is_untouched or await erasing.agrees("Erase this work?", detail + list_warning(), "Erase")

@@ -139,12 +139,12 @@ test "moving on in two tabs at once doesn't erase both terms" {
   expect other.value("Last term's marks") == class_from(20)
 }
 
-// The first three ways are the commands in the menu, and the last is a file.
+// The first four ways are the commands in the menu, and the last is a file.
 test "no command or file erases work, unless she agrees to lose the work that's now there" {
   set_time_limit(240s)
   (tab, other) = (open_tab("/"), open_tab("/"))
-  way = each(0, 1, 2, 3)
-  if way < 3 and each(true, false) {
+  way = each(0, 1, 2, 3, 4)
+  if way < 4 and each(true, false) {
     set_score(tab, 24, 50)
   } else {
     tab.click("Marks")
@@ -152,10 +152,10 @@ test "no command or file erases work, unless she agrees to lose the work that's 
   }
 
   var saved = tab.stored(:local, "workbook")
-  if way < 3 {
+  if way < 4 {
     tab.click("Terms")
     commands = tab.texts(css("[role=menuitem]"))
-    expect commands.size == 3
+    expect commands.size == 4
     tab.click(commands[way])
   } else {
     tab.add_file("class.csv", "text/csv", "Bo,8,1".bytes)
@@ -169,7 +169,7 @@ test "no command or file erases work, unless she agrees to lose the work that's 
     other.click("Marks")
     replace_text(other, "This term's marks", "Cy,7,1")
     saved = tab.stored(:local, "workbook")
-    tab.click(["Move on", "Erase", "Erase", "Replace"][way])
+    tab.click(["Move on", "Erase", "Erase", "Erase", "Replace"][way])
     expect tab.has_text(css(".toast"), "nothing was erased")
   }
 
@@ -312,4 +312,26 @@ test "after moving on, last term's marks change no result on any screen, however
 
   tab.reload()
   expect results_in(tab) == before
+}
+
+test "the second example has one leaked question, which holds the pass mark down" {
+  set_time_limit(120s)
+  tab = open_tab("/")
+  tab.click("Terms")
+  tab.click("Load an example with a leaked question")
+  expect tab.is_visible("Example marks") and tab.count(css(".unchecked")) == 0
+  expect tab.count(css(".stands-out")) == 1
+  expect tab.has_text(css(".stands-out"), "last term's Q7 (this term's Q8) stands out as easier")
+  with_leak = estimated_cuts(tab)[0]
+  tab.click("Check the questions")
+  tab.click("Use Q7, Q8")
+  expect estimated_cuts(tab)[0] >= with_leak + 3 and tab.count(css(".stands-out")) == 0
+}
+
+test "the second example makes way for a teacher's own marks without a question" {
+  tab = open_tab("/")
+  tab.click("Terms")
+  tab.click("Load an example with a leaked question")
+  tab.click("Paste your own")
+  expect tab.value("This term's marks") == ""
 }
