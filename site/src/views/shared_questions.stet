@@ -36,7 +36,7 @@ pub view QuestionsCard() {
           <QuestionTable/>
           if not desk.findings.is_empty() {
             <small class="muted">
-              "These are the averages of the learners who shape the estimate. A question stands out if its change is at least {least_points} points from the others' usual change, and more than luck would explain. "
+              "These are the averages of the learners who shape the estimate. A question stands out if its change is at least {least_points} points from the median change, and more than luck would explain. "
               "To be judged it needs {least_marks} marks in each term, and so do at least {least_judged - 1} others."
             </small>
           }
@@ -121,8 +121,8 @@ view Change(finding: Finding) {
     "{if points > 0 { "+" } else if points < 0 { "−" } else { "" }}{points.abs()} "
   }
   match finding.standing {
-    :easier | :harder => <span class="badge warning">{finding.standing.name}</span>
-    :unjudged => <small class="muted">"not judged"</small>
+    :easier | :harder => <span class="badge warning standing">{finding.standing.name}</span>
+    :unjudged => <small class="muted standing">"not judged"</small>
     :ordinary => {}
   }
 }

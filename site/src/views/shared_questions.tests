@@ -266,3 +266,10 @@ test "with only two questions, nothing is judged" {
   tab = open_questions(list: "Q4, Q6, 5\n{fifth_line}")
   expect averages(tab) == ["Q4 40% Q6 40% 0 not judged", "Q5 30% Q1 90% +60 not judged"]
 }
+
+test "the list and its table fit a phone" {
+  tab = open_questions(list: each(four_lines, "") + fifth_line)
+  tab.resize(360, 740)
+  expect not tab.overflows_horizontally(css("html"))
+  expect not tab.overflows_horizontally(css(".shared-questions"))
+}
