@@ -32,6 +32,7 @@ pub fn Columns.of(rows: [Row], mode: Mode) -> Columns {
   claim if result.basis != :headings { result.total == 1 and result.shared == 2 }
   claim if result.basis == :headings { not rows.is_empty() }
   claim if mode == :one_subtotal { result.shared is not none }
+  claim if mode == :by_question { rows.is_empty() or result.basis != :position }
 
   first = rows.first() else return Columns {}
   found = headed_by(first, rows[1..], mode)

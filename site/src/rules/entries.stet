@@ -3,7 +3,7 @@ import unicode
 import ./units { FullMarks, Mark }
 
 // A list of questions may come to any number, but there's no estimate unless it fits the exam.
-pub data Paper { full_marks: FullMarks, shared_marks: Int }
+pub data Paper { full_marks: FullMarks, shared_marks: Size }
 
 // Only a learner whose subtotal is counted shapes the estimate. A 0 waits for the teacher's word,
 // since the learner may have missed the shared questions.

@@ -32,7 +32,16 @@ pub fn Sample.of(part: Part, learners: [Learner]) -> Sample {
 }
 
 pub fn judge(questions: [Samples]) -> List<Finding> {
+  // A question is judged exactly if it has ten marks in each term, and three questions have.
+  claim result.size == questions.size
+  claim every at, finding in result {
+    finding.question == questions[at].question
+      and (finding.standing != :unjudged)
+        == (has_ten_marks(questions[at]) and questions.count(has_ten_marks) >= 3)
+  }
+
   changes = questions.filter_map(samples => samples.change())
+  prove changes.size == questions.count(has_ten_marks)
   usual: F64? = if changes.size >= least_judged { median(changes) } else { none }
   questions.map(samples => Finding {
     question: samples.question,
@@ -40,6 +49,10 @@ pub fn judge(questions: [Samples]) -> List<Finding> {
     this: samples.this.average(),
     standing: samples.standing(usual),
   })
+}
+
+spec fn has_ten_marks(samples: Samples) -> Bool {
+  samples.last.marks.size >= 10 and samples.this.marks.size >= 10
 }
 
 pub fn Finding.change(self) -> F64? { (try @this) - (try @last) }
@@ -52,6 +65,8 @@ pub fn whole(percentage: F64) -> Int {
 }
 
 fn Samples.standing(self, usual: F64?) -> Standing {
+  claim (result != :unjudged) == (has_ten_marks(self) and usual is not none)
+
   gap = (@change() else return :unjudged) - (usual else return :unjudged)
   error = (@last.variance() + @this.variance()).sqrt()
   if gap.abs() < F64(least_points) - hair or gap.abs() <= least_errors * error + hair {
@@ -63,6 +78,8 @@ fn Samples.standing(self, usual: F64?) -> Standing {
 
 // Returns none if there are too few marks to judge it by.
 fn Samples.change(self) -> F64? {
+  claim (result is not none) == has_ten_marks(self)
+
   if min(@last.marks.size, @this.marks.size) < least_marks { return none }
   (try @this.average()) - (try @last.average())
 }

@@ -34,7 +34,7 @@ pub fn QuestionList.uses(self, question: Question) -> Bool { not @left_out.has(q
 pub fn QuestionList.used(self) -> List<Question> { @all().filter(question => @uses(question)) }
 
 // What a subtotal is out of. It means nothing while a line is faulty.
-pub fn QuestionList.full_marks(self) -> Int {
+pub fn QuestionList.full_marks(self) -> Size {
   @used().filter_map(question => question.out_of).sum(marks => Int(marks))
 }
 
@@ -92,6 +92,17 @@ fn out_of_in(row: Row) -> OutOf? {
 }
 
 pub fn faulty_lines(questions: [Question], last: Layout, this: Layout) -> List<FaultyLine> {
+  // Each faulty line is named, and no other is.
+  claim every at, question in questions {
+    is_sound(questions, at, last, this) or result.any(line => line.question == question)
+  }
+
+  claim every line in result {
+    any at, question in questions {
+      line.question == question and not is_sound(questions, at, last, this)
+    }
+  }
+
   (in_last, in_this) = (places(questions, :last, last), places(questions, :this, this))
   lines = List.filled_by(questions.size, at => {
     var faults = List<LineFault>()
@@ -107,6 +118,13 @@ pub fn faulty_lines(questions: [Question], last: Layout, this: Layout) -> List<F
 // Has the column of each question in one term's marks, or else what's wrong with its heading.
 pub fn places(questions: [Question], term: Term, layout: Layout) -> List<Place> {
   claim result.size == questions.size
+  claim every at, place in result {
+    if place is :column(column) {
+      is_found_at(questions, at, term, layout, column)
+    } else {
+      every column: Size { not is_found_at(questions, at, term, layout, column) }
+    }
+  }
 
   (wanted, headings) = (keys_for(questions, term), keys_in(layout))
   List.filled_by(questions.size, at => {
@@ -119,6 +137,33 @@ pub fn places(questions: [Question], term: Term, layout: Layout) -> List<Place> 
     if wanted[..at].find(key) is some(earlier) { return :faulty(:listed(questions[earlier].line)) }
     Place.column(column)
   })
+}
+
+spec fn is_sound(questions: [Question], at: Int, last: Layout, this: Layout) -> Bool {
+  questions[at].out_of is not none
+    and (any column: Size { is_found_at(questions, at, :last, last, column) })
+    and any column: Size { is_found_at(questions, at, :this, this, column) }
+}
+
+// This column, and no other, has the heading. It's not a name's or the total's, and no earlier line
+// has it.
+pub spec fn is_found_at(
+  questions: [Question],
+  at: Int,
+  term: Term,
+  layout: Layout,
+  column: Size,
+) -> Bool {
+  key = unicode.name_key(questions[at].heading(term))
+  headings = layout.headings else return false
+  not key.is_empty()
+    and column < headings.cells.size
+    and (every other, cell in headings.cells {
+      (unicode.name_key(cell) == key) == (other == column)
+    })
+    and not layout.columns.names.has(column)
+    and column != layout.columns.total
+    and every earlier in 0..at { unicode.name_key(questions[earlier].heading(term)) != key }
 }
 
 // The columns of marks that have a listed heading, even on a line that's faulty.

@@ -7,7 +7,7 @@ import ./layout { Layout, name_in }
 import ./mode { Mode }
 import ./pasted { Row }
 import ./questions { QuestionList }
-import ./sums { Recipe, subtotal_in }
+import ./sums { Recipe, adds_up, has_every_mark, has_marks, parts_add_up, subtotal_in, sum_of }
 
 // Where a term's subtotals come from.
 pub type Source = column | questions(QuestionList, Term)
@@ -71,8 +71,32 @@ pub fn read(
       )
   }
 
+  claim if source is :questions(list, term) and list.used() returns used {
+    every learner in result {
+      if learner.entry is :sat(_, :counted(subtotal)) {
+        adds_up(subtotal, used, term, found, learner.cells)
+      }
+    }
+  }
+
   sheet = Layout.of(text, source.mode())
   (columns, learner_rows, recipe) = (sheet.columns, sheet.learners, recipe_for(source, sheet))
+  prove every row in learner_rows {
+    if source is :questions(list, term)
+        and list.used() returns used
+        and recipe is some(given)
+        and has_every_mark(row, given.used) {
+      adds_up(sum_of(row, given.used), used, term, sheet, row.cells)
+    }
+  } by {
+    if source is :questions(list, term)
+        and list.used() returns used
+        and recipe is some(given)
+        and not given.used.is_empty() {
+      parts_add_up(given.used, used, term, sheet, row)
+    }
+  }
+
   written = learner_rows.map(row => name_in(row, columns.names))
   names = told_apart(written)
   List.filled_by(names.size, at => Learner {
@@ -138,14 +162,18 @@ fn entry_in(
       }
   }
 
+  claim if recipe is some(given) and result is :sat(_, :counted(subtotal)) {
+    has_every_mark(row, given.used) and subtotal == sum_of(row, given.used)
+  }
+
   if recipe is some(given) {
-    entry = total_in(row, columns, given, paper, is_zero_confirmed)
+    entry = total_in(row, columns, given.listed, paper, is_zero_confirmed)
     mark = entry.mark() else return entry
     return :sat(mark, subtotal_in(row, given.used, mark, is_zero_subtotal_confirmed))
   }
 
   if columns.basis == :doubt { return :unreadable(:unclear_headings) }
-  shared_column = columns.shared else panic("pasted subtotals have a column")
+  shared_column = columns.shared else return :unreadable(:unclear_headings)
   if row.cells.size < 2 { return :unreadable(:no_columns) }
   if may_be_shifted(row, columns.total, shared_column) { return :unreadable(:missing_columns) }
   if has_extra_cells(row, columns) { return :unreadable(:extra_columns) }
@@ -162,15 +190,18 @@ fn entry_in(
 fn total_in(
   row: Row,
   columns: Columns,
-  recipe: Recipe,
+  listed: [Size],
   paper: Paper,
   is_zero_confirmed: Bool,
 ) -> Entry {
+  // Nobody with a mark on a listed question is called absent, or given a total of 0.
+  claim if has_marks(row, listed) { result is not :absent | :unconfirmed_zero | :sat(0, _) }
+
   if columns.basis != :headings { return :unreadable(:no_headings) }
   if row.cells.size < 2 or may_be_short(row, columns) { return :unreadable(:missing_columns) }
   if has_extra_cells(row, columns) { return :unreadable(:unheaded_cells) }
   total = read_cell(row.cell(columns.total))
-  if total is :blank | :absence | :number(0) and recipe.finds_marks(row) {
+  if total is :blank | :absence | :number(0) and has_marks(row, listed) {
     return :unreadable(:marks_without_total)
   }
 

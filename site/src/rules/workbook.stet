@@ -169,7 +169,7 @@ pub fn Evidence.title(self, term: Term) -> Text {
 }
 
 pub fn Evidence.paper(self, term: Term) -> Paper {
-  shared_marks: Int = if @mode == :by_question { @questions.full_marks() } else { @shared_marks }
+  shared_marks: Size = if @mode == :by_question { @questions.full_marks() } else { @shared_marks }
   Paper { full_marks: @sheet(term).full_marks, shared_marks }
 }
 

@@ -88,7 +88,9 @@ view Footnotes() {
     list = desk.evidence.questions
     if desk.evidence.mode == :by_question and not list.all().is_empty() {
       <p class="questions-used">"Shared questions used: {named(list.used())}."</p>
-      <p class="questions-left-out">"Left out: {named(list.all().filter(it => not list.uses(it)))}."</p>
+      <p class="questions-left-out">
+        "Left out: {named(list.all().filter(it => not list.uses(it)))}."
+      </p>
     }
     if example.is_in(desk.evidence) {
       <p class="warning">"This rests on invented example marks."</p>

@@ -32,7 +32,9 @@ pub view StandOutWarnings() {
       <span>
         "Among the shared questions, {wording.question(finding.question)} stands out as {finding.standing.name} this term. "
         "It's in use, so it may be skewing the estimate. "
-        <button class="link screen-only" on.click={screens.show(:marks)}>"Check the questions"</button>
+        <button class="link screen-only" on.click={screens.show(:marks)}>
+          "Check the questions"
+        </button>
       </span>
     </p>
   }

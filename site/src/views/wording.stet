@@ -9,7 +9,9 @@ pub fn last_term(evidence: Evidence) -> Text {
   if evidence.last.name.is_blank() { "last term" } else { evidence.title(:last) }
 }
 
-pub fn question(listed: Question) -> Text { "last term's {listed.last} (this term's {listed.this})" }
+pub fn question(listed: Question) -> Text {
+  "last term's {listed.last} (this term's {listed.this})"
+}
 
 pub fn obstacles(found: [Obstacle]) -> Text { found.map(obstacle).join(" ") }
 
