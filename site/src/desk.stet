@@ -25,7 +25,11 @@ pub live advice = @evidence.advice()
 pub live fair_curve = @advice?.fair_curve()
 
 // This asks the obstacles, and not the advice, so that it's quick enough to follow typing.
-pub live findings: List<Finding> = if @obstacles.is_empty() { @evidence.findings() } else { [] }
+pub live findings: List<Finding> = if @evidence.mode == :by_question and @obstacles.is_empty() {
+  @evidence.findings()
+} else {
+  []
+}
 
 pub fn open(other: Workbook) {
   pulls.forget()

@@ -34,6 +34,15 @@ pub proof fn no_use_tick_changes_a_result(before: Workbook, question: Question, 
         }
       }
   }
+
+  // A total of 0 counts by its learner's name, and those are the same too.
+  prove every term: Term {
+    if with_use(before, question, is_used) returns after
+        and before.evidence.learners(term) returns was
+        and after.evidence.learners(term) returns now {
+      now.size == was.size and every at, learner in now { learner.name == was[at].name }
+    }
+  }
 }
 
 fn with_use(take workbook: Workbook, question: Question, is_used: Bool) -> Workbook {

@@ -7,7 +7,7 @@ import ./layout { Layout, name_in }
 import ./mode { Mode }
 import ./pasted { Row }
 import ./questions { QuestionList }
-import ./sums { Recipe, adds_up, has_every_mark, has_marks, parts_add_up, subtotal_in, sum_of }
+import ./sums { Recipe, adds_up, has_every_mark, has_marks, subtotal_in, sum_of }
 
 // Where a term's subtotals come from.
 pub type Source = column | questions(QuestionList, Term)
@@ -87,13 +87,6 @@ pub fn read(
         and recipe is some(given)
         and has_every_mark(row, given.used) {
       adds_up(sum_of(row, given.used), used, term, sheet, row.cells)
-    }
-  } by {
-    if source is :questions(list, term)
-        and list.used() returns used
-        and recipe is some(given)
-        and not given.used.is_empty() {
-      parts_add_up(given.used, used, term, sheet, row)
     }
   }
 

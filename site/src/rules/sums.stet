@@ -114,15 +114,7 @@ pub spec fn adds_up(
     and used.all(it => is_proper(cells, column_under(it.heading(term), layout), it.out_of))
 }
 
-pub proof fn parts_add_up(parts: [Part], used: [Question], term: Term, layout: Layout, row: Row) {
-  require are_parts_of(parts, used, term, layout)
-  claim if has_every_mark(row, parts) { adds_up(sum_of(row, parts), used, term, layout, row.cells) }
-
-  prove parts.map(part => number_in(row.cells, part.column))
-    == used.map(it => number_in(row.cells, column_under(it.heading(term), layout)))
-}
-
-pub spec fn are_parts_of(parts: [Part], questions: [Question], term: Term, layout: Layout) -> Bool {
+spec fn are_parts_of(parts: [Part], questions: [Question], term: Term, layout: Layout) -> Bool {
   parts.map(part => part.question) == questions and parts.all(part => {
     part.out_of == part.question.out_of
       and column_under(part.question.heading(term), layout) == part.column
