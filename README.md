@@ -12,7 +12,7 @@ It has no server, and the marks stay in the browser. It's written in Stet, whose
 
 It opens on two invented terms. **Paste your own** clears them.
 
-1. **Marks.** For each term, paste or open three columns: name, total, and subtotal on the shared questions. With headings such as Name, Total and Shared on the first line, they can be in any order, among others, and the page says which it took. It never takes a column that's headed as percentages, and it asks if the headings leave a doubt, or a row is too short for them. If last term's scores weren't plain percentages, give its conversion too, as a mark and then a score on each line. A line such as "120, 50" means that 120 was the first mark to score 50.
+1. **Marks.** To have the page add up the shared questions, see [Question by question](#question-by-question). Otherwise, for each term, paste or open three columns: name, total, and subtotal on the shared questions. With headings such as Name, Total and Shared on the first line, they can be in any order, among others, and the page says which it took. It never takes a column that's headed as percentages, and it asks if the headings leave a doubt, or a row is too short for them. If last term's scores weren't plain percentages, give its conversion too, as a mark and then a score on each line. A line such as "120, 50" means that 120 was the first mark to score 50.
 2. **Curve.** Drag the solid line toward the blue band, or press **Follow the estimate**. Arrow keys nudge a handle (by five with Shift), Delete or a double click removes one, Escape gives up a pull, and Ctrl+Z undoes one. To read a mark's estimate, point at it, or type it in **Set a score…**. The levels can be edited here.
 3. **Learners.** Search, sort or download everyone's results.
 4. **Table.** Print or download the conversion table.
@@ -33,23 +33,24 @@ The marks, the levels and the curve are saved. The list of pulls lasts until the
 
 The Marks screen offers **One subtotal**, which is the default and is described above, or **Question by question**, where the page adds up the subtotals. Switching erases no marks and no list. The choice, the list and its ticks are saved.
 
-- **Both terms need headings.** Names and totals are found as above, and no Shared column is needed.
+- **Both terms need headings.** Names and totals are found as above, and no Shared column is needed. The total's heading has to be a plain one, such as Total or Raw mark, since "Spring total" leaves a doubt beside other columns of numbers. A second row of headings leaves a doubt too, unless it's just like the first. A row may leave off the cells after its total, but one with three cells or fewer is too short, unless its total is the second.
 - **The list** has a line for each shared question: last term's heading, this term's, and what it's out of, as in "Q3, Q7, 5". The page never pairs columns itself. Headings match whole, ignoring capitals and outer spaces, and may be numbers.
 - **A line is faulty** if a heading is missing from its term, is there twice, is a name's or the total's, or is on an earlier line for that term, or if the question isn't out of a whole number above 0. Each is named, and there's no estimate while there's one.
 - **Use** starts on. Once off, it stays off while the question's two headings stay on one line of the list. A subtotal adds up the questions in use, and is out of their full marks together. With none in use there's no estimate. Only the teacher takes a question out of use, and that never changes a total, a score, a level or her curve.
 - **A blank is never 0.** If a question in use is blank, absent, not whole or out of range, or the subtotal is more than the total, the learner keeps their score but doesn't shape the estimate. The Marks screen names the line and those questions, and the other screens and the printout count these learners.
-- **A mark above 0 on any listed question,** used or not, beside a total that's blank, absent or 0, leaves the row out until it's corrected.
+- **A mark above 0 on any listed question,** used or not, beside a total that's blank, absent or 0, leaves the row out until it's corrected. That includes a mark such as 2.5, and one on a faulty line's question. Any other total of 0 waits for its tick, even if its questions are marked absent.
 - **A subtotal of 0 waits for its tick,** as above. Editing the list, or switching, clears those ticks in both terms. Taking a question in or out of use doesn't.
-- **Averages.** Whenever there's an estimate, each listed question shows both terms' averages and the change. An average covers the learners who shape the estimate and have a proper mark for that question. A question is judged only with ten such marks in each term, and only if three questions have them.
+- **Averages.** Whenever there's an estimate, each listed question shows both terms' averages and the change, each rounded by itself, so they may seem a point apart. An average covers the learners who shape the estimate and have a proper mark for that question. A question is judged only with ten such marks in each term, and only if three questions have them.
 - **A question stands out,** as easier or harder, if its change differs from the judged questions' median change by at least 15 points, and by more than 2.5 standard errors. That's judged on unrounded figures. While it's in use, the Curve screen and the printout warn of it. The printout lists the questions used and those left out.
 - **Move on** keeps the choice and all of this term's columns, and empties the list. A new list takes the place of the tick on last term's subtotals, which One subtotal still needs.
 
-**Terms** has a second example, with a leaked question.
+**Terms** has a second example, with a leaked question. **Clear both terms** and **Paste your own** go back to One subtotal.
 
 ## Limits
 
 - **Too few** means fewer than five learners within 5% of the paper, rounded up to a whole mark, in either term. With under ten learners in a term there's no estimate. Whenever there's none, the table flags every mark.
 - **Follow the estimate gives no marks and full marks last term's scores,** whatever the estimate says. So on a much easier exam, full marks can earn a higher level than its fair one, and **vs estimate** names whoever does.
+- **Standing out is relative.** If half the shared questions or more have leaked, the median moves with them, and it may be the sound ones that stand out, as harder.
 - **There's no backup file,** and a browser that's killed can lose its last minute of saves. Saved work that can't be read is kept under the storage key "workbook.unread", where the page can't open it.
 
 ## Its rules
@@ -62,9 +63,12 @@ The Marks screen offers **One subtotal**, which is the default and is described 
 | An absence is never a zero | A cell with no digit in it never becomes a mark. Each learner is read from their own row, and has a name that nobody else has. A 0 counts only if that name is ticked. No edit to the marks makes a 0 count, unless the very same row was ticked and at most one other has gone and one has come. A learner with no mark has no score or level, and is left out of the group that the estimate is given | Splitting pasted text into cells, choosing the columns, and knowing the words for an absence |
 | Each pull lists whose level changes | For any two curves that cover the learners' marks, the list has everyone whose level differs and nobody else, with their own scores and levels. The curve in use covers them | That each pull compares the right two curves, which is checked after every event in the page tests |
 | A pass means the same from term to term | Move on to next term hands over the very curve that the table's rows came from, with the same levels, marks and ticks. If a typed table is accepted, each listed mark gets its listed score, and no mark below the first that's listed for a score reaches it. Follow the estimate gives every mark but 0 and full marks the level of its fair score, and comes within a point of that score. Those two score what they did last term. The curve that **vs estimate** starts from has every mark's fair score | Working out the fair scores, reading a typed table's lines and accepting a good one, that a carried table reads back once it's edited, and upgrading the first version's saved work |
-| After Move on, nothing rests on an estimate until last term's subtotals are confirmed | Move on always leaves them unconfirmed. While they are, there's no estimate, whatever the marks and last term's conversion | That only the tick confirms them, that it brings the estimate back, and that no screen or download gets an estimate another way |
+| After Move on, nothing rests on an estimate until last term's subtotals are confirmed, or there's a new list | Move on always leaves them unconfirmed, keeps the choice and empties the list. There's then no estimate, whatever the marks, the choice and last term's conversion. With One subtotal there's none for as long as they're unconfirmed | That only the tick confirms them, that it or a new list brings the estimate back, and that no screen or download gets an estimate another way |
 | A summary row changes no result, count or estimate | No learner is read from a row that the page takes for a summary. Every other row is a learner's or the headings | Knowing a summary's name, and that such a row doesn't sway the choice of columns, the other learners or their ticks |
-| No 0 shapes the estimate without a tick | Each total or subtotal of 0 that the estimate is given belongs to a learner who has the tick for it. A learner whose subtotal is waiting still has their mark. No edit to the marks makes a subtotal of 0 count, but on the same terms as a total of 0 | That a tick does last, that a file clears them all, and counting those that wait |
+| No 0 shapes the estimate without a tick | Each total or subtotal of 0 that the estimate is given belongs to a learner who has the tick for it. A learner whose subtotal is waiting still has their mark. No edit to the marks makes a subtotal of 0 count, but on the same terms as a total of 0. Editing the list, or switching, clears the ticks on subtotals and erases no marks | That a tick does last, that a file clears them all, and counting those that wait |
+| Question by question, the estimate rests on the same questions in both terms, as if added up by hand | In either term, each subtotal that counts is the sum of that learner's cells under the headings of the questions in use, and each of those cells is a whole mark in range. Just the faulty lines are reported. There's no estimate while there's one, or while no question is in use | Splitting the list into cells, reading a cell's number, that every learner without a gap does count, what the subtotals are out of, and that the estimate equals One subtotal's for the same sums |
+| Use never changes a total, a score, a level or the curve | Taking a question in or out of use leaves every learner's mark, the curve, the levels and the other questions' ticks as they were. After an edit to the list, a question is out of use exactly if it was before and its two headings are still listed | That the tick on the screen does just that, and that a row with a question's mark but no total is left out |
+| A question that stands out is named | Given each question's marks, it's judged exactly if it has ten in each term, and three questions have | Gathering those marks, the averages, the median, the standard error, the verdict and the warnings. They're worked out in floating point, where a figure within a billionth of a point of a limit counts as on it |
 
 The proofs are about calls that return, and stop at the rules' files. Which values the screens pass to the rules is only tested, as is all that the page draws, prints, downloads and erases. That a mark is on the curve which scores it is also checked on every call.
 
@@ -72,8 +76,8 @@ The estimate is only tested. It's chained equipercentile equating, with a logist
 
 ## The code
 
-- site/src/rules/ has the rules and their claims, with no state or views. Start at curve.stet and workbook.stet. printed.stet follows the claims from the workbook to the table's rows.
+- site/src/rules/ has the rules and their claims, with no state or views. Start at curve.stet and workbook.stet. printed.stet follows the claims from the workbook to the table's rows, and added_up.stet from the list of questions to each learner.
 - site/src/desk.stet, pulls.stet and screens.stet have the state.
 - site/src/views/ has the screens, each beside its styles and its page tests.
 
-It uses Stet's look, data_table, undo, uploads, icons, tabs, menus, dialog, toasts, tooltips and shortcuts. Stet has no part for charts, so that's drawn in SVG. Marks go in a text box, and not in data_table's grid, because the grid refuses a whole paste that doesn't fit its rows or has one bad cell.
+It uses Stet's look, data_table, undo, uploads, icons, tabs, menus, dialog, toasts, tooltips and shortcuts. Stet has no part for charts, so that's drawn in SVG. Marks go in a text box, and not in data_table's grid, because the grid refuses a whole paste that doesn't fit its rows or has one bad cell. The list of questions is a text box for the same reason.
