@@ -93,3 +93,9 @@ test "the judging agrees with a plain version of the rule" (seed: Int) {
 
   expect standings(questions) == List.filled_by(questions.size, at => plain_standing(questions, at))
 }
+
+test "the standard error comes from each term's sample variance of the percentages" {
+  noisy =
+    samples_of(5, List.filled_by(12, at => 1 + at / 6), List.filled_by(12, at => 5 * (at / 6)))
+  expect (noisy.last.variance() + noisy.this.variance()).sqrt().to_fixed(1) == "15.4"
+}

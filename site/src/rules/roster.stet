@@ -8,6 +8,7 @@ import ./mode { Mode }
 import ./pasted { Row }
 import ./questions { QuestionList }
 import ./sums { Recipe, adds_up, has_every_mark, has_marks, subtotal_in, sum_of }
+import ./units { FullMarks }
 
 // Where a term's subtotals come from.
 pub type Source = column | questions(QuestionList, Term)
@@ -79,6 +80,11 @@ pub fn read(
     }
   }
 
+  // The names don't depend on the list, the ticks or the paper.
+  claim if told_apart(names_in(found)) returns own {
+    every at, learner in result { learner.name == own[at] }
+  }
+
   sheet = Layout.of(text, source.mode())
   (columns, learner_rows, recipe) = (sheet.columns, sheet.learners, recipe_for(source, sheet))
   prove every row in learner_rows {
@@ -90,7 +96,7 @@ pub fn read(
     }
   }
 
-  written = learner_rows.map(row => name_in(row, columns.names))
+  written = names_in(sheet)
   names = told_apart(written)
   List.filled_by(names.size, at => Learner {
     line: learner_rows[at].line,
@@ -107,6 +113,10 @@ pub fn read(
     has_repeated_name: names[at] != written[at],
     is_joined: learner_rows[at].is_joined,
   })
+}
+
+fn names_in(sheet: Layout) -> List<Text> {
+  sheet.learners.map(row => name_in(row, sheet.columns.names))
 }
 
 // Numbers each name that's on an earlier row too, as in "Ana (2)". A number is skipped if someone
@@ -155,12 +165,17 @@ fn entry_in(
       }
   }
 
+  claim if recipe is some(given) {
+    result.mark()
+      == total_in(row, columns, given.listed, paper.full_marks, is_zero_confirmed).mark()
+  }
+
   claim if recipe is some(given) and result is :sat(_, :counted(subtotal)) {
     has_every_mark(row, given.used) and subtotal == sum_of(row, given.used)
   }
 
   if recipe is some(given) {
-    entry = total_in(row, columns, given.listed, paper, is_zero_confirmed)
+    entry = total_in(row, columns, given.listed, paper.full_marks, is_zero_confirmed)
     mark = entry.mark() else return entry
     return :sat(mark, subtotal_in(row, given.used, mark, is_zero_subtotal_confirmed))
   }
@@ -184,7 +199,7 @@ fn total_in(
   row: Row,
   columns: Columns,
   listed: [Size],
-  paper: Paper,
+  full_marks: FullMarks,
   is_zero_confirmed: Bool,
 ) -> Entry {
   // Nobody with a mark on a listed question is called absent, or given a total of 0.
@@ -198,7 +213,7 @@ fn total_in(
     return :unreadable(:marks_without_total)
   }
 
-  read_entry(total, :blank, paper, is_zero_confirmed, false)
+  read_entry(total, :blank, Paper { full_marks, shared_marks: 0 }, is_zero_confirmed, false)
 }
 
 fn has_extra_cells(row: Row, columns: Columns) -> Bool {

@@ -15,6 +15,7 @@ pub data Recipe { listed: List<Size>, used: List<Part> }
 
 // If any line is faulty for this term, nothing is added up.
 pub fn Recipe.of(list: QuestionList, term: Term, layout: Layout) -> Recipe {
+  claim result.listed == columns_headed(list.all(), term, layout)
   claim if list.used() returns used {
     result.used.is_empty() or are_parts_of(result.used, used, term, layout)
   }
