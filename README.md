@@ -14,7 +14,7 @@ It opens on two invented terms. **Paste your own** clears them.
 
 1. **Marks.** To have the page add up the shared questions, see [Question by question](#question-by-question). Otherwise, for each term, paste or open three columns: name, total, and subtotal on the shared questions. With headings such as Name, Total and Shared on the first line, they can be in any order, among others, and the page says which it took. It never takes a column that's headed as percentages, and it asks if the headings leave a doubt, or a row is too short for them. If last term's scores weren't plain percentages, give its conversion too, as a mark and then a score on each line. A line such as "120, 50" means that 120 was the first mark to score 50.
 2. **Curve.** Drag the solid line toward the blue band, or press **Follow the estimate**. Arrow keys nudge a handle (by five with Shift), Delete or a double click removes one, Escape gives up a pull, and Ctrl+Z undoes one. To read a mark's estimate, point at it, or type it in **Set a score…**. The levels can be edited here.
-3. **Learners.** Search, sort or download everyone's results.
+3. **Learners.** Search, sort or download everyone's results, and move a [near miss](#near-misses) up a level.
 4. **Table.** Print or download the conversion table.
 
 **Terms → Move on to next term** makes this term and its conversion the standard for the next. The next exam may share other questions with it, so there's then no estimate until the teacher ticks, on last term's card, that its subtotals are on the questions that the new exam shares. If they aren't, she pastes them again first. Only that tick answers the question, and she can take it back, which leaves her curve as it is. The example, terms that start from empty, and work that was saved before the page asked this need no tick.
@@ -45,6 +45,15 @@ The Marks screen offers **One subtotal**, which is the default and is described 
 - **Move on** keeps the choice and all of this term's columns, and empties the list. A new list takes the place of the tick on last term's subtotals, which One subtotal still needs.
 
 **Terms** has a second example, with a leaked question. **Clear both terms** and **Paste your own** go back to One subtotal.
+
+## Near misses
+
+A learner who has a score is a near miss if one or two more marks, within full marks, would earn a higher level on the teacher's curve. The Learners screen counts them, and each one's row says how many marks they're short of the level just above their own, even if the curve skips that level. It needs no estimate, and none of it is printed or downloaded.
+
+- **Move up changes the curve,** since a mark has just one score, and a higher mark never earns a lower one. The learner's mark gets the lowest score of the level named, and so does any higher mark that scored less. So **everyone else on those marks moves up too,** as does anyone who's given such a mark later. Every other mark keeps its score exactly.
+- **It's a pull like any other.** It shows in the table, the Curve screen lists who moved, and Undo takes it back as one step until the page is reloaded. A later pull can change it, and **Plain percentages** and **Follow the estimate** start afresh. It replaces a curve that's set aside, and **Move on** makes it part of next term's standard.
+- **It can make new near misses,** since the level now begins at a lower mark.
+- **It adds handles,** to hold the other marks' scores where they were. The teacher's own handles stay.
 
 ## Limits
 
