@@ -5,6 +5,7 @@ import ./awards { award }
 import ./curve { Curve }
 import ./estimate { Estimate }
 import ./levels { Levels }
+import ./near_misses { NearMiss, near_miss }
 import ./roster { Learner }
 import ./units { Mark, Score }
 
@@ -46,6 +47,7 @@ pub data LearnerRow {
   rank: Size? = none,
   result: Text,
   note: Text = "",
+  near_miss: NearMiss? = none,
 }
 
 pub LearnerRow is fields.Fields
@@ -66,6 +68,7 @@ pub fn learner_row(
       and result.rank == rank
       and result.result == levels.all[rank].name
       and result.note == due_note(estimate, mark, "Too few learners near this mark")
+      and result.near_miss == near_miss(mark, curve, levels)
   }
 
   // Nobody else gets a number or a level, and only the absent are called absent.
@@ -73,6 +76,7 @@ pub fn learner_row(
     result.mark is none
       and result.score is none
       and result.rank is none
+      and result.near_miss is none
       and result.result == if learner.entry is :absent { "Absent" } else { "Not checked" }
   }
 
@@ -85,6 +89,7 @@ pub fn learner_row(
       rank: given.rank,
       result: levels.all[given.rank].name,
       note: note_for(estimate, given.mark, "Too few learners near this mark"),
+      near_miss: near_miss(given.mark, curve, levels),
     }
   }
 

@@ -1,21 +1,18 @@
 // Each of this term's learners, with the score and level that the curve gives them.
 import browser
 import icons { Icon }
-import extra/data_table { DataTable }
+import extra/data_table { Column }
 import ../desk
 import ../rules/reports { LearnerRow, learner_row, learners_csv }
 import ./level_chip { LevelChip }
 
+const near_miss_field = "near_miss.marks_short"
+
 pub view LearnersScreen() {
   live rows =
     desk.learners.map(it => learner_row(it, desk.curve, desk.levels, desk.advice?.estimate))
-  live columns = [
-    data_table.column("name", "Learner"),
-    data_table.column("mark", "Mark"),
-    data_table.column("score", "Score"),
-    data_table.column("result", "Result", filter: true),
-    data_table.column("note", "Note", cell_class: "wrap"),
-  ]
+  live near_misses = @rows.count(row => row.near_miss is not none)
+  live columns = columns_for(@near_misses > 0)
   live table = data_table.table(@rows, row => "{row.line}", @columns, is_paged: false)
 
   <article class="card stack paper">
@@ -31,13 +28,54 @@ pub view LearnersScreen() {
         <Icon name={icons.download}/>"Download CSV"
       </button>
     </div>
-    <DataTable
+    if @near_misses > 0 {
+      <p class="near-misses screen-only">
+        <b>"{@near_misses.with_noun("near miss", "near misses")}."</b>
+      </p>
+    }
+    <data_table.Toolbar table={@table}/>
+    <data_table.Table
       table={@table}
       label="Learners"
       empty="Paste this term's marks to see results."
       cell={Cell}
-    />
+    >
+      view header(index, column) {
+        <data_table.Header
+          table={@table}
+          index={index}
+          column={column}
+          class.screen-only={column.field == near_miss_field}
+        />
+      }
+    </data_table.Table>
+    <data_table.Footer table={@table}/>
   </article>
+}
+
+fn columns_for(has_near_misses: Bool) -> List<Column> {
+  var columns: List<Column> = [
+    data_table.column("name", "Learner"),
+    data_table.column("mark", "Mark", width: 80),
+    data_table.column("score", "Score", width: 80),
+    data_table.column("result", "Result", filter: true),
+    data_table.column("note", "Note", cell_class: "wrap"),
+  ]
+
+  // Only the rows in view are drawn, so sorting by this is how Tab reaches every near miss.
+  if has_near_misses {
+    columns.push(
+      data_table.column(
+        near_miss_field,
+        "Near miss",
+        width: 250,
+        cell_class: "screen-only",
+        searchable: false,
+      )
+    )
+  }
+
+  columns
 }
 
 view Cell(row: LearnerRow, field: Text) {
@@ -46,6 +84,11 @@ view Cell(row: LearnerRow, field: Text) {
     "mark" => if row.mark is some(mark) { "{mark}" } else { "–" }
     "score" => if row.score is some(score) { <b>"{score}"</b> } else { "–" }
     "result" => if row.rank is some(rank) { <LevelChip rank={rank}/> } else { <i>{row.result}</i> }
-    else => if not row.note.is_empty() { <small class="muted">{row.note}</small> }
+    "note" => if not row.note.is_empty() { <small class="muted">{row.note}</small> }
+    else => if row.near_miss is some(miss) {
+      <div class="near-miss">
+        <small>"{miss.marks_short.with_noun("mark", "marks")} short of {miss.level}"</small>
+      </div>
+    }
   }
 }

@@ -1,0 +1,42 @@
+// Who just missed a level.
+import fields
+import ./curve { Curve }
+import ./levels { Levels }
+import ./units { Mark, Score }
+
+const max_marks_short = 2
+
+// `level` is the name of the one that was missed, and `score` is its lowest.
+pub data NearMiss { mark: Mark, marks_short: Int, level: Text, score: Score }
+pub NearMiss is fields.Fields
+
+pub fn near_miss(mark: Mark, curve: Curve, levels: Levels) -> NearMiss? {
+  require mark <= curve.full_marks()
+
+  // It's a near miss exactly if one or two more marks would earn a higher level.
+  claim (result is not none)
+    == (earns_more(mark, 1, curve, levels) or earns_more(mark, 2, curve, levels))
+
+  // It has the fewest marks that would do, and the level just above the mark's own.
+  claim if result is some(miss) {
+    above = levels.all[levels.rank(curve.score(mark)) + 1]
+    miss.mark == mark
+      and miss.marks_short == (if earns_more(mark, 1, curve, levels) { 1 } else { 2 })
+      and miss.level == above.name
+      and miss.score == above.from
+  }
+
+  next = try levels.all.get(levels.rank(curve.score(mark)) + 1)
+  for higher in mark + 1..=min(mark + max_marks_short, curve.full_marks()) {
+    if curve.score(higher) >= next.from {
+      return NearMiss { mark, marks_short: higher - mark, level: next.name, score: next.from }
+    }
+  }
+
+  none
+}
+
+spec fn earns_more(mark: Mark, extra: Size, curve: Curve, levels: Levels) -> Bool {
+  mark + extra <= curve.full_marks()
+    and levels.rank(curve.score(mark + extra)) > levels.rank(curve.score(mark))
+}
