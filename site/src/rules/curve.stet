@@ -110,6 +110,65 @@ fn Handle.pushed_by(self, pulled: Handle) -> Handle {
   pulled
 }
 
+// Gives a mark at least the score of `to`, and every higher mark too. A pull would also bend the
+// lines on both sides, so this adds the handles that hold the other scores where they are.
+pub fn Curve.raised(self, to: Handle) -> Curve {
+  require to.mark <= @full_marks()
+  claim result.full_marks() == @full_marks()
+  claim every mark in 0..=@full_marks() {
+    result.score(mark) == if mark < to.mark { @score(mark) } else { max(@score(mark), to.score) }
+  }
+
+  claim every handle in @handles { result.handles.any(kept => kept.mark == handle.mark) }
+
+  var scores = @scores()
+  for mark in to.mark..scores.size { scores[mark] = max(scores[mark], to.score) }
+  @refitted(scores)
+}
+
+// Keeps a handle at each mark that has one. A crowd is hard to drag, so it adds as few as it can.
+fn Curve.refitted(self, scores: [Score]) -> Curve {
+  proved require scores.size == @full_marks() + 1 and is_in_order(scores)
+  claim result.full_marks() == @full_marks()
+  claim every mark, score in scores { result.score(mark) == score }
+  claim every handle in @handles { result.handles.any(kept => kept.mark == handle.mark) }
+
+  var handles: List<Handle> = [Handle { mark: 0, score: scores[0] }]
+  var at: Mark = 0
+  for kept in @handles {
+    ends = line_ends(at, kept.mark, scores)
+    while at < kept.mark {
+      at = ends[at]
+      handles.push(Handle { mark: at, score: scores[at] })
+    }
+  }
+
+  Curve { handles }
+}
+
+// For each mark from `first` on, where its line ends, on the way to `last` by the fewest lines.
+fn line_ends(first: Mark, last: Mark, scores: [Score]) -> List<Mark> {
+  var ends = List.filled(last + 1, last), lines_left = List.filled(last + 1, 0)
+  for from in reverse first..last {
+    var end: Mark = from + 1
+    for to in reverse from + 2..=last {
+      if lines_left[to] < lines_left[end] and is_exact(from, to, scores) { end = to }
+    }
+
+    ends[from] = end
+    lines_left[from] = lines_left[end] + 1
+  }
+
+  ends
+}
+
+// Whether a line between two marks gives each mark under it just its score.
+fn is_exact(from: Mark, to: Mark, scores: [Score]) -> Bool {
+  (left, right) =
+    (Handle { mark: from, score: scores[from] }, Handle { mark: to, score: scores[to] })
+  every mark in from + 1..to { score_between(left, right, mark) == scores[mark] }
+}
+
 // Takes out the handle at a mark. The two at the ends always stay.
 pub fn Curve.without(self, mark: Mark) -> Curve {
   claim result.full_marks() == @full_marks()
