@@ -3,6 +3,7 @@ import extra/undo
 import ./desk
 import ./rules/curve { Curve, Handle }
 import ./rules/grip { Grip }
+import ./rules/near_misses { NearMiss }
 import ./rules/units { Mark }
 
 pub data Pull { key number: Int, label: Text, before: Curve, after: Curve }
@@ -55,6 +56,10 @@ pub fn nudge(mark: Mark, marks: Int, scores: Int, is_repeat: Bool) {
 }
 
 pub fn pull_to(to: Handle) { reshape(desk.curve.pulled(to), label_for(to)) }
+
+pub fn move_up(miss: NearMiss) {
+  reshape(miss.moved_up(desk.curve), "Mark {miss.mark} moved up to {miss.score}")
+}
 
 pub fn remove_handle(mark: Mark) {
   reshape(desk.curve.without(mark), "Handle at mark {mark} removed")

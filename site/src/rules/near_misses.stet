@@ -1,6 +1,6 @@
-// Who just missed a level.
+// Who just missed a level, and the curve that lets them through.
 import fields
-import ./curve { Curve }
+import ./curve { Curve, Handle }
 import ./levels { Levels }
 import ./units { Mark, Score }
 
@@ -34,6 +34,14 @@ pub fn near_miss(mark: Mark, curve: Curve, levels: Levels) -> NearMiss? {
   }
 
   none
+}
+
+// A mark has one score, and a higher mark never earns a lower one. So a learner is only moved up by
+// the curve, along with anyone who did as well and would be left behind.
+pub fn NearMiss.moved_up(self, curve: Curve) -> Curve {
+  require @mark <= curve.full_marks()
+
+  curve.raised(Handle { mark: @mark, score: @score })
 }
 
 spec fn earns_more(mark: Mark, extra: Size, curve: Curve, levels: Levels) -> Bool {

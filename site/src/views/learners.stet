@@ -2,7 +2,11 @@
 import browser
 import icons { Icon }
 import extra/data_table { Column }
+import widgets/toasts
 import ../desk
+import ../pulls
+import ../rules/awards { moves }
+import ../rules/near_misses { NearMiss }
 import ../rules/reports { LearnerRow, learner_row, learners_csv }
 import ./level_chip { LevelChip }
 
@@ -31,6 +35,7 @@ pub view LearnersScreen() {
     if @near_misses > 0 {
       <p class="near-misses screen-only">
         <b>"{@near_misses.with_noun("near miss", "near misses")}."</b>
+        " Move up changes your curve, so anyone else who's short of that level with the same mark, or a higher one, moves up too."
       </p>
     }
     <data_table.Toolbar table={@table}/>
@@ -38,7 +43,6 @@ pub view LearnersScreen() {
       table={@table}
       label="Learners"
       empty="Paste this term's marks to see results."
-      cell={Cell}
     >
       view header(index, column) {
         <data_table.Header
@@ -47,6 +51,10 @@ pub view LearnersScreen() {
           column={column}
           class.screen-only={column.field == near_miss_field}
         />
+      }
+      // The row takes the focus when its button goes, so that Tab carries on from there.
+      view row(index, row) {
+        <data_table.TableRow table={@table} index={index} row={row} cell={Cell} tabindex="-1"/>
       }
     </data_table.Table>
     <data_table.Footer table={@table}/>
@@ -68,7 +76,7 @@ fn columns_for(has_near_misses: Bool) -> List<Column> {
       data_table.column(
         near_miss_field,
         "Near miss",
-        width: 250,
+        width: 260,
         cell_class: "screen-only",
         searchable: false,
       )
@@ -88,7 +96,29 @@ view Cell(row: LearnerRow, field: Text) {
     else => if row.near_miss is some(miss) {
       <div class="near-miss">
         <small>"{miss.marks_short.with_noun("mark", "marks")} short of {miss.level}"</small>
+        // A double click or a held key would also press whichever button takes this one's place.
+        <button
+          class="small"
+          aria-label="Move up {row.name}"
+          on.click={if event.click_count < 2 { move_up(row.name, miss) }}
+          on.keydown.enter={if event.repeat { event.prevent_default() }}
+        >
+          "Move up"
+        </button>
       </div>
     }
   }
+}
+
+fn move_up(name: Str, miss: NearMiss) {
+  before = desk.curve
+  pulls.move_up(miss)
+  others = moves(desk.learners, before, desk.curve, desk.levels).count(move => move.name != name)
+  toasts.show(
+    if others == 0 {
+      "{name} moved up to {miss.level}."
+    } else {
+      "{name} and {others.with_noun("other", "others")} moved up to {miss.level}. The Curve screen names them."
+    }
+  )
 }
