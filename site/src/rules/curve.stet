@@ -121,8 +121,16 @@ pub fn Curve.raised(self, to: Handle) -> Curve {
 
   claim every handle in @handles { result.handles.any(kept => kept.mark == handle.mark) }
 
-  var scores = @scores()
-  for mark in to.mark..scores.size { scores[mark] = max(scores[mark], to.score) }
+  scores: List<Score> = List.filled_by(@full_marks() + 1, mark => {
+    if mark < to.mark { @score(mark) } else { max(@score(mark), to.score) }
+  })
+
+  prove every higher in 0..=@full_marks() {
+    every lower in 0..higher { @score(lower) <= @score(higher) }
+  } by {
+    higher_mark_never_scores_lower(self, lower, higher)
+  }
+
   @refitted(scores)
 }
 
@@ -133,25 +141,63 @@ fn Curve.refitted(self, scores: [Score]) -> Curve {
   claim every mark, score in scores { result.score(mark) == score }
   claim every handle in @handles { result.handles.any(kept => kept.mark == handle.mark) }
 
+  ends = @line_ends(scores)
   var handles: List<Handle> = [Handle { mark: 0, score: scores[0] }]
   var at: Mark = 0
-  for kept in @handles {
-    ends = line_ends(at, kept.mark, scores)
-    while at < kept.mark {
-      at = ends[at]
-      handles.push(Handle { mark: at, score: scores[at] })
+  while at < @full_marks() {
+    invariant at <= @full_marks() and handles.size >= 1 and handles[0].mark == 0
+    invariant handles[handles.size - 1].mark == at
+    invariant every handle in handles { handle.mark <= at and handle.score == scores[handle.mark] }
+    invariant every later in 0..handles.size {
+      every earlier in 0..later { handles[earlier].mark < handles[later].mark }
     }
+
+    invariant every next in 1..handles.size { handles[next].mark == ends[handles[next - 1].mark] }
+    invariant every handle in @handles {
+      handle.mark > at or handles.any(kept => kept.mark == handle.mark)
+    }
+
+    at = ends[at]
+    handles.push(Handle { mark: at, score: scores[at] })
   }
 
-  Curve { handles }
+  curve = Curve { handles }
+  prove every mark, score in scores { curve.score(mark) == score } by {
+    exact_lines_give_each_score(curve, scores, mark)
+  }
+
+  curve
 }
 
-// For each mark from `first` on, where its line ends, on the way to `last` by the fewest lines.
-fn line_ends(first: Mark, last: Mark, scores: [Score]) -> List<Mark> {
-  var ends = List.filled(last + 1, last), lines_left = List.filled(last + 1, 0)
-  for from in reverse first..last {
+proof fn exact_lines_give_each_score(curve: Curve, scores: [Score], mark: Mark) {
+  require scores.size == curve.full_marks() + 1 and is_in_order(scores) and mark < scores.size
+  require every handle in curve.handles { handle.score == scores[handle.mark] }
+  require every next in 1..curve.handles.size {
+    is_exact(curve.handles[next - 1].mark, curve.handles[next].mark, scores)
+  }
+
+  claim curve.score(mark) == scores[mark]
+
+  at = curve.line_at(mark)
+  prove is_exact(curve.handles[at].mark, curve.handles[at + 1].mark, scores)
+}
+
+// Where a line from each mark should end, so as to reach the next handle by the fewest lines.
+fn Curve.line_ends(self, scores: [Score]) -> List<Mark> {
+  proved require scores.size == @full_marks() + 1 and is_in_order(scores)
+  claim result.size == @full_marks()
+  claim every from, end in result { @may_join(from, end, scores) }
+
+  var ends = List<Mark>.filled(@full_marks(), 0), lines_left = List.filled(scores.size, 0)
+  for from in reverse 0..@full_marks() {
+    invariant ends.size == @full_marks()
+    invariant every later in from + 1..ends.size { @may_join(later, ends[later], scores) }
+
+    next = @handles.first_where(handle => handle.mark > from) else panic("one is at full marks")
     var end: Mark = from + 1
-    for to in reverse from + 2..=last {
+    for to in reverse from + 2..=next.mark {
+      invariant from < end <= next.mark and is_exact(from, end, scores)
+
       if lines_left[to] < lines_left[end] and is_exact(from, to, scores) { end = to }
     }
 
@@ -162,8 +208,18 @@ fn line_ends(first: Mark, last: Mark, scores: [Score]) -> List<Mark> {
   ends
 }
 
+spec fn Curve.may_join(self, from: Mark, to: Mark, scores: [Score]) -> Bool {
+  from < to <= @full_marks()
+    and is_exact(from, to, scores)
+    and not @handles.any(handle => from < handle.mark < to)
+}
+
 // Whether a line between two marks gives each mark under it just its score.
 fn is_exact(from: Mark, to: Mark, scores: [Score]) -> Bool {
+  require from < to < scores.size and scores[from] <= scores[to]
+  claim never panics
+  claim terminates
+
   (left, right) =
     (Handle { mark: from, score: scores[from] }, Handle { mark: to, score: scores[to] })
   every mark in from + 1..to { score_between(left, right, mark) == scores[mark] }

@@ -44,6 +44,21 @@ pub fn NearMiss.moved_up(self, curve: Curve) -> Curve {
   curve.raised(Handle { mark: @mark, score: @score })
 }
 
+// What Move up does to the learner at `mark`, and to anyone with the `other` mark.
+pub proof fn moving_up_harms_nobody(curve: Curve, levels: Levels, mark: Mark, other: Mark) {
+  require mark <= curve.full_marks() and other <= curve.full_marks()
+  claim if near_miss(mark, curve, levels) is some(miss) and miss.moved_up(curve) returns after {
+    rank = levels.rank(curve.score(mark)) + 1
+    (was, now) = (curve.score(other), after.score(other))
+    is_left_alone = other < mark or levels.rank(was) >= rank
+    after.full_marks() == curve.full_marks()
+      and after.score(mark) == levels.all[rank].from
+      and levels.rank(after.score(mark)) == rank
+      and now >= was
+      and now == if is_left_alone { was } else { after.score(mark) }
+  }
+}
+
 spec fn earns_more(mark: Mark, extra: Size, curve: Curve, levels: Levels) -> Bool {
   mark + extra <= curve.full_marks()
     and levels.rank(curve.score(mark + extra)) > levels.rank(curve.score(mark))
