@@ -173,9 +173,15 @@ test "Undo and Redo put back exactly what was saved, after any kind of pull" {
   tab.type("This term's name", "B2")
   tab.click("Curve")
   before = tab.stored(:local, "workbook")
-  match each("typed", "key", "estimate") {
+  match each("typed", "key", "move up", "estimate") {
     "typed" => set_score(tab, 30, 60)
     "key" => tab.press_in("Score for mark 0", "up")
+    "move up" => {
+      tab.click("Learners")
+      tab.click("Near miss")
+      tab.click(css(`tr[aria-rowindex="2"] button`))
+      tab.click("Curve")
+    }
     else => tab.click("Follow the estimate")
   }
 
