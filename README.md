@@ -48,12 +48,12 @@ The Marks screen offers **One subtotal**, which is the default and is described 
 
 ## Near misses
 
-A learner who has a score is a near miss if one or two more marks, within full marks, would earn a higher level on the teacher's curve. The Learners screen counts them, and each one's row says how many marks they're short of the level just above their own, even if the curve skips that level. It needs no estimate, and none of it is printed or downloaded.
+A learner who has a score is a near miss if one or two more marks, within full marks, would earn a higher level on the teacher's curve. The Learners screen counts them, and each one's row says how many marks they're short of the level just above their own, even if the curve skips that level. It needs no estimate, and none of it is printed or downloaded. Sorting by **Near miss** brings them to the top. That helps on a keyboard too, since in a long list Tab only reaches the rows that are in view.
 
-- **Move up changes the curve,** since a mark has just one score, and a higher mark never earns a lower one. The learner's mark gets the lowest score of the level named, and so does any higher mark that scored less. So **everyone else on those marks moves up too,** as does anyone who's given such a mark later. Every other mark keeps its score exactly.
+- **Move up changes the curve,** since a mark has just one score, and a higher mark never earns a lower one. The learner's mark gets the lowest score of the level named, and so does any higher mark that scored less. So **everyone else on those marks moves up too,** as does anyone who's given such a mark later. The screen warns of that, and then says how many moved. Every other mark keeps its score exactly.
 - **It's a pull like any other.** It shows in the table, the Curve screen lists who moved, and Undo takes it back as one step until the page is reloaded. A later pull can change it, and **Plain percentages** and **Follow the estimate** start afresh. It replaces a curve that's set aside, and **Move on** makes it part of next term's standard.
 - **It can make new near misses,** since the level now begins at a lower mark.
-- **It adds handles,** to hold the other marks' scores where they were. The teacher's own handles stay.
+- **It adds a few handles,** to hold the other marks' scores where they were. Each mark that had a handle still has one.
 
 ## Limits
 
@@ -78,6 +78,7 @@ A learner who has a score is a near miss if one or two more marks, within full m
 | Question by question, the estimate rests on the same questions in both terms, as if added up by hand | In either term, each subtotal that counts is the sum of that learner's cells under the headings of the questions in use, and each of those cells is a whole mark in range. Just the faulty lines are reported. There's no estimate while there's one, or while no question is in use | Splitting the list into cells, reading a cell's number, that every learner without a gap does count, what the subtotals are out of, and that the estimate equals One subtotal's for the same sums |
 | Use never changes a total, a score, a level or the curve | Taking a question in or out of use leaves every learner's mark, the curve, the levels and the other questions' ticks as they were. After an edit to the list, a question is out of use exactly if it was before and its two headings are still listed | That the tick on the screen does just that, and that a row with a question's mark but no total is left out |
 | A question that stands out is named | Given each question's marks, it's judged exactly if it has ten in each term, and three questions have | Gathering those marks, the averages, the median, the standard error, the verdict and the warnings. They're worked out in floating point, where a figure within a billionth of a point of a limit counts as on it |
+| Move up never lowers a score, and never changes a raw mark or the estimate | A learner's row has a near miss exactly if they have a mark and one or two more would earn a higher level. It has the fewest that would do, and the level just above theirs. Move up gives that mark the level's lowest score, and so that level. Lower marks, and those already at that level or above, keep their scores exactly, and the rest get the same score as the learner. No mark's score falls | Counting the near misses, that the button saves that curve and changes nothing else, that Undo puts back just what was saved, and that few handles are added |
 
 The proofs are about calls that return, and stop at the rules' files. Which values the screens pass to the rules is only tested, as is all that the page draws, prints, downloads and erases. That a mark is on the curve which scores it is also checked on every call.
 
@@ -85,7 +86,7 @@ The estimate is only tested. It's chained equipercentile equating, with a logist
 
 ## The code
 
-- site/src/rules/ has the rules and their claims, with no state or views. Start at curve.stet and workbook.stet. printed.stet follows the claims from the workbook to the table's rows, and added_up.stet from the list of questions to each learner.
+- site/src/rules/ has the rules and their claims, with no state or views. Start at curve.stet and workbook.stet. near_misses.stet has Move up. printed.stet follows the claims from the workbook to the table's rows, and added_up.stet from the list of questions to each learner.
 - site/src/desk.stet, pulls.stet and screens.stet have the state.
 - site/src/views/ has the screens, each beside its styles and its page tests.
 
