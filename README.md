@@ -64,25 +64,31 @@ A learner who has a score is a near miss if one or two more marks, within full m
 
 ## Its rules
 
-| Rule | Proved | Only tested |
+Each rule is proved only as far as its line says. These gaps apply to them all:
+
+- **Reading what's pasted is only tested.** That includes splitting it into cells, choosing the columns, reading a number, knowing the words for an absence, and accepting every good row. If the page takes the wrong column, the proofs still hold and the results are wrong, so check the columns that the Marks screen names.
+- **The screens are only tested.** That includes what each button, drag and tick does, Undo, and all that's shown, counted, printed, downloaded, saved or erased.
+- **The estimate is only tested,** as described below. So is each mark's *fair score*, which is what its equivalent mark scored last term.
+- **It isn't proved that the page always gives an answer,** and never stops with an error.
+
+| Rule | What's proved | What else is only tested |
 |-|-|-|
-| Every possible mark has exactly one whole score | The curve in use runs from 0 to this term's full marks. Between two handles, a score is the nearest to the line. The table's rows list each mark once, with that curve's score and its level, and each learner's row has those of their own mark | Turning the rows into a CSV file |
-| A higher mark never earns a lower score | No curve, and no table's rows, give a higher mark a lower score or level. A pull gives its mark just the score that was asked for, and only moves the handles in its way | Turning a drag or a key into a pull, and refusing a saved curve that falls |
-| Stretches with too few learners are flagged | With an estimate, each mark from 0 to full marks is flagged exactly if fewer than five learners are near it this term, or near its estimated equivalent last term. With under ten in a term there's no estimate, and with none every mark is flagged as having none. The table's rows and the learners' rows carry those flags | Finding the equivalents, and that enough learners do get an estimate |
-| An absence is never a zero | A cell with no digit in it never becomes a mark. Each learner is read from their own row, and has a name that nobody else has. A 0 counts only if that name is ticked. No edit to the marks makes a 0 count, unless the very same row was ticked and at most one other has gone and one has come. A learner with no mark has no score or level, and is left out of the group that the estimate is given | Splitting pasted text into cells, choosing the columns, and knowing the words for an absence |
-| Each pull lists whose level changes | For any two curves that cover the learners' marks, the list has everyone whose level differs and nobody else, with their own scores and levels. The curve in use covers them | That each pull compares the right two curves, which is checked after every event in the page tests |
-| A pass means the same from term to term | Move on to next term hands over the very curve that the table's rows came from, with the same levels, marks and ticks. If a typed table is accepted, each listed mark gets its listed score, and no mark below the first that's listed for a score reaches it. Follow the estimate gives every mark but 0 and full marks the level of its fair score, and comes within a point of that score. Those two score what they did last term. The curve that **vs estimate** starts from has every mark's fair score | Working out the fair scores, reading a typed table's lines and accepting a good one, that a carried table reads back once it's edited, and upgrading the first version's saved work |
-| After Move on, nothing rests on an estimate until last term's subtotals are confirmed, or there's a new list | Move on always leaves them unconfirmed, keeps the choice and empties the list. There's then no estimate, whatever the marks, the choice and last term's conversion. With One subtotal there's none for as long as they're unconfirmed | That only the tick confirms them, that it or a new list brings the estimate back, and that no screen or download gets an estimate another way |
-| A summary row changes no result, count or estimate | No learner is read from a row that the page takes for a summary. Every other row is a learner's or the headings | Knowing a summary's name, and that such a row doesn't sway the choice of columns, the other learners or their ticks |
-| No 0 shapes the estimate without a tick | Each total or subtotal of 0 that the estimate is given belongs to a learner who has the tick for it. A learner whose subtotal is waiting still has their mark. No edit to the marks makes a subtotal of 0 count, but on the same terms as a total of 0. Editing the list, or switching, clears the ticks on subtotals and erases no marks | That a tick does last, that a file clears them all, and counting those that wait |
-| Question by question, the estimate rests on the same questions in both terms, as if added up by hand | In either term, each subtotal that counts is the sum of that learner's cells under the headings of the questions in use, and each of those cells is a whole mark in range. Just the faulty lines are reported. There's no estimate while there's one, or while no question is in use | Splitting the list into cells, reading a cell's number, that every learner without a gap does count, what the subtotals are out of, and that the estimate equals One subtotal's for the same sums |
-| Use never changes a total, a score, a level or the curve | Taking a question in or out of use leaves every learner's mark, the curve, the levels and the other questions' ticks as they were. After an edit to the list, a question is out of use exactly if it was before and its two headings are still listed | That the tick on the screen does just that, and that a row with a question's mark but no total is left out |
-| A question that stands out is named | Given each question's marks, it's judged exactly if it has ten in each term, and three questions have | Gathering those marks, the averages, the median, the standard error, the verdict and the warnings. They're worked out in floating point, where a figure within a billionth of a point of a limit counts as on it |
-| Move up never lowers a score, and never changes a raw mark or the estimate | A learner's row has a near miss exactly if they have a mark and one or two more would earn a higher level. It has the fewest that would do, and the level just above theirs. Move up gives that mark the level's lowest score, and so that level. Lower marks, and those already at that level or above, keep their scores exactly, and the rest get the same score as the learner. No mark's score falls | Counting the near misses, that the button saves that curve and changes nothing else, that Undo puts back just what was saved, and that few handles are added |
+| Every possible mark has exactly one whole score | The table lists each mark from 0 to full marks once, with the curve's score and that score's level. Between two handles, the score is the nearest to the line. Each learner gets the score and level of their own mark | |
+| A higher mark never earns a lower score | No curve or table gives a higher mark a lower score or level. A pull gives its mark the score that was asked for, and only moves the handles in its way | Refusing a saved curve that falls |
+| Stretches with too few learners are flagged | A mark is flagged exactly if fewer than five learners are near it this term, or near its estimated equivalent last term. Only those who shape the estimate count. With under ten in a term there's no estimate, and then every mark is flagged. The flags reach the table and each learner's result | That enough learners do get an estimate |
+| An absence is never a zero | A cell with no digit never becomes a mark. A learner with no mark gets no score or level, and doesn't shape the estimate. A total of 0 counts only if that learner's name is ticked, and no two learners are given the same name | |
+| No 0 shapes the estimate without a tick | Each total or subtotal of 0 that shapes the estimate has its tick. After an edit to the marks, a 0 counts only if the very same row was ticked, and at most one other row has gone and one has come. Editing the list of questions, or switching to or from it, clears the ticks on subtotals and erases no marks | That a tick does last, and that opening a file clears that term's ticks |
+| A summary row changes no result, count or estimate, if it has one of the names [above](#which-marks-count) | A row that the page takes for a summary never becomes a learner. No other row is skipped, apart from the headings | Knowing those names, and that such a row doesn't affect how the others are read |
+| Each pull lists whose level changes | Given the curves before and after, the list has everyone whose level differs and nobody else, with their scores and levels | That each pull compares the right two curves |
+| A pass means the same from term to term, if the teacher follows the estimate | Move on hands over the curve in use, with the same levels, marks and ticks. In a table that's typed for last term, each listed mark gets its listed score, and no mark below a listed pass mark passes. Follow the estimate gives each mark the level of its fair score, and comes within a point of that score, except that 0 and full marks score what they did last term. The curve behind **vs estimate** has every fair score exactly | That the fair scores are right, on which the rule itself rests. Also that a carried table reads back once it's edited, and upgrading the first version's saved work |
+| After Move on, there's no estimate until last term's subtotals are confirmed, or there's a new list | Move on leaves them unconfirmed, and empties the list of questions. No marks then give an estimate, with One subtotal or Question by question | That only the tick confirms them, and that it or a new list brings the estimate back |
+| Question by question, the estimate rests on the same questions in both terms, as if added up by hand | Each subtotal that counts is the sum of that learner's marks on the questions in use, all of them whole and in range. Every faulty line of the list is reported, and no other. There's no estimate while there's one, or while no question is in use | What the subtotals are out of, and that the estimate equals One subtotal's for the same sums |
+| Use never changes a total, a score, a level or the curve | Taking a question in or out of use changes no learner's mark, no other question's Use, and neither the curve nor the levels. After an edit to the list, a question is out of use exactly if it was before and its two headings are still listed | |
+| A question that stands out is named | Only which questions are judged: those with ten marks in each term, if at least three have | Whether one stands out, and the marks and figures behind that. A figure within a billionth of a point of a limit counts as on it |
+| A near miss is one or two marks short of a higher level | A learner who has a mark is a near miss exactly if one or two more, within full marks, would earn a higher level. Their row has the fewest that would do, and the level just above their own | |
+| Move up never lowers a score, and never changes a raw mark or the estimate | No score falls. The learner's mark gets the lowest score of the level named, and so does any higher mark that scored less. Every other mark keeps its score exactly | That no raw mark or estimate changes, that Undo puts every score back, and that few handles are added |
 
-The proofs are about calls that return, and stop at the rules' files. Which values the screens pass to the rules is only tested, as is all that the page draws, prints, downloads and erases. That a mark is on the curve which scores it is also checked on every call.
-
-The estimate is only tested. It's chained equipercentile equating, with a logistic kernel for smoothing. Its band holds the middle 90% of 400 bootstrap resamples at each mark, widening to 95% as the smaller class shrinks to ten. The tests compare the estimate with cases worked by hand, with a separate program's figures, and with simulated classes whose true answer is known. For classes of 10 to 25, the band held the first mark of Pass, Merit and Distinction in 87% to 93% of those. Their abilities are bell-shaped, and a real class's may not be. The band only allows for the luck of who sat the exams. It takes for granted that the shared questions were equally hard in both terms, and are typical of the whole exam.
+The estimate is chained equipercentile equating, with a logistic kernel for smoothing. Its band holds the middle 90% of 400 bootstrap resamples at each mark, widening to 95% as the smaller class shrinks to ten. The tests compare the estimate with cases worked by hand, with a separate program's figures, and with simulated classes whose true answer is known. For classes of 10 to 25, the band held the first mark of Pass, Merit and Distinction in 87% to 93% of those. Their abilities are bell-shaped, and a real class's may not be. The band only allows for the luck of who sat the exams. It takes for granted that the shared questions were equally hard in both terms, and are typical of the whole exam.
 
 ## The code
 
