@@ -1,0 +1,88 @@
+import test_tabs { BrowserTab, css }
+import ../rules/mode { Mode }
+import ./helpers { download_from, estimated_cuts, open_own_terms, replace_text }
+
+with test_tabs
+
+// Last term is the usual twelve.
+fn open_with(marks: Str, mode: Mode = :one_subtotal) -> BrowserTab {
+  tab = open_own_terms()
+  tab.click(mode.label)
+  set_marks(tab, marks)
+  tab
+}
+
+fn set_marks(tab: BrowserTab, marks: Str) {
+  tab.click("Marks")
+  replace_text(tab, "This term's marks", marks)
+}
+
+fn shown(tab: BrowserTab, part: Literal) -> List<Text> {
+  tab.click("Marks")
+  tab.texts(css(".term-this {part}"))
+}
+
+// Each row of the download, without its note.
+fn results(tab: BrowserTab) -> List<Text> {
+  text = download_from(tab, "Learners")
+  text.lines()[1..].map(line => line.split(',').list()[..4].join(","))
+}
+
+// `row` is given a learner's name and their place in the class, from 0.
+fn twelve(row: fn(Str, Int) -> Text) -> Text {
+  names = "Ann Bo Cy Di Ed Flo Gus Hal Ida Jo Kim Lou".words().list()
+  List.filled_by(12, at => row(names[at], at)).join("\n")
+}
+
+test "where two headings could be the total, both are named and nobody gets a score" {
+  set_time_limit(120s)
+  (marks, mode, rivals) = each(
+    (
+      "Name,Total,Oral,Grand total,Shared\nAna,26,15,41,13",
+      Mode.one_subtotal,
+      "“Total” and “Grand total”",
+    ),
+    (
+      "Name,Total marks,Marks obtained,Shared\nAna,60,41,13",
+      Mode.one_subtotal,
+      "“Total marks” and “Marks obtained”",
+    ),
+    (
+      "Name,Question 2a,Question 2b,Question 2 total,Final mark\nAna,3,5,8,41",
+      Mode.by_question,
+      "“Question 2 total” and “Final mark”",
+    ),
+  )
+  tab = open_with(marks, mode: mode)
+  expect results(tab).last() == "Ana,,,Not checked"
+  expect tab.texts(css("tbody tr")).any(row => row.starts_with("Ana – – Not checked"))
+  expect shown(tab, ".doubt") == [
+    "{rivals} could each be the total. Head the right one just “Total”. Remove any other, or head it by its part of the exam, such as “Written”.",
+  ]
+}
+
+test "parts of the exam and percentages leave no doubt about the total" {
+  set_time_limit(120s)
+  (marks, mode) = each(
+    ("Name,Written,Oral,Total,Shared\nAna,26,15,41,13", Mode.one_subtotal),
+    ("Name,Reading total,Writing total,Total,Shared\nAna,20,21,41,13", Mode.one_subtotal),
+    ("Name,Raw mark,Total %,Shared subtotal\nAna,41,68,13", Mode.one_subtotal),
+    (",Name,Total,Shared\n1,Ana,41,13", Mode.one_subtotal),
+    ("Name,Question 2a,Question 2b,Question 2 total,Total\nAna,3,5,8,41", Mode.by_question),
+  )
+  tab = open_with(marks, mode: mode)
+  expect results(tab) == ["Ana,41,68,Pass"]
+  expect shown(tab, ".doubt").is_empty() and shown(tab, ".queries li").is_empty()
+}
+
+test "where two headings could be the subtotal, there's no estimate until one is just Shared" {
+  rows = twelve((name, at) => "{name},{8 + at},{20 + at},{4 + at}")
+  tab = open_with("Name,Subtotal,Total,Shared Qs\n{rows}")
+  expect estimated_cuts(tab) == []
+  expect shown(tab, ".doubt") == [
+    "“Subtotal” and “Shared Qs” could each be the shared subtotal. Head only the right one “Shared”.",
+  ]
+
+  set_marks(tab, "Name,Subtotal,Total,Shared\n{rows}")
+  expect estimated_cuts(tab) == [24, 36, 45] and shown(tab, ".doubt").is_empty()
+}
