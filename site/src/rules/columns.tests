@@ -1,0 +1,114 @@
+import random
+import ./entries { Entry, Paper }
+import ./questions { QuestionList }
+import ./roster { Learner, Source }
+
+const paper = Paper { full_marks: 60, shared_marks: 20 }
+
+// A heading, and Ana's cell under it.
+data Column { heading: Text, cell: Text }
+
+fn ana_under(columns: [Column], mode: Mode) -> Learner {
+  text = "{columns.map(it => it.heading).join("\t")}\n{columns.map(it => it.cell).join("\t")}"
+  source: Source = if mode == :by_question { :questions(QuestionList(""), :this) } else { :column }
+  roster.read(text, paper, source: source).last() else panic("Ana was skipped")
+}
+
+fn draw(edit rng: random.Rng, headings: [Text], count: Size) -> List<Text> {
+  var drawn: List<Text> = headings
+  rng.shuffle(edit drawn)
+  drawn[..count]
+}
+
+// The first has Ana's own cell, and the rest have a number that would pass for it.
+fn columns_of(headings: [Text], cell: Str) -> List<Column> {
+  List.filled_by(headings.size, at => {
+    Column { heading: headings[at], cell: if at == 0 { cell } else { "15" } }
+  })
+}
+
+const wholes: List<Text> = [
+  "Total", "TOTAL", "Grand total", "Total marks", "Marks obtained", "Raw mark", "Final mark",
+  "Score", "Total (60)", "Exam", "Overall score", "Weighted total", "Total with oral",
+  "Written + oral total",
+]
+
+const parts: List<Text> = [
+  "Reading total", "Oral mark", "Question 2 total", "Q1 mark", "Part B score", "Paper 1 total",
+  "Written exam (out of 40)", "Marks for Q3", "Q4 (mark the stress)", "2a (5 marks)",
+]
+
+const bystanders: List<Text> = [
+  "Total %", "Percent score", "Shared (per cent)", "Oral", "Q1", "Remarks", "Exam date", "Examiner",
+]
+
+const subtotals: List<Text> = [
+  "Shared", "SHARED", "Subtotal", "Shared Qs", "Shared items", "Anchor", "Common questions",
+  "Reading subtotal",
+]
+
+test "among likely totals, one that's just Total is taken if the others are parts, and else none" (
+  seed: Int,
+) {
+  var rng = random.new(seed)
+  mode = each(Mode.one_subtotal, Mode.by_question)
+  (whole_count, part_count) = each((1, 1), (1, 3), (2, 0), (2, 1), (3, 0), (0, 2))
+  likely = draw(edit rng, wholes, whole_count) + draw(edit rng, parts, part_count)
+  var columns = columns_of(likely + draw(edit rng, bystanders, rng.below(3)), "41")
+  columns.push(Column { heading: "Name", cell: "Ana" })
+  columns.push(Column { heading: "Shared", cell: "13" })
+  rng.shuffle(edit columns)
+  is_settled = whole_count == 1 and likely[0] is "Total" | "TOTAL"
+  expect ana_under(columns, mode).entry.mark() == if is_settled { some(41) } else { none }
+}
+
+test "among likely subtotals, one that's just Shared is taken, and else none" (seed: Int) {
+  var rng = random.new(seed)
+  likely = draw(edit rng, subtotals, each(2, 3))
+  var columns = columns_of(likely + draw(edit rng, bystanders, rng.below(3)), "13")
+  columns.push(Column { heading: "Name", cell: "Ana" })
+  columns.push(Column { heading: "Total", cell: "41" })
+  rng.shuffle(edit columns)
+  exact = columns.filter(it => it.heading is "Shared" | "SHARED")
+  expect ana_under(columns, :one_subtotal).entry
+    == if exact is [only] {
+      Entry.sat(41, :counted(if only.cell == "13" { 13 } else { 15 }))
+    } else {
+      Entry.unreadable(:unclear_headings)
+    }
+}
+
+test "percentages and other bystanders are never rivals" {
+  total = each("Total", "Raw mark", "Marks (out of 60)")
+  columns = columns_of([total] + bystanders, "41") + columns_of(["Shared Qs"], "13")
+  expect ana_under(columns, :one_subtotal).entry == :sat(41, :counted(13))
+}
+
+test "a heading such as Overall is a rival if it has numbers under it" {
+  (cell, expected) = each(("41", none), ("41.5", none), ("Pass", some(26)), ("", some(26)))
+  columns = [
+    Column { heading: "Name", cell: "Ana" },
+    Column { heading: "Total", cell: "26" },
+    Column { heading: "Shared", cell: "13" },
+    Column { heading: each("Overall", "Final result", "Sum", "Points (60)"), cell },
+  ]
+
+  expect ana_under(columns, each(Mode.one_subtotal, Mode.by_question)).entry.mark() == expected
+}
+
+test "rivals aren't read by position for want of a Shared heading, or beside numbered questions" {
+  text = each(
+    "Name,Total marks,Marks obtained\nAna,60,15",
+    "Name,Reading total,Total\nAna,15,15",
+    "Name,Reading total,Writing total\nAna,19,15",
+    "Name,1,2,Total,Grand total,Shared\nAna,19,15,,,",
+    "Total,Mark,Shared\n26,41,13",
+    "Spring B1,,\nName,Total,Shared,Grand total\nAna,26,13,",
+  )
+  expect roster.read(text, paper).last()?.entry == :unreadable(:unclear_headings)
+}
+
+test "one question's total isn't taken for the exam's" {
+  columns = columns_of(["Question 2 total", "Question 2a", "Shared"], "8")
+  expect ana_under(columns, each(Mode.one_subtotal, Mode.by_question)).entry is :unreadable(_)
+}
