@@ -1,6 +1,7 @@
 // Works out which of the pasted columns have the name, the total and the shared subtotal.
 import unicode
 import ./entries { read_cell }
+import ./heading_words { is_percentage, is_plain, learner_words, mentions, shared_words, total_words }
 import ./mode { Mode }
 import ./pasted { Row }
 
@@ -16,16 +17,6 @@ pub data Columns {
   shared: Size? = 2,
   count: Size = 3,
 }
-
-// The likeliest word comes first.
-const total_words: List<Text> = ["raw", "total", "mark", "score", "exam"]
-const shared_words: List<Text> = ["shared", "anchor", "common", "subtotal"]
-const learner_words: List<Text> = ["learner", "student", "pupil", "candidate"]
-
-// These don't narrow a heading to a part of the exam, as "Reading" does.
-const filler_words: List<Text> = [
-  "out", "of", "overall", "final", "grand", "point", "question", "result",
-]
 
 pub fn Columns.of(rows: [Row], mode: Mode) -> Columns {
   claim result.total != result.shared
@@ -188,27 +179,9 @@ fn belie_position(headings: [Text]) -> Bool {
     )
 }
 
-// A cell such as "55%" is a learner's, and not a heading.
-fn is_percentage(heading: Str) -> Bool {
-  claim if heading.contains("%") and heading.bytes.any(byte => byte is 'a'..='z') { result }
-
-  ["%", "percent", "per cent", "pct"].any(sign => heading.contains(sign))
-    and (not heading[0].is_digit() or heading.bytes.any(byte => byte is 'a'..='z'))
-}
-
 fn is_number(cell: Str) -> Bool { read_cell(cell) is :number(_) }
 
 fn lowered(row: Row) -> List<Text> { row.cells.map(cell => unicode.lower(cell)) }
-
-fn mentions(heading: Str, words: [Text]) -> Bool { words.any(word => heading.contains(word)) }
-
-fn is_plain(heading: Str, words: [Text]) -> Bool {
-  allowed = words + total_words + filler_words
-  letters = heading.bytes.map(byte => if byte is 'a'..='z' or byte > 127 { byte } else { ' ' })
-  letters.words()
-    .list()
-    .all(word => allowed.any(it => it.bytes == (word.strip_suffix("s") else word)))
-}
 
 fn columns_where(headings: [Text], is_wanted: fn(Str) -> Bool) -> List<Size> {
   List
