@@ -12,7 +12,7 @@ It has no server, and the marks stay in the browser. It's written in Stet, whose
 
 It opens on two invented terms. **Paste your own** clears them.
 
-1. **Marks.** To have the page add up the shared questions, see [Question by question](#question-by-question). Otherwise, for each term, paste or open three columns: name, total, and subtotal on the shared questions. With headings such as Name, Total and Shared on the first line, they can be in any order, among others, and the page says which it took. It never takes a column that's headed as percentages, and it asks if the headings leave a doubt, or a row is too short for them. If last term's scores weren't plain percentages, give its conversion too, as a mark and then a score on each line. A line such as "120, 50" means that 120 was the first mark to score 50.
+1. **Marks.** To have the page add up the shared questions, see [Question by question](#question-by-question). Otherwise, for each term, paste or open three columns: name, total, and subtotal on the shared questions. With headings such as Name, Total and Shared on the first line, they can be in any order, among others, and the page says which it took. It never takes a column that's headed as percentages, and it asks if the [headings](#which-column-is-which) leave a doubt, or a row is too short for them. If last term's scores weren't plain percentages, give its conversion too, as a mark and then a score on each line. A line such as "120, 50" means that 120 was the first mark to score 50.
 2. **Curve.** Drag the solid line toward the blue band, or press **Follow the estimate**. Arrow keys nudge a handle (by five with Shift), Delete or a double click removes one, Escape gives up a pull, and Ctrl+Z undoes one. To read a mark's estimate, point at it, or type it in **Set a score…**. The levels can be edited here.
 3. **Learners.** Search, sort or download everyone's results, and move a [near miss](#near-misses) up a level.
 4. **Table.** Print or download the conversion table.
@@ -20,6 +20,19 @@ It opens on two invented terms. **Paste your own** clears them.
 **Terms → Move on to next term** makes this term and its conversion the standard for the next. The next exam may share other questions with it, so there's then no estimate until the teacher ticks, on last term's card, that its subtotals are on the questions that the new exam shares. If they aren't, she pastes them again first. Only that tick answers the question, and she can take it back, which leaves her curve as it is. The example, terms that start from empty, and work that was saved before the page asked this need no tick.
 
 The marks, the levels and the curve are saved. The list of pulls lasts until the page is reloaded. The page asks before a file or a command erases the teacher's own marks or curve, and erases nothing if another tab has saved since it asked. If the exam's full marks change, her curve is set aside until they change back or a pull replaces it.
+
+## Which column is which
+
+Capitals never matter. When the page *asks*, no row of that term gets a score or shapes the estimate, and the Marks screen says how to settle the doubt.
+
+- **The total** could be under any heading with Total, Mark, Score, Raw or Exam in it, apart from a few such as Subtotal, Remarks and "Exam date". If several could be, the page takes one that's just "Total", and only if the others name parts, as "Reading total" and "Question 2 total" do. Otherwise it asks, and names them. A column of numbers under Overall, Final, Result, Points or Sum is a rival too, though it's never taken.
+- **The shared subtotal** could be under any heading with Shared, Anchor, Common or Subtotal in it. If several could be, the page takes one that's just "Shared". Otherwise it asks, and names them. Question by question reads no such column, and doesn't ask about it.
+- **Percentages** are never taken, and are never rivals.
+
+Headings can't always settle which column is which, so check the ones that the Marks screen names.
+
+- The page knows only English headings, and only the usual names for parts of a language exam. So it asks about "Total" beside "Phonetics total".
+- It believes a heading that has no rival. If "Total" is only the written paper, and the real total is under "All" or isn't pasted, the results are wrong. So is the estimate, if the only likely subtotal is a section's.
 
 ## Which marks count
 

@@ -1,12 +1,18 @@
 // Works out which of the pasted columns have the name, the total and the shared subtotal.
 import unicode
-import ./entries { read_cell }
-import ./heading_words { is_percentage, is_plain, learner_words, mentions, shared_words, total_words }
+import ./entries { is_figure, read_cell }
+import ./heading_words {
+  could_be_overall, could_be_total, is_percentage, is_plain, learner_words, mentions, names_part,
+  shared_words, total_words,
+}
 import ./mode { Mode }
 import ./pasted { Row }
 
 // `doubt` is for headings that don't settle it, but show that going by position would be wrong.
 pub type Basis = headings | position | doubt
+
+// The headings that are in doubt, as they were written.
+pub type Doubt = totals(List<Text>) | subtotals(List<Text>)
 
 // A name may be spread over several columns, such as a first name and a surname. Only a sheet
 // that's read question by question can do without a column of subtotals.
@@ -16,7 +22,11 @@ pub data Columns {
   total: Size = 1,
   shared: Size? = 2,
   count: Size = 3,
+  doubts: List<Doubt> = [],
 }
+
+// The columns that could have the totals, and those that could have the shared subtotals.
+data Candidates { totals: List<Size>, shared: List<Size> }
 
 pub fn Columns.of(rows: [Row], mode: Mode) -> Columns {
   claim result.total != result.shared
@@ -24,49 +34,62 @@ pub fn Columns.of(rows: [Row], mode: Mode) -> Columns {
   claim if result.basis == :headings { not rows.is_empty() }
   claim if mode == :one_subtotal { result.shared is not none }
   claim if mode == :by_question { rows.is_empty() or result.basis != :position }
+  claim result.doubts.is_empty() or result.basis == :doubt
 
   first = rows.first() else return Columns {}
   found = headed_by(first, rows[1..], mode)
-  is_in_doubt = match mode {
-    :one_subtotal => rows[1..].any(row => heads_others(row, found))
-    :by_question =>
-      found.basis != :headings or rows[1..].any(row => heads_other_questions(row, first, found))
-  }
+  if found.basis == :doubt { return found }
+  if mode == :by_question and found.basis != :headings { return Columns { basis: :doubt } }
+  for row in rows[1..] {
+    leaves_doubt = match mode {
+      :one_subtotal => heads_others(row, found)
+      :by_question => heads_other_questions(row, first, found)
+    }
 
-  if is_in_doubt { Columns { basis: :doubt } } else { found }
-}
-
-// Returns none unless this could be a row of headings.
-pub fn name_columns(row: Row, mode: Mode) -> List<Size>? {
-  found = headed_by(row, [], mode)
-  if found.basis == :headings { found.names } else { none }
-}
-
-fn headed_by(first: Row, body: [Row], mode: Mode) -> Columns {
-  headings = lowered(first)
-  named = named_by(headings, mode)
-
-  // A row with a number in it is a learner's, unless it plainly heads some numbered questions.
-  if first.cells.any(cell => is_number(cell)) {
-    found = named else return Columns {}
-    is_heading = is_plain(headings[found.total], total_words)
-      and (mode == :by_question
-        or (found.shared is some(shared) and is_plain(headings[shared], shared_words)))
-    return if is_heading { found } else { Columns {} }
-  }
-
-  found = named
-    else return Columns { basis: if belie_position(headings) { :doubt } else { :position } }
-  if is_guess(headings, found, mode) and has_other_numbers(body, headings, found) {
-    return Columns { basis: :doubt }
+    if leaves_doubt {
+      return Columns { basis: :doubt, doubts: headed_by(row, [], mode).doubts }
+    }
   }
 
   found
 }
 
+// Returns none unless this could be a row of headings, even one that leaves a doubt.
+pub fn name_columns(row: Row, mode: Mode) -> List<Size>? {
+  headings = lowered(row)
+  found = Candidates.of(headings, [])
+  if found.make_headings(headings, mode) { names_among(headings, found) } else { none }
+}
+
+fn headed_by(first: Row, body: [Row], mode: Mode) -> Columns {
+  headings = lowered(first)
+  found = Candidates.of(headings, body)
+  doubts = found.doubts(first, mode)
+  if not found.make_headings(headings, mode) {
+    is_in_doubt = not has_number(headings) and belie_position(headings, found)
+    return if is_in_doubt { Columns { basis: :doubt, doubts } } else { Columns {} }
+  }
+
+  if not doubts.is_empty() { return Columns { basis: :doubt, doubts } }
+  columns = Columns {
+    basis: :headings,
+    names: names_among(headings, found),
+    total: found.totals[0],
+    shared: if found.shared is [only] { only } else { none },
+    count: headings.size,
+  }
+
+  if is_guess(headings, columns, mode) and has_other_numbers(body, headings, columns) {
+    return Columns { basis: :doubt }
+  }
+
+  columns
+}
+
 // "Spring total" is right, but "Exam no" and "Reading subtotal" look just as good.
 fn is_guess(headings: [Text], found: Columns, mode: Mode) -> Bool {
-  if not is_plain(headings[found.total], total_words) { return true }
+  total = headings[found.total]
+  if not is_plain(total, total_words) or names_part(total) { return true }
   shared = headings[found.shared else return false]
   mode == :one_subtotal
     and not (is_plain(shared, shared_words)
@@ -117,29 +140,76 @@ fn heads_totals(heading: Str) -> Bool {
   mentions(heading, total_words) and (is_plain(heading, total_words) or is_percentage(heading))
 }
 
-fn named_by(headings: [Text], mode: Mode) -> Columns? {
-  // A column of percentages is never taken for marks.
-  claim if result is some(found) {
-    not is_percentage(headings[found.total])
-      and if found.shared is some(shared) { not is_percentage(headings[shared]) }
+// Among several, only a heading that's just "Total" or just "Shared" rules out the others, and
+// "Total" only rules out parts of the exam.
+fn Candidates.of(headings: [Text], body: [Row]) -> Candidates {
+  // A column of percentages is never taken for marks, and no column is taken for both.
+  claim every column in result.totals {
+    not is_percentage(headings[column]) and not result.shared.has(column)
   }
+
+  claim every column in result.shared { not is_percentage(headings[column]) }
 
   usable = columns_where(headings, heading => not is_percentage(heading))
-  shared = choose(headings, usable, shared_words)
-  if shared is none and mode == :one_subtotal { return none }
-  total = try choose(headings, usable.filter(column => column != shared), total_words)
-  if shared is none and not has_headings(usable.filter(it => it != total).map(it => headings[it])) {
-    return none
+  var shared = usable.filter(column => mentions(headings[column], shared_words))
+  if shared.filter(column => headings[column] == "shared") is [exact] { shared = [exact] }
+  others = usable.filter(column => not shared.has(column))
+  if not others.any(column => could_be_total(headings[column])) {
+    return Candidates { totals: [], shared }
   }
 
+  totals = others.filter(column => {
+    could_be_total(headings[column])
+      or (could_be_overall(headings[column]) and has_figures(body, column))
+  })
+
+  wholes = totals.filter(column => not names_part(headings[column]))
+  is_settled = wholes is [only] and headings[only] == "total"
+  Candidates { totals: if is_settled { wholes } else { totals }, shared }
+}
+
+// Question by question, no column of subtotals is read, so none is in doubt.
+fn Candidates.doubts(self, row: Row, mode: Mode) -> List<Doubt> {
+  var found = List<Doubt>()
+  if @totals.size > 1 {
+    found.push(:totals(@totals.map(column => row.cells[column])))
+  }
+
+  if mode == :one_subtotal and @shared.size > 1 {
+    found.push(:subtotals(@shared.map(column => row.cells[column])))
+  }
+
+  found
+}
+
+fn Candidates.make_headings(self, headings: [Text], mode: Mode) -> Bool {
+  if @totals.is_empty() { return false }
+  if @shared.is_empty() {
+    others = columns_where(headings, heading => not is_percentage(heading))
+      .filter(column => not @totals.has(column))
+    if mode == :one_subtotal or not has_headings(others.map(it => headings[it])) { return false }
+  }
+
+  // A row with a number in it is a learner's, unless it plainly heads some numbered questions.
+  not has_number(headings)
+    or (@totals.any(column => is_plain(headings[column], total_words))
+      and (mode == :by_question or @shared.any(it => is_plain(headings[it], shared_words))))
+}
+
+fn names_among(headings: [Text], found: Candidates) -> List<Size> {
   var names = columns_where(headings, heading => heading.contains("name"))
   if names.is_empty() {
     names = columns_where(headings, heading => learner_words.has(heading))
   }
 
-  names.retain(column => column != total and column != shared)
-  if names.is_empty() and total != 0 and shared != 0 { names.push(0) }
-  Columns { basis: :headings, names, total, shared, count: headings.size }
+  names.retain(column => not found.totals.has(column) and not found.shared.has(column))
+  if names.is_empty() and not found.take_first_column(headings) { names.push(0) }
+  names
+}
+
+// "Max marks" before "Total 60" is a summary's name, and not a rival.
+fn Candidates.take_first_column(self, headings: [Text]) -> Bool {
+  @shared.has(0) or (@totals.has(0) and (@totals.size == 1 or is_plain(headings[0], total_words)))
 }
 
 // "Total" alone doesn't make a row of headings, since it may begin a summary row, as "Mark" may a
@@ -152,27 +222,13 @@ fn has_headings(others: [Text]) -> Bool {
   })
 }
 
-// If several headings have one of the words, only a plain one will do, such as "Raw mark".
-fn choose(headings: [Text], among: [Size], words: [Text]) -> Size? {
-  claim if result is some(column) { among.has(column) }
-
-  candidates = among.filter(column => mentions(headings[column], words))
-  if candidates is [only] { return only }
-  plain = candidates.filter(column => is_plain(headings[column], words))
-  for word in words {
-    matching = plain.filter(column => headings[column].contains(word))
-    if matching is [only] { return only }
-    if matching.filter(column => headings[column] == word) is [exact] { return exact }
-    if not matching.is_empty() { return none }
-  }
-
-  none
-}
-
-fn belie_position(headings: [Text]) -> Bool {
+fn belie_position(headings: [Text], found: Candidates) -> Bool {
   [_, second, ..] = headings else return false
   if read_cell(second) != :other { return false }
+  totals = found.totals.filter(column => column > 0)
   mentions(second, shared_words)
+    or totals.size > 1
+    or totals.any(column => column > 1 and is_plain(headings[column], total_words))
     or headings[1..min(3, headings.size)].any(heading => is_percentage(heading))
     or headings[min(3, headings.size)..].any(
       it => mentions(it, total_words) or mentions(it, shared_words)
@@ -180,6 +236,10 @@ fn belie_position(headings: [Text]) -> Bool {
 }
 
 fn is_number(cell: Str) -> Bool { read_cell(cell) is :number(_) }
+
+fn has_number(cells: [Text]) -> Bool { cells.any(cell => is_number(cell)) }
+
+fn has_figures(body: [Row], column: Size) -> Bool { body.any(row => is_figure(row.cell(column))) }
 
 fn lowered(row: Row) -> List<Text> { row.cells.map(cell => unicode.lower(cell)) }
 

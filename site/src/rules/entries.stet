@@ -67,6 +67,11 @@ pub fn read_cell(text: Str) -> Cell {
   :number(whole.to_int() else return :other)
 }
 
+// Whether this is a number at all, even one such as 34.5 that can't be a mark.
+pub fn is_figure(text: Str) -> Bool {
+  text.bytes.any(byte => byte.is_digit()) and text.replace(",", ".").to_float() is not none
+}
+
 pub fn read_entry(
   total: Cell,
   shared: Cell,

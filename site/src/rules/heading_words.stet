@@ -1,6 +1,6 @@
 // What the words of one heading say about its column. Every heading here is in lower case.
+import unicode
 
-// The likeliest word comes first.
 pub const total_words: List<Text> = ["raw", "total", "mark", "score", "exam"]
 pub const shared_words: List<Text> = ["shared", "anchor", "common", "subtotal"]
 pub const learner_words: List<Text> = ["learner", "student", "pupil", "candidate"]
@@ -9,6 +9,50 @@ pub const learner_words: List<Text> = ["learner", "student", "pupil", "candidate
 const filler_words: List<Text> = [
   "out", "of", "overall", "final", "grand", "point", "question", "result",
 ]
+
+// Each has a total's word in it, but means something else.
+const lookalikes: List<Text> = [
+  "subtotal", "remark", "marker", "marked by", "examiner", "exam date", "date of exam", "exam no",
+  "exam number", "exam id", "exam name", "exam room",
+]
+
+const overall_words: List<Text> = ["overall", "final", "result", "point", "sum"]
+
+// A word that isn't listed may mean the whole exam, as "Weighted" does, so it leaves a doubt.
+const part_words: List<Text> = [
+  "reading", "writing", "written", "listening", "speaking", "oral", "grammar", "vocabulary",
+  "vocab", "use", "essay", "composition", "comprehension", "dictation", "translation",
+  "pronunciation", "interview", "part", "section", "sub", "shared", "anchor", "common",
+]
+
+// These name a part once they're given a number or a letter.
+const numbered_words: List<Text> = [
+  "q", "question", "part", "section", "paper", "task", "exercise", "item",
+]
+
+const joining_words: List<Text> = ["out", "of", "for", "test", "english"]
+
+pub fn could_be_total(heading: Str) -> Bool {
+  var rest: Text = heading
+  for lookalike in lookalikes { rest = rest.replace(lookalike, " ") }
+  mentions(rest, total_words)
+}
+
+// Such a heading is too vague to be taken for the total, but may still be over it.
+pub fn could_be_overall(heading: Str) -> Bool {
+  words_in(heading).any(word => overall_words.has(word)) and is_plain(heading, overall_words)
+}
+
+// "Reading total", "Question 2 total" and "2a (5 marks)" do, but "Total with oral" doesn't.
+pub fn names_part(heading: Str) -> Bool {
+  if heading.has('+') { return false }
+  words = words_in(heading)
+  lead = words_in(heading.cut('(').0)
+  if is_numbered(words) or (not lead.is_empty() and lead.all(word => is_label(word))) { return true }
+  allowed = part_words + numbered_words + joining_words + total_words
+  words.all(word => allowed.has(word) or is_label(word))
+    and any at, word in words { part_words.has(word) or is_numbered(words[at..]) }
+}
 
 // A cell such as "55%" is a learner's, and not a heading.
 pub fn is_percentage(heading: Str) -> Bool {
@@ -22,8 +66,25 @@ pub fn mentions(heading: Str, words: [Text]) -> Bool { words.any(word => heading
 
 pub fn is_plain(heading: Str, words: [Text]) -> Bool {
   allowed = words + total_words + filler_words
-  letters = heading.bytes.map(byte => if byte is 'a'..='z' or byte > 127 { byte } else { ' ' })
-  letters.words()
-    .list()
-    .all(word => allowed.any(it => it.bytes == (word.strip_suffix("s") else word)))
+  words_in(heading).all(word => allowed.has(word) or is_digits(word))
+}
+
+fn is_numbered(words: [Text]) -> Bool {
+  words is [word, label, ..] and numbered_words.has(word) and is_label(label)
+}
+
+fn is_label(word: Str) -> Bool { word.size == 1 or is_digits(word) }
+
+fn is_digits(word: Str) -> Bool { word.bytes.any(byte => byte.is_digit()) }
+
+// A number is a word of its own, and a plural loses its "s". So "Q2a marks" is q, 2, a and mark.
+fn words_in(heading: Str) -> List<Text> {
+  var spaced = "", follows_digit = false
+  for char in heading.chars {
+    if char.is_digit() != follows_digit { spaced.add(" ") }
+    follows_digit = char.is_digit()
+    spaced.push_char(if follows_digit or unicode.is_letter(char) { char } else { ' ' })
+  }
+
+  spaced.words().list().map(word => Text(word.strip_suffix("s") else word))
 }

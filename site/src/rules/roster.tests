@@ -20,19 +20,23 @@ test "headings say which column is which" {
   expect entries("Learner\tAnchor\tRaw mark\nAnn\t12\t34") == [("Ann", :sat(34, :counted(12)))]
 }
 
-test "the raw mark is found among percentages and parts of the exam, in any order" {
+test "the raw mark is found among percentages, and Total among parts of the exam, in any order" {
   total = each("Total", "Raw mark", "Marks (out of 60)")
   other = each("Total %", "Percent score", "Reading total", "Remarks", "Shared %")
   columns = [("Name", "Ana"), (other, "57"), (total, "34"), ("Shared", "12")]
   (start, step) = (each(0..4), each(1, 3))
   order = List.filled_by(4, at => columns[(start + step * at) % 4])
   text = "{order.map(it => it.0).join(",")}\n{order.map(it => it.1).join(",")}"
-  expect entries(text) == [("Ana", :sat(34, :counted(12)))]
+  if other == "Reading total" and total != "Total" {
+    expect entries(text)[1..] == [("Ana", :unreadable(:unclear_headings))]
+  } else {
+    expect entries(text) == [("Ana", :sat(34, :counted(12)))]
+  }
 }
 
-test "a raw mark is preferred to a total, and a mark to a score" {
-  expect entries("Name,{each("Total,Raw mark", "Score,Mark")},Shared\nAna,57,34,12")
-    == [("Ana", :sat(34, :counted(12)))]
+test "a raw mark isn't preferred to a total, or a mark to a score" {
+  expect entries("Name,{each("Total,Raw mark", "Score,Mark")},Shared\nAna,57,34,12")[1..]
+    == [("Ana", :unreadable(:unclear_headings))]
 }
 
 test "headings that leave the total in doubt aren't trusted" {

@@ -3,6 +3,7 @@ import icons { Icon }
 import uploads
 import widgets/toasts
 import ../desk
+import ../rules/columns { Doubt }
 import ../rules/estimate { Term }
 import ../rules/example
 import ../rules/layout { Layout }
@@ -60,6 +61,9 @@ pub view TermCard(term: Term, children: view()) {
     ></textarea>
     <Tally learners={@learners}/>
     if columns_note(@layout, @mode) is some(note) { <small class="muted columns">{note}</small> }
+    for at, doubt in @layout.columns.doubts key at {
+      <p class="alert warning doubt">{question_about(doubt)}</p>
+    }
     <ul class="queries">
       for learner in @learners { <Queries term={term} learner={learner}/> }
       for summary in @layout.summaries {
@@ -94,6 +98,16 @@ fn columns_note(layout: Layout, mode: Mode) -> Text? {
   if columns.basis == :doubt or layout.learners.is_empty() { return none }
   "Totals are read from the second column, and shared subtotals from the third."
 }
+
+fn question_about(doubt: Doubt) -> Text {
+  match doubt {
+    :totals(headings) => "{quoted(headings)} could each be the total. Head the right one just “Total”. Remove any other, or head it by its part of the exam, such as “Written”."
+    :subtotals(headings) =>
+      "{quoted(headings)} could each be the shared subtotal. Head only the right one “Shared”."
+  }
+}
+
+fn quoted(headings: [Text]) -> Text { headings.map(heading => "“{heading}”").join(" and ") }
 
 view Tally(learners: [Learner]) {
   waiting = learners.count(learner => learner.entry.needs_checking())
