@@ -86,3 +86,19 @@ test "where two headings could be the subtotal, there's no estimate until one is
   set_marks(tab, "Name,Subtotal,Total,Shared\n{rows}")
   expect estimated_cuts(tab) == [24, 36, 45] and shown(tab, ".doubt").is_empty()
 }
+
+test "merged headings leave a doubt, until each column has its own" {
+  set_time_limit(120s)
+  (merged, kim) = ("Name\tMarks\t\t\tShared\t\t", "Kim\t15\t15\t30\t7\t7\t14")
+  tab = open_own_terms()
+  for second in ["\tReading\tWriting\tTotal\tQ1\tQ2\tTotal\n", ""] {
+    set_marks(tab, "{merged}\n{second}{kim}")
+    expect results(tab).last() == "Kim,,,Not checked"
+    expect shown(tab, ".doubt") == ["Marks", "Shared"].map(heading => {
+      "“{heading}” is followed by a blank heading with numbers under it, so it may span several columns. Give each of them its own heading, on one line."
+    })
+  }
+
+  set_marks(tab, "Name\tReading\tWriting\tTotal\tQ1\tQ2\tShared\n{kim}")
+  expect results(tab) == ["Kim,30,50,Pass"] and shown(tab, ".doubt").is_empty()
+}
