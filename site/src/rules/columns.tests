@@ -112,3 +112,41 @@ test "one question's total isn't taken for the exam's" {
   columns = columns_of(["Question 2 total", "Question 2a", "Shared"], "8")
   expect ana_under(columns, each(Mode.one_subtotal, Mode.by_question)).entry is :unreadable(_)
 }
+
+// A merged heading is copied as its text, and then a blank for each other column that it spans.
+// Returns whether any of those has a number.
+fn span(edit rng: random.Rng, edit group: List<Column>) -> Bool {
+  cells = List.filled_by(rng.below(4), _ => ["", "", "late", "7", "0", "7.5"][rng.below(6)])
+  for cell in cells { group.push(Column { heading: "", cell }) }
+  cells.any(cell => cell is "7" | "0" | "7.5")
+}
+
+test "no mark is read from under a heading that spans several columns of numbers, and others are" (
+  seed: Int,
+) {
+  var rng = random.new(seed)
+  mode = each(Mode.one_subtotal, Mode.by_question)
+  var total = columns_of([each("Total", "Marks")], "41"), shared = columns_of(["Shared"], "13")
+  var other = columns_of(["Oral"], "15")
+  is_total_merged = span(edit rng, edit total)
+  is_shared_merged = span(edit rng, edit shared)
+  _ = span(edit rng, edit other)
+  var groups = [total, shared, other, columns_of(["Name"], "Ana")]
+  rng.shuffle(edit groups)
+  is_in_doubt = is_total_merged or (is_shared_merged and mode == :one_subtotal)
+  expect ana_under(groups.flat_map(group => group), mode).entry.mark()
+    == if is_in_doubt { none } else { some(41) }
+}
+
+test "a merged heading isn't read by position, or trusted over a second class" {
+  text = each(
+    "Name,Marks,\nAna,15,15",
+    "Name,Total,Shared,Notes\nBo,20,7,\nName,Total,Shared,\nAna,30,7,7",
+  )
+  expect roster.read(text, paper).last()?.entry == :unreadable(:unclear_headings)
+}
+
+test "a summary row's number under a blank heading leaves no doubt" {
+  text = "Name,Total,,Shared\nAna,41,,13\nAverage,41,68,13"
+  expect roster.read(text, paper).map(it => it.entry) == [:sat(41, :counted(13))]
+}
