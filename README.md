@@ -28,6 +28,7 @@ Capitals never matter. When the page *asks*, no row of that term gets a score or
 - **The total** could be under any heading with Total, Mark, Score, Raw or Exam in it, apart from a few such as Subtotal, Remarks and "Exam date". If several could be, the page takes one that's just "Total", and only if the others name parts, as "Reading total" and "Question 2 total" do. Otherwise it asks, and names them. A column of numbers under Overall, Final, Result, Points or Sum is a rival too, though it's never taken.
 - **The shared subtotal** could be under any heading with Shared, Anchor, Common or Subtotal in it. If several could be, the page takes one that's just "Shared". Otherwise it asks, and names them. Question by question reads no such column, and doesn't ask about it.
 - **Percentages** are never taken, and are never rivals.
+- **Merged headings.** The page asks if the heading of the total or the subtotal is followed by one or more blank headings, and any of those has a number under it. In Question by question that goes for the total.
 
 Headings can't always settle which column is which, so check the ones that the Marks screen names.
 

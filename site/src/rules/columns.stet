@@ -12,7 +12,7 @@ import ./pasted { Row }
 pub type Basis = headings | position | doubt
 
 // The headings that are in doubt, as they were written.
-pub type Doubt = totals(List<Text>) | subtotals(List<Text>)
+pub type Doubt = totals(List<Text>) | subtotals(List<Text>) | merged(Text)
 
 // A name may be spread over several columns, such as a first name and a surname. Only a sheet
 // that's read question by question can do without a column of subtotals.
@@ -40,14 +40,15 @@ pub fn Columns.of(rows: [Row], mode: Mode) -> Columns {
   found = headed_by(first, rows[1..], mode)
   if found.basis == :doubt { return found }
   if mode == :by_question and found.basis != :headings { return Columns { basis: :doubt } }
-  for row in rows[1..] {
+  for at in 1..rows.size {
+    (row, below) = (rows[at], rows[at + 1..])
     leaves_doubt = match mode {
-      :one_subtotal => heads_others(row, found)
+      :one_subtotal => heads_others(row, below, found)
       :by_question => heads_other_questions(row, first, found)
     }
 
     if leaves_doubt {
-      return Columns { basis: :doubt, doubts: headed_by(row, [], mode).doubts }
+      return Columns { basis: :doubt, doubts: headed_by(row, below, mode).doubts }
     }
   }
 
@@ -64,9 +65,9 @@ pub fn name_columns(row: Row, mode: Mode) -> List<Size>? {
 fn headed_by(first: Row, body: [Row], mode: Mode) -> Columns {
   headings = lowered(first)
   found = Candidates.of(headings, body)
-  doubts = found.doubts(first, mode)
+  doubts = found.doubts(first, body, mode)
   if not found.make_headings(headings, mode) {
-    is_in_doubt = not has_number(headings) and belie_position(headings, found)
+    is_in_doubt = not has_number(headings) and belie_position(headings, found, doubts)
     return if is_in_doubt { Columns { basis: :doubt, doubts } } else { Columns {} }
   }
 
@@ -107,7 +108,7 @@ fn has_other_numbers(body: [Row], headings: [Text], found: Columns) -> Bool {
 }
 
 // Whether this is a later row of headings, as under a title, which puts the marks somewhere else.
-fn heads_others(row: Row, found: Columns) -> Bool {
+fn heads_others(row: Row, below: [Row], found: Columns) -> Bool {
   if read_cell(row.cell(found.total)) != :other { return false }
   headings = lowered(row)
   is_heading = headings.any(it => {
@@ -118,8 +119,9 @@ fn heads_others(row: Row, found: Columns) -> Bool {
     }
   })
 
-  own = headed_by(row, [], :one_subtotal)
-  is_heading and (own.basis == :doubt or own.total != found.total or own.shared != found.shared)
+  if not is_heading { return false }
+  own = headed_by(row, below, :one_subtotal)
+  own.basis == :doubt or own.total != found.total or own.shared != found.shared
 }
 
 // Whether this is a later row of headings, as over a second class, that isn't just like the first.
@@ -169,17 +171,30 @@ fn Candidates.of(headings: [Text], body: [Row]) -> Candidates {
 }
 
 // Question by question, no column of subtotals is read, so none is in doubt.
-fn Candidates.doubts(self, row: Row, mode: Mode) -> List<Doubt> {
+fn Candidates.doubts(self, row: Row, body: [Row], mode: Mode) -> List<Doubt> {
   var found = List<Doubt>()
   if @totals.size > 1 {
     found.push(:totals(@totals.map(column => row.cells[column])))
   }
 
-  if mode == :one_subtotal and @shared.size > 1 {
+  if @totals is [total] and is_merged(total, row, body) { found.push(:merged(row.cells[total])) }
+  if mode == :by_question { return found }
+  if @shared.size > 1 {
     found.push(:subtotals(@shared.map(column => row.cells[column])))
   }
 
+  if @shared is [shared] and is_merged(shared, row, body) { found.push(:merged(row.cells[shared])) }
   found
+}
+
+// A spreadsheet copies a merged heading as its text, and then a blank for each other column.
+fn is_merged(column: Size, row: Row, body: [Row]) -> Bool {
+  for next in column + 1..row.cells.size {
+    if not row.cells[next].is_empty() { break }
+    if has_figures(body, next) { return true }
+  }
+
+  false
 }
 
 fn Candidates.make_headings(self, headings: [Text], mode: Mode) -> Bool {
@@ -222,13 +237,13 @@ fn has_headings(others: [Text]) -> Bool {
   })
 }
 
-fn belie_position(headings: [Text], found: Candidates) -> Bool {
+fn belie_position(headings: [Text], found: Candidates, doubts: [Doubt]) -> Bool {
   [_, second, ..] = headings else return false
   if read_cell(second) != :other { return false }
   totals = found.totals.filter(column => column > 0)
   mentions(second, shared_words)
     or totals.size > 1
-    or totals.any(column => column > 1 and is_plain(headings[column], total_words))
+    or totals.any(it => is_plain(headings[it], total_words) and (it > 1 or not doubts.is_empty()))
     or headings[1..min(3, headings.size)].any(heading => is_percentage(heading))
     or headings[min(3, headings.size)..].any(
       it => mentions(it, total_words) or mentions(it, shared_words)

@@ -104,6 +104,7 @@ fn question_about(doubt: Doubt) -> Text {
     :totals(headings) => "{quoted(headings)} could each be the total. Head the right one just “Total”. Remove any other, or head it by its part of the exam, such as “Written”."
     :subtotals(headings) =>
       "{quoted(headings)} could each be the shared subtotal. Head only the right one “Shared”."
+    :merged(heading) => "“{heading}” is followed by a blank heading with numbers under it, so it may span several columns. Give each of them its own heading, on one line."
   }
 }
 
