@@ -2,6 +2,8 @@ import test_tabs { BrowserTab, css, open_tab }
 
 const names = ["Ann", "Bo", "Cy", "Di", "Ed", "Flo", "Gus", "Hal", "Ida", "Jo", "Kim", "Lou"]
 
+pub const skipped = "This is skipped as a summary row. A learner of this name needs a fuller one."
+
 // Ann earns `lowest`, and each of the others one mark more than the one before.
 pub fn twelve_from(lowest: Int, lowest_subtotal: Int = 4) -> Text {
   List.filled_by(12, at => "{names[at]},{lowest + at},{lowest_subtotal + at}\n").join("")

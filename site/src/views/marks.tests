@@ -1,6 +1,6 @@
 import test_tabs { BrowserTab, css, open_tab }
 import ./helpers {
-  download_from, estimated_cuts, move_on, open_own_terms, replace_text, twelve_from,
+  download_from, estimated_cuts, move_on, open_own_terms, replace_text, skipped, twelve_from,
 }
 
 with test_tabs
@@ -146,8 +146,6 @@ test "last term's conversion is read back as the mark at which each level began"
   expect tab.texts(css(".last-cuts"))
     == ["So last term had Pass from mark 120, Merit from mark 160, no Distinction."]
 }
-
-const skipped = "This is skipped as a summary row. A learner of this name needs a fuller one."
 
 test "summary rows are named as skipped, and aren't counted, scored or estimated from" {
   (term, card, lowest) = each(("This term", "this", 20), ("Last term", "last", 26))

@@ -1,6 +1,6 @@
 import test_tabs { BrowserTab, css }
 import ../rules/mode { Mode }
-import ./helpers { download_from, estimated_cuts, open_own_terms, replace_text }
+import ./helpers { download_from, estimated_cuts, open_own_terms, replace_text, skipped }
 
 with test_tabs
 
@@ -101,4 +101,54 @@ test "merged headings leave a doubt, until each column has its own" {
 
   set_marks(tab, "Name\tReading\tWriting\tTotal\tQ1\tQ2\tShared\n{kim}")
   expect results(tab) == ["Kim,30,50,Pass"] and shown(tab, ".doubt").is_empty()
+}
+
+test "names are read from under Learners, so a summary row there is skipped" {
+  set_time_limit(120s)
+  rows = twelve((name, at) => "{at + 1},{name},{20 + at},{4 + at}")
+  tab = open_with("No,Learners,Total,Shared\n,Out of,60,20\n{rows}")
+  expect results(tab).map(row => Text(row.cut(',').0)).join("\n") == twelve((name, _) => name)
+  expect estimated_cuts(tab) == [24, 36, 45]
+  expect shown(tab, ".queries li") == ["Line 2, Out of: {skipped}"]
+  expect shown(tab, ".names") == ["Names are read from “Learners”."]
+}
+
+test "a result goes to the learner's own name" {
+  set_time_limit(120s)
+  tab = open_own_terms()
+  for (marks, name) in [
+    ("Student,Teacher name,Total,Shared\nAna,Jones,41,13", "Ana"),
+    ("Name,Teacher name,Total,Shared\nAna,Jones,41,13", "Ana"),
+    ("First,Surname,Total,Shared\nAna,Costa,41,13", "Ana Costa"),
+    ("No,Student name,Username,Total,Shared\n1,Ana,acosta,41,13", "Ana"),
+    ("ID,Total,Shared\n107,41,13", "107"),
+  ] {
+    set_marks(tab, marks)
+    expect results(tab) == ["{name},41,68,Pass"]
+  }
+}
+
+test "a question's heading isn't a name's" {
+  marks = "Name,Q1 (name the parts),Q2,Total\nAna,3,5,41\nAverage,3,5,41"
+  tab = open_with(marks, mode: :by_question)
+  expect results(tab) == ["Ana,41,68,Pass"]
+  expect shown(tab, ".queries li") == ["Line 3, Average: {skipped}"]
+  expect shown(tab, ".names") == ["Names are read from “Name”."]
+}
+
+test "the page always says where the names are read from" {
+  set_time_limit(120s)
+  tab = open_own_terms()
+  for (marks, note) in [
+    ("ID,Total,Shared\n107,41,13", "Names are read from “ID”."),
+    ("First,Surname,Total,Shared\nAna,Costa,41,13", "Names are read from “First” and “Surname”."),
+    ("Ana,41,13", "Names are read from the first column."),
+    (",Total,Shared\nAna,41,13", "Names are read from the first column."),
+    ("No,Pupil,Total,Score,Shared\n1,Ana,41,68,13", "Names are read from “Pupil”."),
+    ("No,Pupil,Total %,Shared\n1,Ana,68,13", "Names are read from “Pupil”."),
+    ("Total,Shared,Who\n41,13,Ana", "No names are read. Head their column “Name”."),
+  ] {
+    set_marks(tab, marks)
+    expect shown(tab, ".names") == [note]
+  }
 }
