@@ -150,3 +150,87 @@ test "a summary row's number under a blank heading leaves no doubt" {
   text = "Name,Total,,Shared\nAna,41,,13\nAverage,41,68,13"
   expect roster.read(text, paper).map(it => it.entry) == [:sat(41, :counted(13))]
 }
+
+// Between them, each list's columns say "Ana Costa".
+const namings: List<List<Text>> = [
+  ["Name"],
+  ["NAMES"],
+  ["Learner"],
+  ["Learners"],
+  ["Student"],
+  ["Students"],
+  ["Pupil"],
+  ["Pupils"],
+  ["Candidate"],
+  ["Candidates"],
+  ["Student name"],
+  ["Learner's name"],
+  ["Pupils’ names"],
+  ["Name of candidate"],
+  ["Full name"],
+  ["student_name"],
+  ["Name and surname"],
+  ["First", "Surname"],
+  ["First", "Last"],
+  ["First name", "Last name"],
+  ["FirstName", "LastName"],
+  ["Name", "Surname"],
+  ["Forename(s)", "Family name"],
+  ["Given", "Family"],
+  ["Student", "Surname"],
+  ["Student first name", "Student surname"],
+  ["Surname 1", "Surname 2"],
+]
+
+const strangers: List<Text> = [
+  "No", "ID", "Teacher", "Teacher name", "Teacher's surname", "Name of teacher", "Course name",
+  "Exam name", "Username", "User name", "Nickname", "Student no", "Student #", "Candidate number",
+  "Learner email", "First language", "Last seen", "Family", "Q1 (name the parts)", "Name the parts",
+  "1. Names", "Student 2",
+]
+
+test "a name comes from all of the learner's own columns, and from no other" (seed: Int) {
+  var rng = random.new(seed)
+  naming = namings[each(0..namings.size)]
+  var columns = columns_of(["Total"], "41") + columns_of(["Shared"], "13")
+
+  // Beside a first name, Family is a surname's heading.
+  for heading in draw(edit rng, strangers, rng.below(4)) {
+    if heading != "Family" or not (naming.has("First") or naming.has("Given")) {
+      columns.push(Column { heading, cell: ["Jones", "7"][rng.below(2)] })
+    }
+  }
+
+  rng.shuffle(edit columns)
+  cells: List<Text> = if naming.size == 1 { ["Ana Costa"] } else { ["Ana", "Costa"] }
+  var place = 0
+  for at, heading in naming {
+    place += rng.below(columns.size + 1 - place)
+    columns.insert(place, Column { heading, cell: cells[at] })
+    place += 1
+  }
+
+  ana = ana_under(columns, [Mode.one_subtotal, Mode.by_question][rng.below(2)])
+  expect ana.name == "Ana Costa" and ana.entry.mark() == 41
+}
+
+test "with no heading that's the learner's, the name is in the first column" {
+  columns = columns_of(["Who"], "Ana")
+    + columns_of([strangers[each(0..strangers.size)]], "Jones")
+    + columns_of(["Total"], "41")
+    + columns_of(["Shared"], "13")
+  expect ana_under(columns, each(Mode.one_subtotal, Mode.by_question)).name == "Ana"
+}
+
+test "Student may be over the learners' numbers, if other headings have the whole name" {
+  text = each(
+    "Student,Name,Total,Shared\n107,Ana Costa,41,13",
+    "Candidate,First name,Surname,Total,Shared\n107,Ana,Costa,41,13",
+  )
+  expect roster.read(text, paper).map(it => it.name) == ["Ana Costa"]
+}
+
+test "a second class's headings leave a doubt if they put the names elsewhere" {
+  text = "Name,Teacher,Total,Shared\nBo,Jones,20,7\nTeacher,Name,Total,Shared\nJones,Ana,41,13"
+  expect roster.read(text, paper).last()?.entry == :unreadable(:unclear_headings)
+}
