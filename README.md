@@ -29,11 +29,14 @@ Capitals never matter. When the page *asks*, no row of that term gets a score or
 - **The shared subtotal** could be under any heading with Shared, Anchor, Common or Subtotal in it. If several could be, the page takes one that's just "Shared". Otherwise it asks, and names them. Question by question reads no such column, and doesn't ask about it.
 - **Percentages** are never taken, and are never rivals.
 - **Merged headings.** The page asks if the heading of the total or the subtotal is followed by one or more blank headings, and any of those has a number under it. In Question by question that goes for the total.
+- **Names** come only from columns that are headed as the learner's: Name, Learner, Student, Pupil or Candidate, singular or plural, "Student name" and the like, or parts such as First, "First name" and Surname. Several are joined in their order, but a bare Student or the like is left out if others have the whole name, since it may have the learners' numbers. "Teacher name", "Course name", Username or a question's heading is never added. With no such heading, the names are in the first column, unless that has the totals or the subtotals. The Marks screen always says where they're read from.
+- **A later row of headings,** as over a second class, leaves a doubt if it moves the names, the total or the subtotal.
 
 Headings can't always settle which column is which, so check the ones that the Marks screen names.
 
 - The page knows only English headings, and only the usual names for parts of a language exam. So it asks about "Total" beside "Phonetics total".
 - It believes a heading that has no rival. If "Total" is only the written paper, and the real total is under "All" or isn't pasted, the results are wrong. So is the estimate, if the only likely subtotal is a section's.
+- It believes the names' headings too. A teacher's column that's headed just Name, or a question that's headed just First, becomes part of the name. A heading with a word that it doesn't know, such as "Name on passport", isn't taken for the learner's.
 
 ## Which marks count
 

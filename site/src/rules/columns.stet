@@ -2,7 +2,7 @@
 import unicode
 import ./entries { is_figure, read_cell }
 import ./heading_words {
-  could_be_overall, could_be_total, is_percentage, is_plain, learner_words, mentions, names_part,
+  could_be_overall, could_be_total, is_percentage, is_plain, mentions, names_part, naming,
   shared_words, total_words,
 }
 import ./mode { Mode }
@@ -59,7 +59,9 @@ pub fn Columns.of(rows: [Row], mode: Mode) -> Columns {
 pub fn name_columns(row: Row, mode: Mode) -> List<Size>? {
   headings = lowered(row)
   found = Candidates.of(headings, [])
-  if found.make_headings(headings, mode) { names_among(headings, found) } else { none }
+  is_heading = found.make_headings(headings, mode)
+    or (not learners_columns(headings).is_empty() and Columns.of([row], mode).basis == :doubt)
+  if is_heading { names_among(headings, found) } else { none }
 }
 
 fn headed_by(first: Row, body: [Row], mode: Mode) -> Columns {
@@ -107,11 +109,11 @@ fn has_other_numbers(body: [Row], headings: [Text], found: Columns) -> Bool {
   }
 }
 
-// Whether this is a later row of headings, as under a title, which puts the marks somewhere else.
+// Whether this is a later row of headings, as under a title, which puts a column somewhere else.
 fn heads_others(row: Row, below: [Row], found: Columns) -> Bool {
   if read_cell(row.cell(found.total)) != :other { return false }
   headings = lowered(row)
-  is_heading = headings.any(it => {
+  is_heading = not learners_columns(headings).is_empty() or headings.any(it => {
     if is_percentage(it) {
       mentions(it, total_words)
     } else {
@@ -121,7 +123,10 @@ fn heads_others(row: Row, below: [Row], found: Columns) -> Bool {
 
   if not is_heading { return false }
   own = headed_by(row, below, :one_subtotal)
-  own.basis == :doubt or own.total != found.total or own.shared != found.shared
+  own.basis == :doubt
+    or own.total != found.total
+    or own.shared != found.shared
+    or own.names != found.names
 }
 
 // Whether this is a later row of headings, as over a second class, that isn't just like the first.
@@ -212,14 +217,19 @@ fn Candidates.make_headings(self, headings: [Text], mode: Mode) -> Bool {
 }
 
 fn names_among(headings: [Text], found: Candidates) -> List<Size> {
-  var names = columns_where(headings, heading => heading.contains("name"))
-  if names.is_empty() {
-    names = columns_where(headings, heading => learner_words.has(heading))
-  }
+  names = learners_columns(headings)
+  if names.is_empty() and not found.take_first_column(headings) { [0] } else { names }
+}
 
-  names.retain(column => not found.totals.has(column) and not found.shared.has(column))
-  if names.is_empty() and not found.take_first_column(headings) { names.push(0) }
-  names
+fn learners_columns(headings: [Text]) -> List<Size> {
+  // Without its partner, "Family" is more likely a question's topic.
+  has_partner = headings.has("given") or headings.has("first")
+  own = columns_where(headings, it => naming(it) is not none and (it != "family" or has_partner))
+
+  // Where others have the whole name, "Student" may well be over the learners' numbers.
+  named = own.filter(column => naming(headings[column]) != :learner)
+  is_complete = named.size > 1 or named.any(column => naming(headings[column]) == :whole)
+  if is_complete { named } else { own }
 }
 
 // "Max marks" before "Total 60" is a summary's name, and not a rival.

@@ -104,6 +104,7 @@ test "rivals aren't read by position for want of a Shared heading, or beside num
     "Name,1,2,Total,Grand total,Shared\nAna,19,15,,,",
     "Total,Mark,Shared\n26,41,13",
     "Spring B1,,\nName,Total,Shared,Grand total\nAna,26,13,",
+    "Spring B1,,\nName,Total marks,Marks obtained\nAna,60,15",
   )
   expect roster.read(text, paper).last()?.entry == :unreadable(:unclear_headings)
 }
@@ -231,6 +232,7 @@ test "Student may be over the learners' numbers, if other headings have the whol
 }
 
 test "a second class's headings leave a doubt if they put the names elsewhere" {
-  text = "Name,Teacher,Total,Shared\nBo,Jones,20,7\nTeacher,Name,Total,Shared\nJones,Ana,41,13"
+  marks = each("Total,Shared", "Total,Shared Qs")
+  text = "Name,Teacher,{marks}\nBo,Jones,20,7\nTeacher,Name,{marks}\nJones,Ana,41,13"
   expect roster.read(text, paper).last()?.entry == :unreadable(:unclear_headings)
 }

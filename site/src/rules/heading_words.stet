@@ -3,7 +3,6 @@ import unicode
 
 pub const total_words: List<Text> = ["raw", "total", "mark", "score", "exam"]
 pub const shared_words: List<Text> = ["shared", "anchor", "common", "subtotal"]
-pub const learner_words: List<Text> = ["learner", "student", "pupil", "candidate"]
 
 // These don't narrow a heading to a part of the exam, as "Reading" does.
 const filler_words: List<Text> = [
@@ -32,6 +31,17 @@ const numbered_words: List<Text> = [
 
 const joining_words: List<Text> = ["out", "of", "for", "test", "english"]
 
+const learner_words: List<Text> = ["learner", "student", "pupil", "candidate"]
+const name_part_words: List<Text> = ["first", "given", "fore", "middle", "last", "family", "sur"]
+
+// These may stand beside "name" without making it someone else's.
+const name_fillers: List<Text> = [
+  "of", "the", "and", "in", "full", "second", "preferred", "participant", "trainee",
+]
+
+// "Student" only says whose the column is, where "Student name" says that it has their whole name.
+pub type Naming = whole | part | learner
+
 pub fn could_be_total(heading: Str) -> Bool {
   var rest: Text = heading
   for lookalike in lookalikes { rest = rest.replace(lookalike, " ") }
@@ -52,6 +62,25 @@ pub fn names_part(heading: Str) -> Bool {
   allowed = part_words + numbered_words + joining_words + total_words
   words.all(word => allowed.has(word) or is_label(word))
     and any at, word in words { part_words.has(word) or is_numbered(words[at..]) }
+}
+
+// Returns none if any word could make it something other than the learner's own name.
+pub fn naming(heading: Str) -> Naming? {
+  words = words_in(heading.replace("name", " name ")).filter(word => not word.is_empty())
+  if words.is_empty() or is_digits(words[0]) or heading.has('#') { return none }
+  names = words.count(word => word == "name")
+  is_own = words.all(word => {
+    learner_words.has(word)
+      or name_part_words.has(word)
+      or (names > 0 and (word == "name" or name_fillers.has(word) or is_digits(word)))
+  })
+
+  if not is_own { return none }
+  match (words.count(word => name_part_words.has(word)), names) {
+    (0, 0) => :learner
+    (1, 0 | 1) => :part
+    else => :whole
+  }
 }
 
 // A cell such as "55%" is a learner's, and not a heading.

@@ -11,7 +11,14 @@ const summary_names: List<Text> = [
 
 pub data Summary { key line: Int, name: Text, is_joined: Bool }
 
-pub data Layout { columns: Columns, headings: Row?, learners: List<Row>, summaries: List<Summary> }
+// `name_headings` has what's written over the names, even if the other headings leave a doubt.
+pub data Layout {
+  columns: Columns,
+  headings: Row?,
+  name_headings: List<Text>,
+  learners: List<Row>,
+  summaries: List<Summary>,
+}
 
 // The summary rows are taken out first, so that they have no say in which column is which.
 pub fn Layout.of(text: Str, mode: Mode = :one_subtotal) -> Layout {
@@ -30,15 +37,22 @@ pub fn Layout.of(text: Str, mode: Mode = :one_subtotal) -> Layout {
   claim every summary in result.summaries { is_summary_name(summary.name) }
 
   rows = rows_in(text, mode)
-  (top, names) = headings_in(rows, mode) else (0, [0])
+  found = headings_in(rows, mode)
+  (top, names) = found else (0, [0])
+  name_headings: List<Text> = if found is none {
+    []
+  } else {
+    names.map(column => Text(rows[top].cell(column)))
+  }
+
   above = rows[..top].filter_map(row => summary_above(row, names))
   summaries = above + rows[top..].filter_map(row => summary_in(row, names))
   others = rows[top..].filter(row => summary_in(row, names) is none)
   columns = Columns { ..Columns.of(others, mode), names }
   if columns.basis == :headings {
-    Layout { columns, headings: others[0], learners: others[1..], summaries }
+    Layout { columns, headings: others[0], name_headings, learners: others[1..], summaries }
   } else {
-    Layout { columns, headings: none, learners: others, summaries }
+    Layout { columns, headings: none, name_headings, learners: others, summaries }
   }
 }
 

@@ -60,7 +60,12 @@ pub view TermCard(term: Term, children: view()) {
       on.input={desk.edit_marks(term, value)}
     ></textarea>
     <Tally learners={@learners}/>
-    if columns_note(@layout, @mode) is some(note) { <small class="muted columns">{note}</small> }
+    if not @sheet.pasted.is_blank() {
+      <small class="muted">
+        <span class="names">{names_note(@layout)}</span>
+        if columns_note(@layout, @mode) is some(note) { " " <span class="columns">{note}</span> }
+      </small>
+    }
     for at, doubt in @layout.columns.doubts key at {
       <p class="alert warning doubt">{question_about(doubt)}</p>
     }
@@ -83,6 +88,12 @@ pub view TermCard(term: Term, children: view()) {
 table sample_marks(mode: Mode) -> Str {
   :one_subtotal => "Name, Total, Shared\nAna Costa, 41, 13\nWei Lin, absent"
   :by_question  => "Name, Total, Q1, Q2, Q3\nAna Costa, 41, 4, 2, 5\nWei Lin, absent"
+}
+
+fn names_note(layout: Layout) -> Text {
+  if layout.columns.names.is_empty() { return "No names are read. Head their column “Name”." }
+  if layout.name_headings is [] | [""] { return "Names are read from the first column." }
+  "Names are read from {quoted(layout.name_headings)}."
 }
 
 fn columns_note(layout: Layout, mode: Mode) -> Text? {
