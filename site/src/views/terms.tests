@@ -335,3 +335,39 @@ test "the second example makes way for a teacher's own marks without a question"
   tab.click("Paste your own")
   expect tab.value("This term's marks") == ""
 }
+
+fn choose_command(tab: BrowserTab, command: Str) {
+  tab.click("Terms")
+  tab.click(command)
+}
+
+fn set_full_marks(tab: BrowserTab, marks: Int) {
+  tab.type("This term's exam out of", "{marks}")
+  tab.press("enter")
+}
+
+test "she's told of a curve that's set aside before Move on erases it, and can go back for it" {
+  set_time_limit(120s)
+  tab = open_own_terms()
+  tab.click("Curve")
+  tab.click("Follow the estimate")
+  tab.click("Marks")
+  set_full_marks(tab, 80)
+  saved = tab.stored(:local, "workbook")
+  choose_command(tab, "Move on to next term")
+  expect tab.has_text(
+    css("dialog"),
+    "Your curve for an exam out of 60 will be erased, and plain percentages will become the standard.",
+  )
+  tab.click("Cancel")
+  expect tab.stored(:local, "workbook") == saved
+  expect tab.has_text(css(".set-aside"), "Your curve was for an exam out of 60, so it's set aside")
+
+  set_full_marks(tab, 60)
+  expect tab.count(css(".set-aside")) == 0
+  choose_command(tab, "Move on to next term")
+  expect not tab.has_text(css("dialog"), "curve")
+  tab.click("Move on")
+  expect tab.texts(css(".last-cuts"))
+    == ["So last term had Pass from mark 24, Merit from mark 36, Distinction from mark 45."]
+}
