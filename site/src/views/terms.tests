@@ -371,3 +371,38 @@ test "she's told of a curve that's set aside before Move on erases it, and can g
   expect tab.texts(css(".last-cuts"))
     == ["So last term had Pass from mark 24, Merit from mark 36, Distinction from mark 45."]
 }
+
+// Her curve is known by its handle at mark 24, wherever the saved work keeps it.
+fn has_her_curve(tab: BrowserTab) -> Bool {
+  tab.stored(:local, "workbook")?.contains(`{"mark":24,"score":57}`) == true
+}
+
+test "a command's question speaks of her curve exactly if the command erases it" {
+  set_time_limit(240s)
+  tab = open_tab("/")
+  set_score(tab, 24, 57)
+  tab.click("Marks")
+  set_full_marks(tab, each(60, 80))
+  expect has_her_curve(tab)
+  tab.click("Terms")
+  commands = tab.texts(css("[role=menuitem]"))
+  expect commands.size == 4
+  way = each(0..4)
+  tab.click(commands[way])
+  is_told = tab.texts(css("dialog"))[0].lower_ascii().contains("your curve")
+  tab.click(if way == 0 { "Move on" } else { "Erase" })
+  expect is_told == not has_her_curve(tab)
+}
+
+test "every screen says that a curve is set aside, and what would erase it" {
+  set_time_limit(120s)
+  tab = open_own_terms()
+  tab.click("Curve")
+  set_score(tab, 24, 57)
+  tab.click("Marks")
+  set_full_marks(tab, 80)
+  for screen in ["Marks", "Curve", "Learners", "Table"] {
+    tab.click(screen)
+    expect tab.has_text(css(".set-aside"), "A pull, Follow the estimate or Move up erases it.")
+  }
+}
