@@ -19,7 +19,7 @@ It opens on two invented terms. **Paste your own** clears them.
 
 **Terms → Move on to next term** makes this term and its conversion the standard for the next. The next exam may share other questions with it, so there's then no estimate until the teacher ticks, on last term's card, that its subtotals are on the questions that the new exam shares. If they aren't, she pastes them again first. Only that tick answers the question, and she can take it back, which leaves her curve as it is. The example, terms that start from empty, and work that was saved before the page asked this need no tick.
 
-The marks, the levels and the curve are saved. The list of pulls lasts until the page is reloaded. The page asks before a file or a command erases the teacher's own marks or curve, and erases nothing if another tab has saved since it asked. If the exam's full marks change, her curve is set aside until they change back or a pull replaces it.
+The marks, the levels and the curve are saved. The list of pulls lasts until the page is reloaded. The page asks before a file or a command erases the teacher's own marks or curve, and erases nothing if another tab has saved since it asked. If the exam's full marks change, her curve is set aside until they change back or a pull replaces it, and every screen says so. Move on then says that this curve will be erased, which full marks it was for, and that plain percentages will become the standard.
 
 ## Which column is which
 

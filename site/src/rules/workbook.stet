@@ -308,6 +308,14 @@ pub fn Workbook.curve(self) -> Curve {
   Curve.percentages(full_marks)
 }
 
+// Her own curve, if it isn't the one in use.
+pub fn Workbook.set_aside(self) -> Curve? {
+  claim result == if @drawn == @curve() { none } else { @drawn }
+
+  drawn = try @drawn
+  if drawn.full_marks() == @evidence.this.full_marks { none } else { drawn }
+}
+
 pub proof fn curve_covers_every_learner(workbook: Workbook) {
   claim if workbook.evidence.learners(:this) returns learners {
     every learner in learners { is_covered(learner, workbook.curve()) }
@@ -335,6 +343,9 @@ pub fn Workbook.next_term(self) -> Workbook {
   claim result.levels == @levels and result.evidence.last == @evidence.this
   claim result.evidence.shared_marks == @evidence.shared_marks
   claim result.evidence.mode == @evidence.mode
+
+  // So the only curve that it erases is one that's set aside, of which she has to be told.
+  claim if @drawn is some(drawn) { (result.evidence.last_curve() == drawn) == (@set_aside() is none) }
 
   // Nothing of this term's is taken for the next one's.
   claim result.evidence.this.pasted.is_empty() and result.evidence.this.real_zeros.is_empty()

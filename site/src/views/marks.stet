@@ -5,6 +5,7 @@ import ../rules/mode { Mode }
 import ../screens
 import ./shared_questions { QuestionsCard }
 import ./term_card { TermCard }
+import ./terms { SetAsideNotice }
 import ./wording
 
 pub view MarksScreen() {
@@ -43,7 +44,9 @@ pub view MarksScreen() {
   </div>
   <div class="terms">
     <TermCard term={:last}><SubtotalsQuestion/><LastTable/></TermCard>
-    <TermCard term={:this}/>
+    // The notice comes as the focus leaves a field. Here it has room, so it doesn't move a button
+    // from under the click that took the focus away.
+    <TermCard term={:this}><SetAsideNotice/></TermCard>
   </div>
   if @is_by_question { <QuestionsCard/> }
   <div class="row">

@@ -60,26 +60,31 @@ pub view UncheckedNotices() {
 }
 
 pub view SetAsideNotice() {
-  drawn = desk.workbook.drawn else return
-
-  if drawn == desk.curve { return }
+  drawn = desk.workbook.set_aside() else return
 
   <p class="alert warning set-aside screen-only">
-    "Your curve was for an exam out of {drawn.full_marks()}, so plain percentages are in use. "
-    "It comes back if you change the exam back, unless a pull has replaced it."
+    "Your curve was for an exam out of {drawn.full_marks()}, so it's set aside, and plain percentages are in use. "
+    "It comes back if you change the exam back. A pull, Follow the estimate or Move up erases it."
   </p>
 }
 
 action start_next_term() {
   skip if running
 
-  detail = "This term's marks and conversion become last term's. "
-    + "The marks from {wording.last_term(desk.evidence)} are erased."
-    + list_warning()
+  detail =
+    handover() + " The marks from {wording.last_term(desk.evidence)} are erased." + list_warning()
   if await erasing.agrees("Move on to next term?", detail, "Move on") {
     desk.open(desk.workbook.next_term())
     screens.show(:marks)
   }
+}
+
+fn handover() -> Text {
+  drawn =
+    desk.workbook.set_aside() else return "This term's marks and conversion become last term's."
+  "Your curve for an exam out of {drawn.full_marks()} will be erased, and plain percentages will become the standard. "
+    + "To keep it, cancel, and change this term's exam back to {drawn.full_marks()}. "
+    + "If you move on, this term's marks become last term's."
 }
 
 action start_empty() {

@@ -406,3 +406,15 @@ test "every screen says that a curve is set aside, and what would erase it" {
     expect tab.has_text(css(".set-aside"), "A pull, Follow the estimate or Move up erases it.")
   }
 }
+
+test "the notice of a curve that's set aside doesn't move the button that she may be pressing" {
+  set_time_limit(120s)
+  tab = open_own_terms()
+  tab.resize(1280, 1000)
+  tab.click("Curve")
+  set_score(tab, 24, 57)
+  tab.click("Marks")
+  before = tab.bounding_box("Shape the curve")
+  set_full_marks(tab, 80)
+  expect tab.count(css(".set-aside")) == 1 and tab.bounding_box("Shape the curve") == before
+}
