@@ -152,3 +152,18 @@ test "the page always says where the names are read from" {
     expect shown(tab, ".names") == [note]
   }
 }
+
+test "marks that are typed after a pasted name are named and left out, until the tabs go" {
+  set_time_limit(120s)
+  marks = "Name\tTotal\tShared\nZoe, 41, 13\t\t\nCosta, Ana\t\t\nStudent 12\t\t"
+  tab = open_with(marks)
+  rows = download_from(tab, "Learners")
+  expect rows.lines()[1].starts_with(`"Zoe, 41, 13",,,Not checked,`)
+  expect rows.lines()[2..] == [`"Costa, Ana",,,Absent,`, "Student 12,,,Absent,"]
+  expect shown(tab, ".queries li") == [
+    "Line 2, Zoe, 41, 13: The total is blank, but the name ends in what may be marks. Delete this line's tabs, and put commas between its columns. Or correct it in your spreadsheet, and paste again.",
+  ]
+
+  set_marks(tab, marks.replace("13\t\t", "13"))
+  expect results(tab)[0] == "Zoe,41,68,Pass" and shown(tab, ".queries li").is_empty()
+}
