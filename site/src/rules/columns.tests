@@ -236,3 +236,27 @@ test "a second class's headings leave a doubt if they put the names elsewhere" {
   text = "Name,Teacher,{marks}\nBo,Jones,20,7\nTeacher,Name,{marks}\nJones,Ana,41,13"
   expect roster.read(text, paper).last()?.entry == :unreadable(:unclear_headings)
 }
+
+test "a blank row is absent, unless marks were typed after any part of its name" (seed: Int) {
+  var rng = random.new(seed)
+  name = each("Zoe", "Costa, Ana", "Student 12", "Lee; Nan", "Roy, B1")
+  typed = each("", ", 41, 13", ",41", "; 41; 13", ", 0", ", 41.5", ", 41,", " , 41 , 4, 2, 5")
+  var columns = columns_of(["Name"], name + typed) + columns_of(["Total"], "")
+  columns.push(Column { heading: "Shared", cell: "" })
+  for column in [
+    Column { heading: "Surname", cell: "Wu" },
+    Column { heading: "Class", cell: "B, 2" },
+  ] {
+    if rng.below(2) == 0 { columns.push(column) }
+  }
+
+  rng.shuffle(edit columns)
+  entry = ana_under(columns, [Mode.one_subtotal, Mode.by_question][rng.below(2)]).entry
+  expect if typed.is_empty() { entry == :absent } else { entry is :unreadable(_) }
+}
+
+test "typed marks are noticed without headings or tabs, but don't count against a row with a total" {
+  expect roster.read(each("Zoe, 41, 13\t\t", "Zoe, 41, 13;;"), paper)[0].entry is :unreadable(_)
+  expect roster.read("Zoe, 2\t41\t13\nBo, 2\tabsent\t", paper).map(it => it.entry)
+    == [:sat(41, :counted(13)), :absent]
+}
