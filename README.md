@@ -41,6 +41,7 @@ Headings can't always settle which column is which, so check the ones that the M
 ## Which marks count
 
 - **Marks are whole,** on an exam out of at most 500, and scores run from 0 to 100. A row with 34.5 is named and left out, and never rounded.
+- **Marks that are typed after a name aren't an absence.** If a row's total is blank, and its name, or a part of it, ends in a comma or a semicolon and then a number, as in "Zoe, 41, 13", the line is named and left out until it's corrected. "Costa, Ana" and "Student 12" are just absent. Marks that are typed into another cell, such as the class's, aren't noticed.
 - **A total of 0 is left out until the teacher ticks it,** since a spreadsheet adds up an absent learner's empty cells to 0. A tick lasts while she changes other learners' rows one at a time. She's asked again if its own row changes or has an exact twin, if several learners' rows change at once, or if she opens a file.
 - **A total with a blank subtotal** gets a score, but doesn't shape the estimate. One whose shared questions are marked absent is left out until she corrects it.
 - **A subtotal of 0 waits for a tick of its own,** if the total is above 0, since the learner may have missed the shared questions. Until then they keep their score and level, but don't shape the estimate, and every screen says how many subtotals are waiting. The tick lasts just as the one for a total of 0 does. A ticked total of 0 needs no second tick.

@@ -1,7 +1,7 @@
 // Reads a term's pasted marks as a list of learners.
 import unicode
 import ./columns { Columns }
-import ./entries { Entry, Paper, read_cell, read_entry }
+import ./entries { Entry, Paper, is_figure, read_cell, read_entry }
 import ./estimate { Term }
 import ./layout { Layout, name_in }
 import ./mode { Mode }
@@ -182,6 +182,7 @@ fn entry_in(
 
   if columns.basis == :doubt { return :unreadable(:unclear_headings) }
   shared_column = columns.shared else return :unreadable(:unclear_headings)
+  if has_marks_in_name(row, columns) { return :unreadable(:marks_in_name) }
   if row.cells.size < 2 { return :unreadable(:no_columns) }
   if may_be_shifted(row, columns.total, shared_column) { return :unreadable(:missing_columns) }
   if has_extra_cells(row, columns) { return :unreadable(:extra_columns) }
@@ -206,6 +207,7 @@ fn total_in(
   claim if has_marks(row, listed) { result is not :absent | :unconfirmed_zero | :sat(0, _) }
 
   if columns.basis != :headings { return :unreadable(:no_headings) }
+  if has_marks_in_name(row, columns) { return :unreadable(:marks_in_name) }
   if row.cells.size < 2 or may_be_short(row, columns) { return :unreadable(:missing_columns) }
   if has_extra_cells(row, columns) { return :unreadable(:unheaded_cells) }
   total = read_cell(row.cell(columns.total))
@@ -214,6 +216,15 @@ fn total_in(
   }
 
   read_entry(total, :blank, Paper { full_marks, shared_marks: 0 }, is_zero_confirmed, false)
+}
+
+// The box can't take a tab from the keyboard, so marks that are typed into a pasted row end up in
+// the cell of its name.
+fn has_marks_in_name(row: Row, columns: Columns) -> Bool {
+  row.cell(columns.total).is_empty() and columns.names.any(column => {
+    text = row.cell(column).replace(";", ",")
+    (text.strip_suffix(",") else text).cut_last(',').1 is some(last) and is_figure(last.trim())
+  })
 }
 
 fn has_extra_cells(row: Row, columns: Columns) -> Bool {
