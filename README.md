@@ -97,6 +97,8 @@ Each rule is proved only as far as its line says. These gaps apply to them all:
 | An absence is never a zero | A cell with no digit never becomes a mark. A learner with no mark gets no score or level, and doesn't shape the estimate. A total of 0 counts only if that learner's name is ticked, and no two learners are given the same name | |
 | No 0 shapes the estimate without a tick | Each total or subtotal of 0 that shapes the estimate has its tick. After an edit to the marks, a 0 counts only if the very same row was ticked, and at most one other row has gone and one has come. Editing the list of questions, or switching to or from it, clears the ticks on subtotals and erases no marks | That a tick does last, and that opening a file clears that term's ticks |
 | A summary row changes no result, count or estimate, if it has one of the names [above](#which-marks-count) | A row that the page takes for a summary never becomes a learner. No other row is skipped, apart from the headings | Knowing those names, and that such a row doesn't affect how the others are read |
+| When the page asks about the headings, no row of that term gets a score or shapes the estimate | If it finds a doubt, or gives any one row that reason, every row of that term is left out | When there's a doubt, which headings are named, and where the names are read from |
+| No command erases her curve without saying so first | Move on hands over her own curve unless it's set aside, which is exactly when another is in use | That Move on's question then says so, that the other commands in **Terms** do, and that Cancel changes nothing. A pull replaces the curve without a question, and Undo brings it back |
 | Each pull lists whose level changes | Given the curves before and after, the list has everyone whose level differs and nobody else, with their scores and levels | That each pull compares the right two curves |
 | A pass means the same from term to term, if the teacher follows the estimate | Move on hands over the curve in use, with the same levels, marks and ticks. In a table that's typed for last term, each listed mark gets its listed score, and no mark below a listed pass mark passes. Follow the estimate gives each mark the level of its fair score, and comes within a point of that score, except that 0 and full marks score what they did last term. The curve behind **vs estimate** has every fair score exactly | That the fair scores are right, on which the rule itself rests. Also that a carried table reads back once it's edited, and upgrading the first version's saved work |
 | After Move on, there's no estimate until last term's subtotals are confirmed, or there's a new list | Move on leaves them unconfirmed, and empties the list of questions. No marks then give an estimate, with One subtotal or Question by question | That only the tick confirms them, and that it or a new list brings the estimate back |

@@ -43,7 +43,7 @@ pub table Fault       | message: Str {
   no_headings         | "Question by question needs clear headings. On line 1, head the names Name and the raw marks Total."
   unheaded_cells      | "There are more cells than headings."
   marks_without_total | "There's a mark on a listed question, but the total is blank, absent or 0."
-  marks_in_name | "The total is blank, but the name ends in what may be marks. Delete this line's tabs, and put commas between its columns. Or correct it in your spreadsheet, and paste again."
+  marks_in_name       | "The total is blank, but the name ends in what may be marks. Delete this line's tabs, and put commas between its columns. Or correct it in your spreadsheet, and paste again."
 }
 
 pub type Cell = blank | absence | number(Int) | other

@@ -58,7 +58,10 @@ pub fn names_part(heading: Str) -> Bool {
   if heading.has('+') { return false }
   words = words_in(heading)
   lead = words_in(heading.cut('(').0)
-  if is_numbered(words) or (not lead.is_empty() and lead.all(word => is_label(word))) { return true }
+  if is_numbered(words) or (not lead.is_empty() and lead.all(word => is_label(word))) {
+    return true
+  }
+
   allowed = part_words + numbered_words + joining_words + total_words
   words.all(word => allowed.has(word) or is_label(word))
     and any at, word in words { part_words.has(word) or is_numbered(words[at..]) }

@@ -35,6 +35,8 @@ pub fn Layout.of(text: Str, mode: Mode = :one_subtotal) -> Layout {
   }
 
   claim every summary in result.summaries { is_summary_name(summary.name) }
+  claim result.columns.doubts.is_empty() or result.columns.basis == :doubt
+  claim if mode == :one_subtotal { result.columns.shared is not none }
 
   rows = rows_in(text, mode)
   found = headings_in(rows, mode)

@@ -174,6 +174,14 @@ fn entry_in(
     has_every_mark(row, given.used) and subtotal == sum_of(row, given.used)
   }
 
+  // Whether the headings leave a doubt doesn't depend on the row.
+  claim (result is :unreadable(:unclear_headings | :no_headings))
+    == if recipe is none {
+      columns.basis == :doubt or columns.shared is none
+    } else {
+      columns.basis != :headings
+    }
+
   if recipe is some(given) {
     entry = total_in(row, columns, given.listed, paper.full_marks, is_zero_confirmed)
     mark = entry.mark() else return entry

@@ -336,6 +336,20 @@ pub proof fn no_zero_shapes_the_estimate_unticked(evidence: Evidence, term: Term
   }
 }
 
+// Whichever way the page asks, by naming headings or on a learner's line, it asks of the whole
+// term. Only a learner who sat gets a score, and the group is all that the estimate sees.
+pub proof fn no_row_counts_while_headings_are_in_doubt(evidence: Evidence, term: Term) {
+  claim if evidence.layout(term) returns layout
+      and evidence.learners(term) returns learners
+      and evidence.group(term) returns group
+      and (layout.columns.basis == :doubt
+        or not layout.columns.doubts.is_empty()
+        or learners.any(it => it.entry is :unreadable(:unclear_headings | :no_headings))) {
+    learners.all(it => it.entry is :unreadable(:unclear_headings | :no_headings))
+      and group.scripts.is_empty()
+  }
+}
+
 // This term and its conversion become the standard that the next exam is held to.
 pub fn Workbook.next_term(self) -> Workbook {
   // It hands over the very curve that the table was printed from, with the same levels and marks.
@@ -345,7 +359,9 @@ pub fn Workbook.next_term(self) -> Workbook {
   claim result.evidence.mode == @evidence.mode
 
   // So the only curve that it erases is one that's set aside, of which she has to be told.
-  claim if @drawn is some(drawn) { (result.evidence.last_curve() == drawn) == (@set_aside() is none) }
+  claim if @drawn is some(drawn) {
+    (result.evidence.last_curve() == drawn) == (@set_aside() is none)
+  }
 
   // Nothing of this term's is taken for the next one's.
   claim result.evidence.this.pasted.is_empty() and result.evidence.this.real_zeros.is_empty()
