@@ -51,7 +51,7 @@ Headings can't always settle which column is which, so check the ones that the M
 
 The Marks screen offers **One subtotal**, which is the default and is described above, or **Question by question**, where the page adds up the subtotals. Switching erases no marks and no list. The choice, the list and its ticks are saved.
 
-- **Both terms need headings.** Names and totals are found as above, and no Shared column is needed. The total's heading has to be a plain one, such as Total or Raw mark, since "Spring total" leaves a doubt beside other columns of numbers. A second row of headings leaves a doubt too, unless it's just like the first. A row may leave off the cells after its total, but one with three cells or fewer is too short, unless its total is the second.
+- **Both terms need headings.** Names and totals are found [as above](#which-column-is-which), and no Shared column is needed. The total's heading has to be a plain one, such as Total or Raw mark, since "Spring total" leaves a doubt beside other columns of numbers. A second row of headings leaves a doubt too, unless it's just like the first. A row may leave off the cells after its total, but one with three cells or fewer is too short, unless its total is the second.
 - **The list** has a line for each shared question: last term's heading, this term's, and what it's out of, as in "Q3, Q7, 5". The page never pairs columns itself. Headings match whole, ignoring capitals and outer spaces, and may be numbers.
 - **A line is faulty** if a heading is missing from its term, is there twice, is a name's or the total's, or is on an earlier line for that term, or if the question isn't out of a whole number above 0. Each is named, and there's no estimate while there's one.
 - **Use** starts on. Once off, it stays off while the question's two headings stay on one line of the list. A subtotal adds up the questions in use, and is out of their full marks together. With none in use there's no estimate. Only the teacher takes a question out of use, and that never changes a total, a score, a level or her curve.
@@ -77,6 +77,8 @@ A learner who has a score is a near miss if one or two more marks, within full m
 
 - **Too few** means fewer than five learners within 5% of the paper, rounded up to a whole mark, in either term. With under ten learners in a term there's no estimate. Whenever there's none, the table flags every mark.
 - **Follow the estimate gives no marks and full marks last term's scores,** whatever the estimate says. So on a much easier exam, full marks can earn a higher level than its fair one, and **vs estimate** names whoever does.
+- **With few shared questions, a much weaker class can be taken for a harder exam.** The band doesn't allow for that, and more learners don't cure it.
+- **A learner who missed one part of the exam is scored on the total that's pasted,** even if that part is marked absent in another column. Only an absence from the shared questions is noticed.
 - **Standing out is relative.** If half the shared questions or more have leaked, the median moves with them, and it may be the sound ones that stand out, as harder.
 - **There's no backup file,** and a browser that's killed can lose its last minute of saves. Saved work that can't be read is kept under the storage key "workbook.unread", where the page can't open it.
 
@@ -112,7 +114,7 @@ The estimate is chained equipercentile equating, with a logistic kernel for smoo
 
 ## The code
 
-- site/src/rules/ has the rules and their claims, with no state or views. Start at curve.stet and workbook.stet. near_misses.stet has Move up. printed.stet follows the claims from the workbook to the table's rows, and added_up.stet from the list of questions to each learner.
+- site/src/rules/ has the rules and their claims, with no state or views. Start at curve.stet and workbook.stet. columns.stet chooses the columns, by the words in heading_words.stet. near_misses.stet has Move up. printed.stet follows the claims from the workbook to the table's rows, and added_up.stet from the list of questions to each learner.
 - site/src/desk.stet, pulls.stet and screens.stet have the state.
 - site/src/views/ has the screens, each beside its styles and its page tests.
 
