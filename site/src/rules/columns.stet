@@ -60,16 +60,23 @@ pub fn name_columns(row: Row, mode: Mode) -> List<Size>? {
   headings = lowered(row)
   found = Candidates.of(headings, [])
   is_heading = found.make_headings(headings, mode)
-    or (not learners_columns(headings).is_empty() and Columns.of([row], mode).basis == :doubt)
+    or (heads_names(headings) and Columns.of([row], mode).basis == :doubt)
   if is_heading { names_among(headings, found) } else { none }
 }
 
 fn headed_by(first: Row, body: [Row], mode: Mode) -> Columns {
+  // A column of percentages is never taken for marks.
+  claim if result.basis == :headings and lowered(first) returns words {
+    not is_percentage(words[result.total])
+      and if result.shared is some(shared) { not is_percentage(words[shared]) }
+  }
+
   headings = lowered(first)
   found = Candidates.of(headings, body)
   doubts = found.doubts(first, body, mode)
   if not found.make_headings(headings, mode) {
-    is_in_doubt = not has_number(headings) and belie_position(headings, found, doubts)
+    is_in_doubt = (not doubts.is_empty() and heads_names(headings))
+      or (not has_number(headings) and belie_position(headings, found, doubts))
     return if is_in_doubt { Columns { basis: :doubt, doubts } } else { Columns {} }
   }
 
@@ -113,7 +120,7 @@ fn has_other_numbers(body: [Row], headings: [Text], found: Columns) -> Bool {
 fn heads_others(row: Row, below: [Row], found: Columns) -> Bool {
   if read_cell(row.cell(found.total)) != :other { return false }
   headings = lowered(row)
-  is_heading = not learners_columns(headings).is_empty() or headings.any(it => {
+  heads_marks = headings.any(it => {
     if is_percentage(it) {
       mentions(it, total_words)
     } else {
@@ -121,8 +128,9 @@ fn heads_others(row: Row, below: [Row], found: Columns) -> Bool {
     }
   })
 
-  if not is_heading { return false }
+  if not heads_marks and not heads_names(headings) { return false }
   own = headed_by(row, below, :one_subtotal)
+  if not heads_marks and own.basis == :position { return false }
   own.basis == :doubt
     or own.total != found.total
     or own.shared != found.shared
@@ -150,7 +158,6 @@ fn heads_totals(heading: Str) -> Bool {
 // Among several, only a heading that's just "Total" or just "Shared" rules out the others, and
 // "Total" only rules out parts of the exam.
 fn Candidates.of(headings: [Text], body: [Row]) -> Candidates {
-  // A column of percentages is never taken for marks, and no column is taken for both.
   claim every column in result.totals {
     not is_percentage(headings[column]) and not result.shared.has(column)
   }
@@ -218,8 +225,10 @@ fn Candidates.make_headings(self, headings: [Text], mode: Mode) -> Bool {
 
 fn names_among(headings: [Text], found: Candidates) -> List<Size> {
   names = learners_columns(headings)
-  if names.is_empty() and not found.take_first_column(headings) { [0] } else { names }
+  if names.is_empty() and not found.cover_first_column(headings) { [0] } else { names }
 }
+
+fn heads_names(headings: [Text]) -> Bool { not learners_columns(headings).is_empty() }
 
 fn learners_columns(headings: [Text]) -> List<Size> {
   // Without its partner, "Family" is more likely a question's topic.
@@ -233,7 +242,7 @@ fn learners_columns(headings: [Text]) -> List<Size> {
 }
 
 // "Max marks" before "Total 60" is a summary's name, and not a rival.
-fn Candidates.take_first_column(self, headings: [Text]) -> Bool {
+fn Candidates.cover_first_column(self, headings: [Text]) -> Bool {
   @shared.has(0) or (@totals.has(0) and (@totals.size == 1 or is_plain(headings[0], total_words)))
 }
 

@@ -102,6 +102,7 @@ test "rivals aren't read by position for want of a Shared heading, or beside num
     "Name,Reading total,Total\nAna,15,15",
     "Name,Reading total,Writing total\nAna,19,15",
     "Name,1,2,Total,Grand total,Shared\nAna,19,15,,,",
+    "Name,1,2,Reading total,Writing total,Shared\nAna,19,15,,,",
     "Total,Mark,Shared\n26,41,13",
     "Spring B1,,\nName,Total,Shared,Grand total\nAna,26,13,",
     "Spring B1,,\nName,Total marks,Marks obtained\nAna,60,15",
@@ -235,6 +236,11 @@ test "a second class's headings leave a doubt if they put the names elsewhere" {
   marks = each("Total,Shared", "Total,Shared Qs")
   text = "Name,Teacher,{marks}\nBo,Jones,20,7\nTeacher,Name,{marks}\nJones,Ana,41,13"
   expect roster.read(text, paper).last()?.entry == :unreadable(:unclear_headings)
+}
+
+test "a learner's row with a bad total isn't taken for headings, for a cell such as Student" {
+  text = "Name,Role,Total,Shared\nBo,{each("Student,34.5,12", "First,?,")}\nAna,,41,13"
+  expect roster.read(text, paper).map(it => it.entry.mark()) == [none, some(41)]
 }
 
 test "a blank row is absent, unless marks were typed after any part of its name" (seed: Int) {
