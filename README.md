@@ -80,6 +80,10 @@ A learner who has a score is a near miss if one or two more marks, within full m
 - **With few shared questions, a much weaker class can be taken for a harder exam.** The band doesn't allow for that, and more learners don't cure it.
 - **A learner who missed one part of the exam is scored on the total that's pasted,** even if that part is marked absent in another column. Only an absence from the shared questions is noticed.
 - **Standing out is relative.** If half the shared questions or more have leaked, the median moves with them, and it may be the sound ones that stand out, as harder.
+- **Last term's conversion can be misread.** One in blocks side by side, with Level columns, is read from its first block alone. One headed `Reported,Raw` is read backward. The line under the box is how to check.
+- **A class that's pasted twice counts twice.**
+- **Question by question, a blank total is Absent** even if questions that aren't listed have marks.
+- **The table's download doesn't warn of a question that stands out.**
 - **There's no backup file,** and a browser that's killed can lose its last minute of saves. Saved work that can't be read is kept under the storage key "workbook.unread", where the page can't open it.
 
 ## Its rules
