@@ -126,13 +126,14 @@ pub const use_fifth = "Use Q5, Q1"
 
 // Starts from empty terms, and ends on the Marks screen.
 pub fn open_questions(
+  last: Str = last_questions,
   this: Str = this_questions,
   list: Str = four_lines + fifth_line,
 ) -> BrowserTab {
   tab = open_tab("/")
   tab.click("Paste your own")
   tab.click("Question by question")
-  for (term, marks) in [("Last term", last_questions), ("This term", this)] {
+  for (term, marks) in [("Last term", last), ("This term", this)] {
     tab.type("{term}'s exam out of", "60")
     tab.paste("{term}'s marks", marks)
   }
@@ -146,4 +147,13 @@ pub fn set_list(tab: BrowserTab, list: Str) {
   tab.click("Marks")
   tab.press_in("List of shared questions", "ctrl+a")
   tab.paste("List of shared questions", list)
+}
+
+// This term has one learner of each kind that a card counts, and a total that's too high.
+pub fn open_mixed_class() -> BrowserTab {
+  open_questions(
+    last: "Name,Total,Q1,Q2\nZed,30,3,3",
+    this: "Name,Total,Q1,Q2\nAna,41,3,4\nBo,30,0,0\nCy,35,,4\nDi,61,3,3\nEd,0,0,0\nFlo,absent",
+    list: "Q1, Q1, 5\nQ2, Q2, 5",
+  )
 }

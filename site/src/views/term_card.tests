@@ -1,6 +1,8 @@
 import test_tabs { BrowserTab, css }
 import ../rules/mode { Mode }
-import ./helpers { download_from, estimated_cuts, open_own_terms, replace_text, skipped }
+import ./helpers {
+  download_from, estimated_cuts, open_mixed_class, open_own_terms, replace_text, skipped,
+}
 
 with test_tabs
 
@@ -166,4 +168,94 @@ test "marks that are typed after a pasted name are named and left out, until the
 
   set_marks(tab, marks.replace("13\t\t", "13"))
   expect results(tab)[0] == "Zoe,41,68,Pass" and shown(tab, ".queries li").is_empty()
+}
+
+// Each learner who has a score, with that score.
+fn scored(tab: BrowserTab) -> List<Text> {
+  rows = results(tab).map(row => row.split(',').list().map(cell => Text(cell)))
+  rows.filter(cells => not cells[2].is_empty()).map(cells => "{cells[0]} {cells[2]}")
+}
+
+fn choose_mode(tab: BrowserTab, mode: Mode) {
+  tab.click("Marks")
+  tab.click(mode.label)
+}
+
+test "a second row of headings that's only worded differently leaves a doubt question by question" {
+  set_time_limit(120s)
+  tab = open_with("Name,Total,Shared\nAna,41,13\nStudent,Total,Shared\nBo,30,10")
+  expect scored(tab) == ["Ana 68", "Bo 50"]
+  expect shown(tab, ".queries li")
+    == ["Line 3, Student: The total has to be a whole number, or “absent”."]
+
+  choose_mode(tab, :by_question)
+  expect scored(tab).is_empty()
+  expect shown(tab, ".badge") == ["0 sat", "0 absent", "4 left out until checked"]
+  expect shown(tab, ".queries li").count(it => it.contains("needs clear headings")) == 4
+}
+
+test "a row may leave off its subtotal's cell only question by question" {
+  set_time_limit(120s)
+  too_few = "There are too few columns. Give this row a cell for each heading."
+  tab = open_with("Name,Q1,Total,Q2,Shared\nAna,3,41,2,13\nBo,3,30,2\nCy,3,30")
+  expect scored(tab) == ["Ana 68"]
+  expect shown(tab, ".queries li") == ["Line 3, Bo: {too_few}", "Line 4, Cy: {too_few}"]
+
+  choose_mode(tab, :by_question)
+  expect scored(tab) == ["Ana 68", "Bo 50"]
+  expect shown(tab, ".queries li") == ["Line 4, Cy: {too_few}"]
+}
+
+test "a row with too many cells is left out, with advice that suits the way it's read" {
+  set_time_limit(120s)
+  tab = open_with("Name,Total,Shared\nAna,41,13,7")
+  expect scored(tab).is_empty()
+  expect shown(tab, ".queries li")
+    == ["Line 2, Ana: There are too many columns. Keep three, or head them Name, Total and Shared."]
+
+  choose_mode(tab, :by_question)
+  expect scored(tab).is_empty()
+  expect shown(tab, ".queries li") == ["Line 2, Ana: There are more cells than headings."]
+}
+
+test "rival subtotals are asked about only while the page reads a subtotal" {
+  set_time_limit(120s)
+  question =
+    "“Subtotal” and “Anchor” could each be the shared subtotal. Head only the right one “Shared”."
+  tab = open_with("Name,Total,Subtotal,Anchor\nAna,41,8,13")
+  expect shown(tab, ".doubt") == [question] and scored(tab).is_empty()
+  choose_mode(tab, :by_question)
+  expect shown(tab, ".doubt").is_empty() and scored(tab) == ["Ana 68"]
+  choose_mode(tab, :one_subtotal)
+  expect shown(tab, ".doubt") == [question] and scored(tab).is_empty()
+}
+
+test "names and summary rows are still found while the total is in doubt" {
+  tab = open_with("No,Learner,Total,Grand total,Shared\n1,Ana,26,41,13\n,Average,26,41,13")
+  expect shown(tab, ".doubt") is [question]
+    and question.starts_with("“Total” and “Grand total” could each be the total.")
+  expect shown(tab, ".names") == ["Names are read from “Learner”."]
+  expect shown(tab, ".queries b") == ["Line 1, Learner:", "Line 2, Ana:", "Line 3, Average:"]
+  expect shown(tab, ".queries li").last() == "Line 3, Average: {skipped}"
+  expect shown(tab, ".badge") == ["0 sat", "0 absent", "2 left out until checked"]
+}
+
+test "a card and the notice on the other screens count the same rows, before and after the ticks" {
+  set_time_limit(120s)
+  gap = "This term has 1 learner scored but left out of the estimate, for a gap or a slip in the shared questions."
+  tab = open_mixed_class()
+  expect shown(tab, ".badge")
+    == ["3 sat", "1 absent", "2 left out until checked", "1 subtotal waiting", "1 with gaps"]
+  tab.click("Curve")
+  expect tab.texts(css(".unchecked")) == [
+    "This term has 2 rows left out until checked. This term has 1 subtotal of 0 waiting for a tick. {gap} Check the marks",
+  ]
+
+  tab.click("Marks")
+  tab.click("Bo answered the shared questions and earned 0")
+  tab.click("Ed sat the exam and earned 0")
+  expect shown(tab, ".badge") == ["4 sat", "1 absent", "1 left out until checked", "1 with gaps"]
+  tab.click("Curve")
+  expect tab.texts(css(".unchecked"))
+    == ["This term has 1 row left out until checked. {gap} Check the marks"]
 }

@@ -1,7 +1,7 @@
 import test_tabs { BrowserTab, css, open_tab }
 import ./helpers {
-  class_from, download_from, estimated_cuts, move_on, open_own_terms, open_small_school, pull,
-  replace_text, set_score, twelve_from,
+  class_from, download_from, estimated_cuts, move_on, open_mixed_class, open_own_terms,
+  open_small_school, pull, replace_text, set_score, twelve_from,
 }
 
 with test_tabs
@@ -417,4 +417,20 @@ test "the notice of a curve that's set aside doesn't move the button that she ma
   before = tab.bounding_box("Shape the curve")
   set_full_marks(tab, 80)
   expect tab.count(css(".set-aside")) == 1 and tab.bounding_box("Shape the curve") == before
+}
+
+test "Move on's one question speaks of both a curve that's set aside and the list" {
+  set_time_limit(120s)
+  tab = open_mixed_class()
+  tab.click("Curve")
+  set_score(tab, 24, 50)
+  tab.click("Marks")
+  set_full_marks(tab, 80)
+  choose_command(tab, "Move on to next term")
+  expect tab.has_text(css("dialog"), "Your curve for an exam out of 60 will be erased")
+  expect tab.has_text(css("dialog"), "Your list of shared questions is erased too.")
+  tab.click("Move on")
+  expect tab.count(css("dialog")) == 0 and tab.value("List of shared questions") == ""
+  expect tab.texts(css(".last-cuts"))
+    == ["So last term had Pass from mark 40, Merit from mark 56, Distinction from mark 68."]
 }
