@@ -8,51 +8,61 @@ import ./heading_words {
 import ./mode { Mode }
 import ./pasted { Row }
 
-// `doubt` is for headings that don't settle it, but show that going by position would be wrong.
-pub type Basis = headings | position | doubt
+// Only a sheet that's read question by question can do without a column of subtotals.
+pub data Columns { total: Size, shared: Size?, count: Size }
+
+// With no headings, a row is a name, a total and a subtotal.
+const by_position = Columns { total: 1, shared: 2, count: 3 }
+pub const first_column: List<Size> = [0]
 
 // The headings that are in doubt, as they were written.
 pub type Doubt = totals(List<Text>) | subtotals(List<Text>) | merged(Text)
 
-// A name may be spread over several columns, such as a first name and a surname. Only a sheet
-// that's read question by question can do without a column of subtotals.
-pub data Columns {
-  basis: Basis = :position,
-  names: List<Size> = [0],
-  total: Size = 1,
-  shared: Size? = 2,
-  count: Size = 3,
-  doubts: List<Doubt> = [],
-}
+// What a term's marks are found by. A doubt lists the headings to blame, if there are any.
+pub type Basis = headings(Row, Columns) | position | doubt(List<Doubt>)
 
 // The columns that could have the totals, and those that could have the shared subtotals.
 data Candidates { totals: List<Size>, shared: List<Size> }
 
-pub fn Columns.of(rows: [Row], mode: Mode) -> Columns {
-  claim result.total != result.shared
-  claim if result.basis != :headings { result.total == 1 and result.shared == 2 }
-  claim if result.basis == :headings { not rows.is_empty() }
-  claim if mode == :one_subtotal { result.shared is not none }
-  claim if mode == :by_question { rows.is_empty() or result.basis != :position }
-  claim result.doubts.is_empty() or result.basis == :doubt
+// `names` has the columns of the learners' names, which a later row of headings mustn't move.
+pub fn Basis.of(rows: [Row], names: [Size], mode: Mode) -> Basis {
+  claim if result.columns() is some(columns) { columns.total != columns.shared }
+  claim if result is :position {
+    result.columns() == Columns { total: 1, shared: 2, count: 3 }
+  }
 
-  first = rows.first() else return Columns {}
-  found = headed_by(first, rows[1..], mode)
-  if found.basis == :doubt { return found }
-  if mode == :by_question and found.basis != :headings { return Columns { basis: :doubt } }
+  claim if result is :headings(row, _) { rows.first() == row }
+  claim if mode == :one_subtotal and result.columns() is some(it) { it.shared is not none }
+  claim if mode == :by_question { rows.is_empty() or result != :position }
+
+  first = rows.first() else return :position
+  basis = headed_by(first, rows[1..], mode)
+  if mode == :by_question and basis == :position { return :doubt([]) }
+  columns = basis.columns() else return basis
   for at in 1..rows.size {
     (row, below) = (rows[at], rows[at + 1..])
     leaves_doubt = match mode {
-      :one_subtotal => heads_others(row, below, found)
-      :by_question => heads_other_questions(row, first, found)
+      :one_subtotal => heads_others(row, below, columns, names)
+      :by_question => heads_other_questions(row, first, columns, names)
     }
 
-    if leaves_doubt {
-      return Columns { basis: :doubt, doubts: headed_by(row, below, mode).doubts }
-    }
+    if leaves_doubt { return :doubt(headed_by(row, below, mode).doubts()) }
   }
 
-  found
+  basis
+}
+
+// Nothing is read from a term while it's in doubt.
+pub fn Basis.columns(self) -> Columns? {
+  match self {
+    :headings(_, columns) => columns
+    :position => by_position
+    :doubt(_) => none
+  }
+}
+
+pub fn Basis.doubts(self) -> List<Doubt> {
+  if self is :doubt(doubts) { doubts } else { [] }
 }
 
 // Returns none unless this could be a row of headings, even one that leaves a doubt.
@@ -60,15 +70,15 @@ pub fn name_columns(row: Row, mode: Mode) -> List<Size>? {
   headings = lowered(row)
   found = Candidates.of(headings, [])
   is_heading = found.make_headings(headings, mode)
-    or (heads_names(headings) and Columns.of([row], mode).basis == :doubt)
+    or (heads_names(headings) and Basis.of([row], [], mode) is :doubt(_))
   if is_heading { names_among(headings, found) } else { none }
 }
 
-fn headed_by(first: Row, body: [Row], mode: Mode) -> Columns {
+fn headed_by(first: Row, body: [Row], mode: Mode) -> Basis {
   // A column of percentages is never taken for marks.
-  claim if result.basis == :headings and lowered(first) returns words {
-    not is_percentage(words[result.total])
-      and if result.shared is some(shared) { not is_percentage(words[shared]) }
+  claim if result is :headings(_, columns) and lowered(first) returns words {
+    not is_percentage(words[columns.total])
+      and if columns.shared is some(shared) { not is_percentage(words[shared]) }
   }
 
   headings = lowered(first)
@@ -77,23 +87,21 @@ fn headed_by(first: Row, body: [Row], mode: Mode) -> Columns {
   if not found.make_headings(headings, mode) {
     is_in_doubt = (not doubts.is_empty() and heads_names(headings))
       or (not has_number(headings) and belie_position(headings, found, doubts))
-    return if is_in_doubt { Columns { basis: :doubt, doubts } } else { Columns {} }
+    return if is_in_doubt { :doubt(doubts) } else { :position }
   }
 
-  if not doubts.is_empty() { return Columns { basis: :doubt, doubts } }
+  if not doubts.is_empty() { return :doubt(doubts) }
   columns = Columns {
-    basis: :headings,
-    names: names_among(headings, found),
     total: found.totals[0],
     shared: if found.shared is [only] { only } else { none },
     count: headings.size,
   }
 
   if is_guess(headings, columns, mode) and has_other_numbers(body, headings, columns) {
-    return Columns { basis: :doubt }
+    return :doubt([])
   }
 
-  columns
+  :headings(first, columns)
 }
 
 // "Spring total" is right, but "Exam no" and "Reading subtotal" look just as good.
@@ -117,7 +125,7 @@ fn has_other_numbers(body: [Row], headings: [Text], found: Columns) -> Bool {
 }
 
 // Whether this is a later row of headings, as under a title, which puts a column somewhere else.
-fn heads_others(row: Row, below: [Row], found: Columns) -> Bool {
+fn heads_others(row: Row, below: [Row], found: Columns, names: [Size]) -> Bool {
   if read_cell(row.cell(found.total)) != :other { return false }
   headings = lowered(row)
   heads_marks = headings.any(it => {
@@ -130,19 +138,18 @@ fn heads_others(row: Row, below: [Row], found: Columns) -> Bool {
 
   if not heads_marks and not heads_names(headings) { return false }
   own = headed_by(row, below, :one_subtotal)
-  if not heads_marks and own.basis == :position { return false }
-  own.basis == :doubt
-    or own.total != found.total
-    or own.shared != found.shared
-    or own.names != found.names
+  if not heads_marks and own == :position { return false }
+  columns = own.columns() else return true
+  (columns.total, columns.shared) != (found.total, found.shared)
+    or (name_columns(row, :one_subtotal) else first_column) != names
 }
 
 // Whether this is a later row of headings, as over a second class, that isn't just like the first.
 // Its questions could be in another order.
-fn heads_other_questions(row: Row, first: Row, found: Columns) -> Bool {
+fn heads_other_questions(row: Row, first: Row, found: Columns, names: [Size]) -> Bool {
   lacks_total = read_cell(row.cell(found.total)) == :other
   is_heading = any column, cell in row.cells {
-    not found.names.has(column)
+    not names.has(column)
       and (cell == first.cell(found.total) or (lacks_total and heads_totals(unicode.lower(cell))))
   }
 
@@ -225,7 +232,7 @@ fn Candidates.make_headings(self, headings: [Text], mode: Mode) -> Bool {
 
 fn names_among(headings: [Text], found: Candidates) -> List<Size> {
   names = learners_columns(headings)
-  if names.is_empty() and not found.cover_first_column(headings) { [0] } else { names }
+  if names.is_empty() and not found.cover_first_column(headings) { first_column } else { names }
 }
 
 fn heads_names(headings: [Text]) -> Bool { not learners_columns(headings).is_empty() }

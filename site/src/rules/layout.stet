@@ -1,5 +1,5 @@
 // Sorts a term's pasted rows into its headings, its learners and a spreadsheet's summary rows.
-import ./columns { Columns, name_columns }
+import ./columns { Basis, first_column, name_columns }
 import ./mode { Mode }
 import ./pasted { Row }
 
@@ -11,10 +11,11 @@ const summary_names: List<Text> = [
 
 pub data Summary { key line: Int, name: Text, is_joined: Bool }
 
-// `name_headings` has what's written over the names, even if the other headings leave a doubt.
+// A name may be spread over several columns, such as a first name and a surname. `names` has those,
+// and `name_headings` what's written over them, even if the other headings leave a doubt.
 pub data Layout {
-  columns: Columns,
-  headings: Row?,
+  basis: Basis,
+  names: List<Size>,
   name_headings: List<Text>,
   learners: List<Row>,
   summaries: List<Summary>,
@@ -22,25 +23,24 @@ pub data Layout {
 
 // The summary rows are taken out first, so that they have no say in which column is which.
 pub fn Layout.of(text: Str, mode: Mode = :one_subtotal) -> Layout {
-  claim every row in result.learners { not is_summary_name(name_in(row, result.columns.names)) }
+  claim every row in result.learners { not is_summary_name(name_in(row, result.names)) }
   claim every later, row in result.learners {
     every earlier in 0..later { result.learners[earlier].line < row.line }
   }
 
   // Nobody drops out unseen.
   claim every row in rows_in(text, mode) {
-    result.headings == row
+    (result.basis is :headings(headings, _) and headings == row)
       or result.learners.has(row)
       or result.summaries.any(summary => summary.line == row.line)
   }
 
   claim every summary in result.summaries { is_summary_name(summary.name) }
-  claim result.columns.doubts.is_empty() or result.columns.basis == :doubt
-  claim if mode == :one_subtotal { result.columns.shared is not none }
+  claim if mode == :one_subtotal and result.basis.columns() is some(it) { it.shared is not none }
 
   rows = rows_in(text, mode)
   found = headings_in(rows, mode)
-  (top, names) = found else (0, [0])
+  (top, names) = found else (0, first_column)
   name_headings: List<Text> = if found is none {
     []
   } else {
@@ -50,12 +50,9 @@ pub fn Layout.of(text: Str, mode: Mode = :one_subtotal) -> Layout {
   above = rows[..top].filter_map(row => summary_above(row, names))
   summaries = above + rows[top..].filter_map(row => summary_in(row, names))
   others = rows[top..].filter(row => summary_in(row, names) is none)
-  columns = Columns { ..Columns.of(others, mode), names }
-  if columns.basis == :headings {
-    Layout { columns, headings: others[0], name_headings, learners: others[1..], summaries }
-  } else {
-    Layout { columns, headings: none, name_headings, learners: others, summaries }
-  }
+  basis = Basis.of(others, names, mode)
+  learners: List<Row> = if basis is :headings(_, _) { others[1..] } else { others }
+  Layout { basis, names, name_headings, learners, summaries }
 }
 
 pub fn name_in(row: Row, names: [Size]) -> Text {
@@ -96,7 +93,7 @@ fn may_be_summary(row: Row, mode: Mode) -> Bool {
 
 // A row above the headings needn't follow them.
 fn summary_above(row: Row, names: [Size]) -> Summary? {
-  summary_in(row, names) else summary_in(row, [0])
+  summary_in(row, names) else summary_in(row, first_column)
 }
 
 fn summary_in(row: Row, names: [Size]) -> Summary? {

@@ -2,9 +2,10 @@ import random
 
 // The heading of the totals, and each learner's name and total, when read question by question.
 fn found_in(text: Str) -> (Text, List<Text>)? {
-  Layout { columns, headings, learners, .. } = Layout.of(text, :by_question)
-  rows = learners.map(row => "{name_in(row, columns.names)} {row.cell(columns.total)}")
-  (Text((try headings).cell(columns.total)), rows)
+  layout = Layout.of(text, :by_question)
+  :headings(headings, columns) = layout.basis else return none
+  rows = layout.learners.map(row => "{name_in(row, layout.names)} {row.cell(columns.total)}")
+  (Text(headings.cell(columns.total)), rows)
 }
 
 test "question by question, names and totals are found with or without a Shared column" {
@@ -36,7 +37,7 @@ test "question by question, nothing is read by position, or from a doubtful tota
     "Name,Reading total,Q1\nAnn,19,1",
     "Spring exam,,\nName,Total,Q1\nAnn,34,1",
   )
-  expect Layout.of(text, :by_question).columns.basis == :doubt
+  expect Layout.of(text, :by_question).basis is :doubt(_)
 }
 
 test "a second class's headings leave a doubt, unless they're just like the first's" {

@@ -126,14 +126,16 @@ pub fn places(questions: [Question], term: Term, layout: Layout) -> List<Place> 
     }
   }
 
-  (wanted, headings) = (keys_for(questions, term), keys_in(layout))
+  :headings(row, columns) =
+    layout.basis else return List.filled(questions.size, Place.faulty(:missing))
+  (wanted, headings) = (keys_for(questions, term), keys_in(row))
   List.filled_by(questions.size, at => {
     key = wanted[at]
     column = headings.find(key) else return :faulty(:missing)
     if key.is_empty() { return :faulty(:missing) }
     if headings[column + 1..].has(key) { return :faulty(:twice) }
-    if layout.columns.names.has(column) { return :faulty(:name) }
-    if column == layout.columns.total { return :faulty(:total) }
+    if layout.names.has(column) { return :faulty(:name) }
+    if column == columns.total { return :faulty(:total) }
     if wanted[..at].find(key) is some(earlier) { return :faulty(:listed(questions[earlier].line)) }
     Place.column(column)
   })
@@ -155,25 +157,26 @@ pub spec fn is_found_at(
   column: Size,
 ) -> Bool {
   key = unicode.name_key(questions[at].heading(term))
-  headings = layout.headings else return false
+  :headings(headings, columns) = layout.basis else return false
   not key.is_empty()
     and column < headings.cells.size
     and (every other, cell in headings.cells {
       (unicode.name_key(cell) == key) == (other == column)
     })
-    and not layout.columns.names.has(column)
-    and column != layout.columns.total
+    and not layout.names.has(column)
+    and column != columns.total
     and every earlier in 0..at { unicode.name_key(questions[earlier].heading(term)) != key }
 }
 
 // The columns of marks that have a listed heading, even on a line that's faulty.
 pub fn columns_headed(questions: [Question], term: Term, layout: Layout) -> List<Size> {
-  (wanted, headings) = (keys_for(questions, term), keys_in(layout))
+  :headings(row, columns) = layout.basis else return []
+  (wanted, headings) = (keys_for(questions, term), keys_in(row))
   List.filled_by(headings.size, column => Size(column)).filter(column => {
     not headings[column].is_empty()
       and wanted.has(headings[column])
-      and not layout.columns.names.has(column)
-      and column != layout.columns.total
+      and not layout.names.has(column)
+      and column != columns.total
   })
 }
 
@@ -181,7 +184,4 @@ fn keys_for(questions: [Question], term: Term) -> List<Text> {
   questions.map(question => unicode.name_key(question.heading(term)))
 }
 
-fn keys_in(layout: Layout) -> List<Text> {
-  row = layout.headings else return []
-  row.cells.map(cell => unicode.name_key(cell))
-}
+fn keys_in(row: Row) -> List<Text> { row.cells.map(cell => unicode.name_key(cell)) }

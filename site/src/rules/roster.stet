@@ -64,7 +64,7 @@ pub fn read(
       and learner.cells == body[at].cells
       and learner.entry == entry_in(
         body[at],
-        found.columns,
+        found,
         recipe_for(source, found),
         paper,
         real_zeros.has(learner.name),
@@ -86,7 +86,7 @@ pub fn read(
   }
 
   sheet = Layout.of(text, source.mode())
-  (columns, learner_rows, recipe) = (sheet.columns, sheet.learners, recipe_for(source, sheet))
+  (learner_rows, recipe) = (sheet.learners, recipe_for(source, sheet))
   prove every row in learner_rows {
     if source is :questions(list, term)
         and list.used() returns used
@@ -104,7 +104,7 @@ pub fn read(
     cells: learner_rows[at].cells,
     entry: entry_in(
       learner_rows[at],
-      columns,
+      sheet,
       recipe,
       paper,
       real_zeros.has(names[at]),
@@ -115,9 +115,7 @@ pub fn read(
   })
 }
 
-fn names_in(sheet: Layout) -> List<Text> {
-  sheet.learners.map(row => name_in(row, sheet.columns.names))
-}
+fn names_in(sheet: Layout) -> List<Text> { sheet.learners.map(row => name_in(row, sheet.names)) }
 
 // Numbers each name that's on an earlier row too, as in "Ana (2)". A number is skipped if someone
 // is really called that.
@@ -151,7 +149,7 @@ fn recipe_for(source: Source, sheet: Layout) -> Recipe? {
 
 fn entry_in(
   row: Row,
-  columns: Columns,
+  layout: Layout,
   recipe: Recipe?,
   paper: Paper,
   is_zero_confirmed: Bool,
@@ -159,15 +157,15 @@ fn entry_in(
 ) -> Entry {
   // Nobody gets a mark or a subtotal but the one in that column of their row.
   claim if result is :sat(mark, shared) {
-    read_cell(row.cell(columns.total)) == :number(mark)
+    layout.basis.columns() is some(columns)
+      and read_cell(row.cell(columns.total)) == :number(mark)
       and if shared is :counted(subtotal) and recipe is none {
         columns.shared is some(column) and read_cell(row.cell(column)) == :number(subtotal)
       }
   }
 
   claim if recipe is some(given) {
-    result.mark()
-      == total_in(row, columns, given.listed, paper.full_marks, is_zero_confirmed).mark()
+    result.mark() == total_in(row, layout, given.listed, paper.full_marks, is_zero_confirmed).mark()
   }
 
   claim if recipe is some(given) and result is :sat(_, :counted(subtotal)) {
@@ -177,20 +175,20 @@ fn entry_in(
   // Whether the headings leave a doubt doesn't depend on the row.
   claim (result is :unreadable(:unclear_headings | :no_headings))
     == if recipe is none {
-      columns.basis == :doubt or columns.shared is none
+      layout.basis.columns()?.shared is none
     } else {
-      columns.basis != :headings
+      layout.basis is not :headings(_, _)
     }
 
   if recipe is some(given) {
-    entry = total_in(row, columns, given.listed, paper.full_marks, is_zero_confirmed)
+    entry = total_in(row, layout, given.listed, paper.full_marks, is_zero_confirmed)
     mark = entry.mark() else return entry
     return :sat(mark, subtotal_in(row, given.used, mark, is_zero_subtotal_confirmed))
   }
 
-  if columns.basis == :doubt { return :unreadable(:unclear_headings) }
+  columns = layout.basis.columns() else return :unreadable(:unclear_headings)
   shared_column = columns.shared else return :unreadable(:unclear_headings)
-  if has_marks_in_name(row, columns) { return :unreadable(:marks_in_name) }
+  if has_marks_in_name(row, layout.names, columns) { return :unreadable(:marks_in_name) }
   if row.cells.size < 2 { return :unreadable(:no_columns) }
   if may_be_shifted(row, columns.total, shared_column) { return :unreadable(:missing_columns) }
   if has_extra_cells(row, columns) { return :unreadable(:extra_columns) }
@@ -206,7 +204,7 @@ fn entry_in(
 // Reads a row of questions as far as its total, which doesn't depend on the questions in use.
 fn total_in(
   row: Row,
-  columns: Columns,
+  layout: Layout,
   listed: [Size],
   full_marks: FullMarks,
   is_zero_confirmed: Bool,
@@ -214,8 +212,8 @@ fn total_in(
   // Nobody with a mark on a listed question is called absent, or given a total of 0.
   claim if has_marks(row, listed) { result is not :absent | :unconfirmed_zero | :sat(0, _) }
 
-  if columns.basis != :headings { return :unreadable(:no_headings) }
-  if has_marks_in_name(row, columns) { return :unreadable(:marks_in_name) }
+  :headings(_, columns) = layout.basis else return :unreadable(:no_headings)
+  if has_marks_in_name(row, layout.names, columns) { return :unreadable(:marks_in_name) }
   if row.cells.size < 2 or may_be_short(row, columns) { return :unreadable(:missing_columns) }
   if has_extra_cells(row, columns) { return :unreadable(:unheaded_cells) }
   total = read_cell(row.cell(columns.total))
@@ -228,8 +226,8 @@ fn total_in(
 
 // The box can't take a tab from the keyboard, so marks that are typed into a pasted row end up in
 // the cell of its name.
-fn has_marks_in_name(row: Row, columns: Columns) -> Bool {
-  row.cell(columns.total).is_empty() and columns.names.any(column => {
+fn has_marks_in_name(row: Row, names: [Size], columns: Columns) -> Bool {
+  row.cell(columns.total).is_empty() and names.any(column => {
     text = row.cell(column).replace(";", ",")
     (text.strip_suffix(",") else text).cut_last(',').1 is some(last) and is_figure(last.trim())
   })

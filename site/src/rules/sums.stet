@@ -123,7 +123,7 @@ spec fn are_parts_of(parts: [Part], questions: [Question], term: Term, layout: L
 }
 
 spec fn column_under(heading: Str, layout: Layout) -> Size? {
-  row = try layout.headings
+  :headings(row, _) = layout.basis else return none
   row.cells.find_where(cell => unicode.name_key(cell) == unicode.name_key(heading))
 }
 

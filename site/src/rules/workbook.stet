@@ -342,8 +342,8 @@ pub proof fn no_row_counts_while_headings_are_in_doubt(evidence: Evidence, term:
   claim if evidence.layout(term) returns layout
       and evidence.learners(term) returns learners
       and evidence.group(term) returns group
-      and (layout.columns.basis == :doubt
-        or not layout.columns.doubts.is_empty()
+      and (layout.basis is :doubt(_)
+        or not layout.basis.doubts().is_empty()
         or learners.any(it => it.entry is :unreadable(:unclear_headings | :no_headings))) {
     learners.all(it => it.entry is :unreadable(:unclear_headings | :no_headings))
       and group.scripts.is_empty()

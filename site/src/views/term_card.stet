@@ -66,7 +66,7 @@ pub view TermCard(term: Term, children: view()) {
         if columns_note(@layout, @mode) is some(note) { " " <span class="columns">{note}</span> }
       </small>
     }
-    for at, doubt in @layout.columns.doubts key at {
+    for at, doubt in @layout.basis.doubts() key at {
       <p class="alert warning doubt">{question_about(doubt)}</p>
     }
     <ul class="queries">
@@ -91,23 +91,25 @@ table sample_marks(mode: Mode) -> Str {
 }
 
 fn names_note(layout: Layout) -> Text {
-  if layout.columns.names.is_empty() { return "No names are read. Head their column “Name”." }
+  if layout.names.is_empty() { return "No names are read. Head their column “Name”." }
   if layout.name_headings is [] | [""] { return "Names are read from the first column." }
   "Names are read from {quoted(layout.name_headings)}."
 }
 
 fn columns_note(layout: Layout, mode: Mode) -> Text? {
-  columns = layout.columns
-  if mode == :by_question {
-    return "Totals are read from “{(try layout.headings).cell(columns.total)}”."
+  match layout.basis {
+    :headings(row, columns) => {
+      totals = "Totals are read from “{row.cell(columns.total)}”"
+      if mode == :one_subtotal and columns.shared is some(shared) {
+        "{totals}, and shared subtotals from “{row.cell(shared)}”."
+      } else {
+        "{totals}."
+      }
+    }
+    :position if not layout.learners.is_empty() =>
+      "Totals are read from the second column, and shared subtotals from the third."
+    else => none
   }
-
-  if layout.headings is some(row) and columns.shared is some(shared) {
-    return "Totals are read from “{row.cell(columns.total)}”, and shared subtotals from “{row.cell(shared)}”."
-  }
-
-  if columns.basis == :doubt or layout.learners.is_empty() { return none }
-  "Totals are read from the second column, and shared subtotals from the third."
 }
 
 fn question_about(doubt: Doubt) -> Text {
