@@ -68,6 +68,8 @@ pub fn read_cell(text: Str) -> Cell {
   :number(whole.to_int() else return :other)
 }
 
+pub fn is_number(text: Str) -> Bool { read_cell(text) is :number(_) }
+
 // Whether this is a number at all, even one such as 34.5 that can't be a mark.
 pub fn is_figure(text: Str) -> Bool {
   text.bytes.any(byte => byte.is_digit()) and text.replace(",", ".").to_float() is not none

@@ -1,5 +1,7 @@
 // Sorts a term's pasted rows into its headings, its learners and a spreadsheet's summary rows.
-import ./columns { Basis, first_column, name_columns }
+import ./candidates { first_column }
+import ./columns { Basis }
+import ./headings { name_columns }
 import ./mode { Mode }
 import ./pasted { Row }
 

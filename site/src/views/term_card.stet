@@ -3,7 +3,7 @@ import icons { Icon }
 import uploads
 import widgets/toasts
 import ../desk
-import ../rules/columns { Doubt }
+import ../rules/candidates { Doubt }
 import ../rules/estimate { Term }
 import ../rules/example
 import ../rules/layout { Layout }
