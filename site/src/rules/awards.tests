@@ -1,10 +1,9 @@
 import ./entries { Paper }
-import ./helpers { curve_of }
-import ./roster
+import ./helpers { curve_of, learners_in }
 
 fn moved(after: Curve) -> List<Text> {
   text = "Ann,4,1\nBo,5,1\nCy,absent\nDi,0,0\nEd,9,1\nFlo,lost,1"
-  learners = roster.read(text, Paper { full_marks: 10, shared_marks: 5 })
+  learners = learners_in(text, paper: Paper { full_marks: 10, shared_marks: 5 })
   moves(learners, Curve.percentages(10), after, Levels.usual()).map(move => {
     "{move.name} {move.before.score} to {move.after.score} {if move.is_up() { "up" } else { "down" }}"
   })

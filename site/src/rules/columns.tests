@@ -1,17 +1,14 @@
 import random
-import ./entries { Entry, Paper }
-import ./questions { QuestionList }
-import ./roster { Learner, Source }
-
-const paper = Paper { full_marks: 60, shared_marks: 20 }
+import ./entries { Entry }
+import ./helpers { learners_in }
+import ./roster { Learner }
 
 // A heading, and Ana's cell under it.
 data Column { heading: Text, cell: Text }
 
 fn ana_under(columns: [Column], mode: Mode) -> Learner {
   text = "{columns.map(it => it.heading).join("\t")}\n{columns.map(it => it.cell).join("\t")}"
-  source: Source = if mode == :by_question { :questions(QuestionList(""), :this) } else { :column }
-  roster.read(text, paper, source: source).last() else panic("Ana was skipped")
+  learners_in(text, mode: mode).last() else panic("Ana was skipped")
 }
 
 fn draw(edit rng: random.Rng, headings: [Text], count: Size) -> List<Text> {
@@ -107,7 +104,7 @@ test "rivals aren't read by position for want of a Shared heading, or beside num
     "Spring B1,,\nName,Total,Shared,Grand total\nAna,26,13,",
     "Spring B1,,\nName,Total marks,Marks obtained\nAna,60,15",
   )
-  expect roster.read(text, paper).last()?.entry == :unreadable(:unclear_headings)
+  expect learners_in(text).last()?.entry == :unreadable(:unclear_headings)
 }
 
 test "one question's total isn't taken for the exam's" {
@@ -145,12 +142,12 @@ test "a merged heading isn't read by position, or trusted over a second class" {
     "Name,Marks,\nAna,15,15",
     "Name,Total,Shared,Notes\nBo,20,7,\nName,Total,Shared,\nAna,30,7,7",
   )
-  expect roster.read(text, paper).last()?.entry == :unreadable(:unclear_headings)
+  expect learners_in(text).last()?.entry == :unreadable(:unclear_headings)
 }
 
 test "a summary row's number under a blank heading leaves no doubt" {
   text = "Name,Total,,Shared\nAna,41,,13\nAverage,41,68,13"
-  expect roster.read(text, paper).map(it => it.entry) == [:sat(41, :counted(13))]
+  expect learners_in(text).map(it => it.entry) == [:sat(41, :counted(13))]
 }
 
 // Between them, each list's columns say "Ana Costa".
@@ -229,18 +226,18 @@ test "Student may be over the learners' numbers, if other headings have the whol
     "Student,Name,Total,Shared\n107,Ana Costa,41,13",
     "Candidate,First name,Surname,Total,Shared\n107,Ana,Costa,41,13",
   )
-  expect roster.read(text, paper).map(it => it.name) == ["Ana Costa"]
+  expect learners_in(text).map(it => it.name) == ["Ana Costa"]
 }
 
 test "a second class's headings leave a doubt if they put the names elsewhere" {
   marks = each("Total,Shared", "Total,Shared Qs")
   text = "Name,Teacher,{marks}\nBo,Jones,20,7\nTeacher,Name,{marks}\nJones,Ana,41,13"
-  expect roster.read(text, paper).last()?.entry == :unreadable(:unclear_headings)
+  expect learners_in(text).last()?.entry == :unreadable(:unclear_headings)
 }
 
 test "a learner's row with a bad total isn't taken for headings, for a cell such as Student" {
   text = "Name,Role,Total,Shared\nBo,{each("Student,34.5,12", "First,?,")}\nAna,,41,13"
-  expect roster.read(text, paper).map(it => it.entry.mark()) == [none, some(41)]
+  expect learners_in(text).map(it => it.entry.mark()) == [none, some(41)]
 }
 
 test "a blank row is absent, unless marks were typed after any part of its name" (seed: Int) {
@@ -262,7 +259,7 @@ test "a blank row is absent, unless marks were typed after any part of its name"
 }
 
 test "typed marks are noticed without headings or tabs, but don't count against a row with a total" {
-  expect roster.read(each("Zoe, 41, 13\t\t", "Zoe, 41, 13;;"), paper)[0].entry is :unreadable(_)
-  expect roster.read("Zoe, 2\t41\t13\nBo, 2\tabsent\t", paper).map(it => it.entry)
+  expect learners_in(each("Zoe, 41, 13\t\t", "Zoe, 41, 13;;"))[0].entry is :unreadable(_)
+  expect learners_in("Zoe, 2\t41\t13\nBo, 2\tabsent\t").map(it => it.entry)
     == [:sat(41, :counted(13)), :absent]
 }

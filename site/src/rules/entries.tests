@@ -1,4 +1,4 @@
-const paper = Paper { full_marks: 60, shared_marks: 20 }
+import ./helpers { usual_paper }
 
 fn entry(
   total: Str,
@@ -9,7 +9,7 @@ fn entry(
   read_entry(
     read_cell(total),
     read_cell(shared),
-    paper,
+    usual_paper,
     is_zero_confirmed,
     is_zero_subtotal_confirmed,
   )

@@ -2,6 +2,22 @@ import random
 import ./curve { Curve, Handle }
 import ./entries { Paper }
 import ./equating { Group, Script }
+import ./layout { Layout }
+import ./mode { Mode }
+import ./roster { Learner }
+import ./sums { no_questions }
+
+pub const usual_paper = Paper { full_marks: 60, shared_marks: 20 }
+
+// No question is listed, and no subtotal is ticked.
+pub fn learners_in(
+  text: Str,
+  mode: Mode = :one_subtotal,
+  paper: Paper = usual_paper,
+  real_zeros: [Text] = [],
+) -> List<Learner> {
+  roster.read(Layout.of(text, mode), no_questions, paper, real_zeros, [])
+}
 
 pub fn handles_of(points: [(Int, Int)]) -> List<Handle> {
   points.map(((mark, score)) => Handle { mark, score })

@@ -15,20 +15,25 @@ pub data Summary { key line: Int, name: Text, is_joined: Bool }
 
 // A name may be spread over several columns, such as a first name and a surname. `names` has those,
 // and `name_headings` what's written over them, even if the other headings leave a doubt.
-pub data Layout {
-  basis: Basis,
-  names: List<Size>,
-  name_headings: List<Text>,
-  learners: List<Row>,
-  summaries: List<Summary>,
+pub type Layout {
+  pub readonly mode: Mode,
+  pub readonly basis: Basis,
+  pub readonly names: List<Size>,
+  pub readonly name_headings: List<Text>,
+  pub readonly learners: List<Row>,
+  pub readonly summaries: List<Summary>,
 }
+  claim every later, row in @learners {
+    every earlier in 0..later { @learners[earlier].line < row.line }
+  }
+  // One subtotal always has its column, and question by question nobody is read by position.
+  claim if @mode == :one_subtotal and @basis.columns() is some(it) { it.shared is not none }
+  claim if @mode == :by_question { @learners.is_empty() or @basis != :position }
 
 // The summary rows are taken out first, so that they have no say in which column is which.
-pub fn Layout.of(text: Str, mode: Mode = :one_subtotal) -> Layout {
+pub fn Layout.of(text: Str, mode: Mode) -> Layout {
+  claim result.mode == mode
   claim every row in result.learners { not is_summary_name(name_in(row, result.names)) }
-  claim every later, row in result.learners {
-    every earlier in 0..later { result.learners[earlier].line < row.line }
-  }
 
   // Nobody drops out unseen.
   claim every row in rows_in(text, mode) {
@@ -38,7 +43,6 @@ pub fn Layout.of(text: Str, mode: Mode = :one_subtotal) -> Layout {
   }
 
   claim every summary in result.summaries { is_summary_name(summary.name) }
-  claim if mode == :one_subtotal and result.basis.columns() is some(it) { it.shared is not none }
 
   rows = rows_in(text, mode)
   found = headings_in(rows, mode)
@@ -54,7 +58,7 @@ pub fn Layout.of(text: Str, mode: Mode = :one_subtotal) -> Layout {
   others = rows[top..].filter(row => summary_in(row, names) is none)
   basis = Basis.of(others, names, mode)
   learners: List<Row> = if basis is :headings(_, _) { others[1..] } else { others }
-  Layout { basis, names, name_headings, learners, summaries }
+  Layout { mode, basis, names, name_headings, learners, summaries }
 }
 
 pub fn name_in(row: Row, names: [Size]) -> Text {

@@ -1,7 +1,7 @@
 import ./curve { Handle }
 import ./entries { Paper }
 import ./estimate { Range }
-import ./roster
+import ./helpers { learners_in }
 import ./support { Stretch }
 import ./table_text
 
@@ -32,7 +32,7 @@ test "any downloaded table can be given as last term's conversion" (pulls: List<
 
 test "in the downloaded results, only a ticked zero is a zero" {
   text = "Al,abs\nBo,0,0\nCy,0,0\nDi,2,1\nEd,3"
-  rows = roster.read(text, Paper { full_marks: 4, shared_marks: 2 }, real_zeros: ["Cy"])
+  rows = learners_in(text, paper: Paper { full_marks: 4, shared_marks: 2 }, real_zeros: ["Cy"])
     .map(learner => learner_row(learner, Curve.percentages(4), Levels.usual(), thin_from(3)))
 
   expect learners_csv(rows).lines() == [

@@ -1,9 +1,9 @@
 import random
-
-const paper = Paper { full_marks: 60, shared_marks: 20 }
+import ./helpers { learners_in }
+import ./pasted
 
 fn entries(text: Str) -> List<(Text, Entry)> {
-  read(text, paper).map(learner => (learner.name, learner.entry))
+  learners_in(text).map(learner => (learner.name, learner.entry))
 }
 
 test "tabs, commas and semicolons can be mixed, and a name can hold a comma" {
@@ -59,7 +59,7 @@ test "a first learner isn't mistaken for headings" {
 
 test "empty rows are skipped, and the others keep their line numbers" {
   expect entries("").is_empty()
-  expect read("\nAnn,34,12\n\t\t\nBo\t\t\n", paper).map(learner => learner.line) == [2, 4]
+  expect learners_in("\nAnn,34,12\n\t\t\nBo\t\t\n").map(learner => learner.line) == [2, 4]
 }
 
 test "a name with empty cells is absent, but a row with no columns is a fault" {
@@ -72,21 +72,22 @@ test "a decimal comma doesn't shift the columns" {
 }
 
 test "confirming a zero doesn't confirm a namesake's" {
-  learners = read("Ann,0,0\nann,0,0\n,3,1", paper, real_zeros: ["Ann"])
+  learners = learners_in("Ann,0,0\nann,0,0\n,3,1", real_zeros: ["Ann"])
   expect learners.map(learner => learner.name) == ["Ann", "ann (2)", "Unnamed"]
   expect learners.map(learner => learner.entry)
     == [:sat(0, :counted(0)), :unconfirmed_zero, :sat(3, :counted(1))]
 }
 
 test "a namesake isn't given a name that someone else really has" {
-  learners = read("Ana,34,12\nAna,0,0\nAna (2),0,0\nana (2),1,1", paper, real_zeros: ["Ana (2)"])
+  learners = learners_in("Ana,34,12\nAna,0,0\nAna (2),0,0\nana (2),1,1", real_zeros: ["Ana (2)"])
   expect learners.map(learner => learner.name) == ["Ana", "Ana (3)", "Ana (2)", "ana (2) (2)"]
   expect learners.map(learner => learner.entry.mark()) == [some(34), none, some(0), some(1)]
   expect learners.map(learner => learner.has_repeated_name) == [false, true, false, true]
 }
 
 test "any text can be read" (text: Text) {
-  expect read(text, paper).size + Layout.of(text).summaries.size >= pasted.rows(text).size - 1
+  expect learners_in(text).size + Layout.of(text, :one_subtotal).summaries.size
+    >= pasted.rows(text).size - 1
 }
 
 test "a semicolon or a line break in a note doesn't move a learner's marks" {
@@ -113,7 +114,7 @@ test "under any headings, a typed row gets its own marks or is left out until ch
   rng.shuffle(edit headings)
   (row, expected) =
     each(("Ann, 34, 12", Entry.sat(34, :counted(12))), ("Ann, absent", Entry.absent))
-  entry = read("{headings.join("\t")}\n{row}", paper)[0].entry
+  entry = learners_in("{headings.join("\t")}\n{row}")[0].entry
   expect entry == expected or entry is :unreadable(_)
 }
 

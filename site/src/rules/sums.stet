@@ -13,13 +13,16 @@ pub data Part { question: Question, heading: Text, column: Size, out_of: OutOf }
 // How one term's rows are added up. `listed` has every column that the list names, in use or not.
 pub data Recipe { listed: List<Size>, used: List<Part> }
 
-// If any line is faulty for this term, nothing is added up.
+pub const no_questions = Recipe { listed: [], used: [] }
+
+// Nothing is added up with One subtotal, or if any line is faulty for this term.
 pub fn Recipe.of(list: QuestionList, term: Term, layout: Layout) -> Recipe {
-  claim result.listed == columns_headed(list.all(), term, layout)
+  claim if layout.mode == :by_question { result.listed == columns_headed(list.all(), term, layout) }
   claim if list.used() returns used {
     result.used.is_empty() or are_parts_of(result.used, used, term, layout)
   }
 
+  if layout.mode == :one_subtotal { return no_questions }
   questions = list.all()
   parts = parts_in(questions, term, layout) else []
   Recipe {

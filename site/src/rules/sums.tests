@@ -11,7 +11,8 @@ fn entry_of(
   var list = QuestionList(lines)
   list.set_use(Question { line: 3, last: "C", this: "Z", out_of: 5 }, false)
   paper = Paper { full_marks: 60, shared_marks: 15 }
-  roster.read("{headings}\n{row}", paper, ticks, ticks, :questions(list, :last))[0].entry
+  layout = Layout.of("{headings}\n{row}", :by_question)
+  roster.read(layout, Recipe.of(list, :last, layout), paper, ticks, ticks)[0].entry
 }
 
 test "a subtotal adds up just the questions in use, wherever their columns are" {

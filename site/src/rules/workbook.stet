@@ -11,9 +11,9 @@ import ./layout { Layout }
 import ./levels { Levels }
 import ./mode { Mode }
 import ./questions { FaultyLine, Question, QuestionList, faulty_lines }
-import ./roster { Learner, Source }
+import ./roster { Learner }
 import ./standard { Standard }
-import ./sums { parts_in }
+import ./sums { Recipe, adds_up, no_questions, parts_in }
 import ./table_text { TableError }
 import ./ticks { inherits_tick }
 import ./units { FullMarks, max_mark }
@@ -101,15 +101,14 @@ pub fn Sheet.set_tick(edit self, zero: Zero, name: Str, is_ticked: Bool) {
   if is_ticked { names.push(name) }
 }
 
-pub fn Sheet.edit_marks(edit self, text: Str, mode: Mode = :one_subtotal) {
+pub fn Sheet.edit_marks(edit self, text: Str, mode: Mode) {
   // No change to the marks makes a 0 count, unless the same row of the same class was ticked.
   spec ticked_before = if mode == :by_question { old @real_zero_subtotals } else { [] }
   claim every paper: Paper {
-    every source: Source {
-      if source.mode() == mode
-          and (old self).learners(longest_paper, unlisted(mode)) returns before
-          and roster.read(text, longest_paper, source: unlisted(mode)) returns unticked
-          and @learners(paper, source) returns after {
+    every recipe: Recipe {
+      if (old self).for_ticks(mode) returns before
+          and Sheet("", @full_marks, text).for_ticks(mode) returns unticked
+          and @read(@layout(mode), recipe, paper) returns after {
         every at, learner in after {
           (if learner.entry is :sat(0, _) {
             inherits_tick(:total, unticked[at], before, unticked, [])
@@ -125,8 +124,8 @@ pub fn Sheet.edit_marks(edit self, text: Str, mode: Mode = :one_subtotal) {
   claim @pasted == text
 
   if not (@real_zeros.is_empty() and @real_zero_subtotals.is_empty()) {
-    before = @learners(longest_paper, unlisted(mode))
-    after = roster.read(text, longest_paper, source: unlisted(mode))
+    before = @for_ticks(mode)
+    after = Sheet("", @full_marks, text).for_ticks(mode)
 
     // A subtotal that the page adds up may be 0 again once a question is taken out of use.
     resting: List<Text> = if mode == :by_question { @real_zero_subtotals } else { [] }
@@ -138,11 +137,8 @@ pub fn Sheet.edit_marks(edit self, text: Str, mode: Mode = :one_subtotal) {
 }
 
 // Ticks are kept as if no question were listed, so that they don't depend on the list.
-fn unlisted(mode: Mode) -> Source {
-  match mode {
-    :one_subtotal => :column
-    :by_question => :questions(QuestionList(""), :this)
-  }
+fn Sheet.for_ticks(self, mode: Mode) -> List<Learner> {
+  @read(@layout(mode), no_questions, longest_paper)
 }
 
 fn Sheet.ticked(self, zero: Zero) -> edit List<Text> {
@@ -152,8 +148,23 @@ fn Sheet.ticked(self, zero: Zero) -> edit List<Text> {
   }
 }
 
-fn Sheet.learners(self, paper: Paper, source: Source = :column) -> List<Learner> {
-  roster.read(@pasted, paper, @real_zeros, @real_zero_subtotals, source)
+fn Sheet.layout(self, mode: Mode) -> Layout { Layout.of(@pasted, mode) }
+
+fn Sheet.learners(self, paper: Paper, mode: Mode, list: QuestionList, term: Term) -> List<Learner> {
+  claim if mode == :by_question and list.used() returns used and @layout(mode) returns layout {
+    every learner in result {
+      if learner.entry is :sat(_, :counted(subtotal)) {
+        adds_up(subtotal, used, term, layout, learner.cells)
+      }
+    }
+  }
+
+  found = @layout(mode)
+  @read(found, Recipe.of(list, term, found), paper)
+}
+
+fn Sheet.read(self, layout: Layout, recipe: Recipe, paper: Paper) -> List<Learner> {
+  roster.read(layout, recipe, paper, @real_zeros, @real_zero_subtotals)
 }
 
 pub fn Evidence.sheet(self, term: Term) -> edit Sheet {
@@ -173,11 +184,10 @@ pub fn Evidence.paper(self, term: Term) -> Paper {
   Paper { full_marks: @sheet(term).full_marks, shared_marks }
 }
 
-pub fn Evidence.layout(self, term: Term) -> Layout { Layout.of(@sheet(term).pasted, @mode) }
+pub fn Evidence.layout(self, term: Term) -> Layout { @sheet(term).layout(@mode) }
 
 pub fn Evidence.learners(self, term: Term) -> List<Learner> {
-  source: Source = if @mode == :by_question { :questions(@questions, term) } else { :column }
-  @sheet(term).learners(@paper(term), source)
+  @sheet(term).learners(@paper(term), @mode, @questions, term)
 }
 
 pub fn Evidence.group(self, term: Term) -> Group { Group.of(@learners(term), @paper(term)) }

@@ -1,8 +1,6 @@
 import random
 import ./example
-import ./helpers { curve_of }
-
-const paper = Paper { full_marks: 60, shared_marks: 20 }
+import ./helpers { curve_of, usual_paper }
 
 fn advice_in(evidence: Evidence) -> Advice { evidence.advice() else panic("there's no estimate") }
 
@@ -47,14 +45,18 @@ test "unconfirmed subtotals don't hide a slip in last term's table" {
   expect evidence.obstacles() == [:unconfirmed_subtotals, :bad_last_table(:bad_row(1))]
 }
 
+fn learners_of(sheet: Sheet) -> List<Learner> {
+  sheet.learners(usual_paper, :one_subtotal, QuestionList(""), :this)
+}
+
 // The lines on which a 0 counts, once `name` has been ticked and the marks changed to each edit.
 // Both ticks have the same rules, so this tries each.
 fn zeros_after(text: Str, name: Str, edits: [Str]) -> List<Int> {
   zero = each(Zero.total, Zero.subtotal)
   var sheet = Sheet("", 60, with_only(zero, text))
   sheet.set_tick(zero, name, true)
-  for edited in edits { sheet.edit_marks(with_only(zero, edited)) }
-  sheet.learners(paper).filter(it => it.entry.counts(zero)).map(it => it.line)
+  for edited in edits { sheet.edit_marks(with_only(zero, edited), :one_subtotal) }
+  learners_of(sheet).filter(it => it.entry.counts(zero)).map(it => it.line)
 }
 
 // For the subtotal's tick, each total of 0 becomes 7.
@@ -95,16 +97,16 @@ test "a tick for one kind of 0 doesn't pass to the other" {
   (zero, row, changed) = each((Zero.total, "Di,0,0", "Di,7,0"), (Zero.subtotal, "Di,7,0", "Di,0,0"))
   var sheet = Sheet("", 60, row)
   sheet.set_tick(zero, "Di", true)
-  sheet.edit_marks(changed)
-  expect sheet.learners(paper)[0].entry is :sat(7, :waiting) | :unconfirmed_zero
+  sheet.edit_marks(changed, :one_subtotal)
+  expect learners_of(sheet)[0].entry is :sat(7, :waiting) | :unconfirmed_zero
 }
 
 test "a subtotal's tick outlasts a slip in what the exam is out of" {
   var sheet = Sheet("", 60, "Nia,28,0")
   sheet.set_tick(:subtotal, "Nia", true)
   sheet.full_marks = 6
-  sheet.edit_marks("Nia,28,0\nAl,9,1")
-  expect sheet.learners(paper)[0].entry == :sat(28, :counted(0))
+  sheet.edit_marks("Nia,28,0\nAl,9,1", :one_subtotal)
+  expect learners_of(sheet)[0].entry == :sat(28, :counted(0))
 }
 
 fn by_question(last: Str, this: Str, list: Str) -> Evidence {

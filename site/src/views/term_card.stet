@@ -63,7 +63,7 @@ pub view TermCard(term: Term, children: view()) {
     if not @sheet.pasted.is_blank() {
       <small class="muted">
         <span class="names">{names_note(@layout)}</span>
-        if columns_note(@layout, @mode) is some(note) { " " <span class="columns">{note}</span> }
+        if columns_note(@layout) is some(note) { " " <span class="columns">{note}</span> }
       </small>
     }
     for at, doubt in @layout.basis.doubts() key at {
@@ -96,11 +96,11 @@ fn names_note(layout: Layout) -> Text {
   "Names are read from {quoted(layout.name_headings)}."
 }
 
-fn columns_note(layout: Layout, mode: Mode) -> Text? {
+fn columns_note(layout: Layout) -> Text? {
   match layout.basis {
     :headings(row, columns) => {
       totals = "Totals are read from “{row.cell(columns.total)}”"
-      if mode == :one_subtotal and columns.shared is some(shared) {
+      if layout.mode == :one_subtotal and columns.shared is some(shared) {
         "{totals}, and shared subtotals from “{row.cell(shared)}”."
       } else {
         "{totals}."
