@@ -8,9 +8,11 @@ import ./rules/example
 import ./rules/findings { Finding }
 import ./rules/levels { Levels }
 import ./rules/mode { Mode }
+import ./rules/obstacles { advice_from, obstacles_in }
 import ./rules/questions { Question }
+import ./rules/sheet { Sheet }
 import ./rules/units { FullMarks }
-import ./rules/workbook { Sheet, Workbook }
+import ./rules/workbook { Workbook }
 
 live saved = storage.slot("workbook", example.workbook(), on.outside_change: pulls.forget())
 
@@ -20,8 +22,8 @@ pub live evidence = @workbook.evidence
 pub live levels = @workbook.levels
 pub live curve = @workbook.curve()
 pub live learners = @evidence.learners(:this)
-pub live obstacles = @evidence.obstacles()
-pub live advice = @evidence.advice()
+pub live obstacles = obstacles_in(@evidence)
+pub live advice = advice_from(@evidence)
 pub live fair_curve = @advice?.fair_curve()
 
 // This asks the obstacles, and not the advice, so that it's quick enough to follow typing.

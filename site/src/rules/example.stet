@@ -1,7 +1,9 @@
 // Two invented terms, in which a slightly weaker group sat a harder exam, and two more, in which
 // a shared question leaked.
+import ./evidence { Evidence }
 import ./questions { QuestionList }
-import ./workbook { Evidence, Sheet, Workbook }
+import ./sheet { Sheet }
+import ./workbook { Workbook }
 
 const autumn: Str = embed "example_autumn.csv"
 const spring: Str = embed "example_spring.csv"

@@ -1,10 +1,15 @@
 import random
+import ./advice { Advice }
 import ./curve { Curve, Handle }
 import ./entries { Paper }
 import ./equating { Group, Script }
+import ./evidence { Evidence }
 import ./layout { Layout }
 import ./mode { Mode }
+import ./obstacles { advice_from }
+import ./questions { QuestionList }
 import ./roster { Learner }
+import ./sheet { Sheet }
 import ./sums { no_questions }
 
 pub const usual_paper = Paper { full_marks: 60, shared_marks: 20 }
@@ -45,4 +50,22 @@ pub fn simulated_group(seed: Int, size: Size, ability: F64, handicap: F64) -> Gr
   }
 
   group_of(100, 30, pairs)
+}
+
+pub fn advice_in(evidence: Evidence) -> Advice {
+  advice_from(evidence) else panic("there's no estimate")
+}
+
+pub fn by_question(last: Str, this: Str, list: Str) -> Evidence {
+  Evidence {
+    last: Sheet("", 60, last),
+    this: Sheet("", 60, this),
+    mode: :by_question,
+    questions: QuestionList(list),
+  }
+}
+
+pub fn set_use(edit evidence: Evidence, line: Size, is_used: Bool) {
+  question = copy evidence.questions.all()[line - 1]
+  evidence.questions.set_use(question, is_used)
 }

@@ -21,20 +21,3 @@ pub fn Standard.curve(self, full_marks: FullMarks) -> Curve {
   if self is :carried(curve) and curve.full_marks() == full_marks { return curve }
   table_text.read(@text(), full_marks)
 }
-
-// The first version of the page carried a curve over as a line of text for each handle. Read as a
-// typed table is now, that could move a pass mark which has already been printed.
-pub fn Standard.of_first_version(text: Str, full_marks: FullMarks) -> Standard {
-  lines = text.lines()
-  handles = lines.filter_map(line => {
-    (mark, score) = line.cut_text(", ")
-    Handle { mark: try Mark.of(try mark.to_int()), score: try Score.of(try score?.to_int()) }
-  })
-
-  curve = Curve.through(handles) else return :typed(text)
-  if handles.size == lines.size and curve.full_marks() == full_marks {
-    :carried(curve)
-  } else {
-    :typed(text)
-  }
-}

@@ -4,6 +4,7 @@ import widgets/menus
 import ../desk
 import ../rules/estimate { Term }
 import ../rules/example
+import ../rules/moving_on { next_term }
 import ../rules/workbook { Workbook }
 import ../screens
 import ./erasing
@@ -74,7 +75,7 @@ action start_next_term() {
   detail =
     handover() + " The marks from {wording.last_term(desk.evidence)} are erased." + list_warning()
   if await erasing.agrees("Move on to next term?", detail, "Move on") {
-    desk.open(desk.workbook.next_term())
+    desk.open(next_term(desk.workbook))
     screens.show(:marks)
   }
 }

@@ -1,8 +1,9 @@
 // Sentences that several views share.
 import ../rules/estimate { NoEstimate, least_group_size }
+import ../rules/evidence { Evidence }
+import ../rules/obstacles { Obstacle }
 import ../rules/questions { Question }
 import ../rules/table_text { TableError }
-import ../rules/workbook { Evidence, Obstacle }
 
 // Last term's name, for the middle of a sentence.
 pub fn last_term(evidence: Evidence) -> Text {
