@@ -9,8 +9,9 @@ import ./screens { Screen }
 import ./views/conversion { TableScreen }
 import ./views/learners { LearnersScreen }
 import ./views/marks { MarksScreen }
+import ./views/notices { SetAsideNotice, UncheckedNotices }
 import ./views/shaping { CurveScreen }
-import ./views/terms { ExampleNotice, SetAsideNotice, TermsMenu, UncheckedNotices }
+import ./views/terms { ExampleNotice, TermsMenu }
 import ./desk
 
 type Shortcut = undo | redo | let_go

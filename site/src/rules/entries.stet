@@ -148,7 +148,3 @@ pub fn Entry.counts(self, zero: Zero) -> Bool {
     :subtotal => self is :sat(mark, :counted(0)) and mark > 0
   }
 }
-
-pub fn Entry.has_gap(self) -> Bool { self is :sat(_, :gaps(_) | :over_total) }
-
-pub fn Entry.needs_checking(self) -> Bool { self is :unconfirmed_zero | :unreadable(_) }

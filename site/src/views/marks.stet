@@ -3,9 +3,9 @@ import icons { Icon }
 import ../desk
 import ../rules/mode { Mode }
 import ../screens
+import ./notices { SetAsideNotice }
 import ./shared_questions { QuestionsCard }
 import ./term_card { TermCard }
-import ./terms { SetAsideNotice }
 import ./wording
 
 pub view MarksScreen() {

@@ -9,6 +9,7 @@ import ../rules/example
 import ../rules/layout { Layout }
 import ../rules/mode { Mode }
 import ../rules/roster { Learner }
+import ../rules/tally { Tally }
 import ./erasing
 
 pub view TermCard(term: Term, children: view()) {
@@ -59,7 +60,7 @@ pub view TermCard(term: Term, children: view()) {
       value={@sheet.pasted}
       on.input={desk.edit_marks(term, value)}
     ></textarea>
-    <Tally learners={@learners}/>
+    <Badges tally={Tally.of(@learners)}/>
     if not @sheet.pasted.is_blank() {
       <small class="muted">
         <span class="names">{names_note(@layout)}</span>
@@ -123,23 +124,21 @@ fn question_about(doubt: Doubt) -> Text {
 
 fn quoted(headings: [Text]) -> Text { headings.map(heading => "“{heading}”").join(" and ") }
 
-view Tally(learners: [Learner]) {
-  waiting = learners.count(learner => learner.entry.needs_checking())
-  subtotals = learners.count(learner => learner.entry is :sat(_, :waiting))
-  gaps = learners.count(learner => learner.entry.has_gap())
-
+view Badges(tally: Tally) {
   <p class="row tally">
-    <span class="badge primary">
-      "{learners.count(learner => learner.entry is :sat(_, _))} sat"
-    </span>
-    <span class="badge">"{learners.count(learner => learner.entry is :absent)} absent"</span>
-    if waiting > 0 {
-      <span class="badge danger">"{waiting} left out until checked"</span>
+    <span class="badge primary">"{tally.sat} sat"</span>
+    <span class="badge">"{tally.absent} absent"</span>
+    if tally.left_out > 0 {
+      <span class="badge danger">"{tally.left_out} left out until checked"</span>
     }
-    if subtotals > 0 {
-      <span class="badge warning">"{subtotals.with_noun("subtotal", "subtotals")} waiting"</span>
+    if tally.waiting_subtotals > 0 {
+      <span class="badge warning">
+        "{tally.waiting_subtotals.with_noun("subtotal", "subtotals")} waiting"
+      </span>
     }
-    if gaps > 0 { <span class="badge warning">"{gaps} with gaps"</span> }
+    if tally.with_gaps > 0 {
+      <span class="badge warning">"{tally.with_gaps} with gaps"</span>
+    }
   </p>
 }
 

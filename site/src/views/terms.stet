@@ -1,8 +1,7 @@
-// Moving on to other terms, and the notices that lead to the marks.
+// The commands that move on to other terms, or start afresh.
 import icons { Icon }
 import widgets/menus
 import ../desk
-import ../rules/estimate { Term }
 import ../rules/example
 import ../rules/moving_on { next_term }
 import ../rules/workbook { Workbook }
@@ -31,42 +30,6 @@ pub view ExampleNotice() {
       <Icon name={icons.clipboard_paste}/>"Paste your own"
     </button>
   }
-}
-
-pub view UncheckedNotices() {
-  for term in Term.all {
-    learners = desk.evidence.learners(term)
-    rows = learners.count(learner => learner.entry.needs_checking())
-    subtotals = learners.count(learner => learner.entry is :sat(_, :waiting))
-    gaps = learners.count(learner => learner.entry.has_gap())
-    if rows + subtotals + gaps > 0 {
-      <p class="alert warning unchecked">
-        <span>
-          if rows > 0 {
-            "{term.label} has {rows.with_noun("row", "rows")} left out until checked. "
-          }
-          if subtotals > 0 {
-            "{term.label} has {subtotals.with_noun("subtotal", "subtotals")} of 0 waiting for a tick. "
-          }
-          if gaps > 0 {
-            "{term.label} has {gaps.with_noun("learner", "learners")} scored but left out of the estimate, for a gap or a slip in the shared questions. "
-          }
-          <button class="link screen-only" on.click={screens.show(:marks)}>
-            "Check the marks"
-          </button>
-        </span>
-      </p>
-    }
-  }
-}
-
-pub view SetAsideNotice() {
-  drawn = desk.workbook.set_aside() else return
-
-  <p class="alert warning set-aside screen-only">
-    "Your curve was for an exam out of {drawn.full_marks()}, so it's set aside, and plain percentages are in use. "
-    "It comes back if you change the exam back. A pull, Follow the estimate or Move up erases it."
-  </p>
 }
 
 action start_next_term() {
