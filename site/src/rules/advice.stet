@@ -3,7 +3,7 @@ import ./curve { Curve, is_in_order }
 import ./estimate { Estimate, Range }
 import ./fitting
 import ./levels { Level, Levels }
-import ./statistics { interpolate }
+import ./statistics { interpolate, rounded }
 import ./units { Mark, Score, max_mark, max_score }
 
 // `band` has the fair score for each of this term's marks, and `best_scores` has it rounded.
@@ -44,7 +44,7 @@ pub fn Advice.new(estimate: Estimate, last_curve: Curve) -> Advice {
   })
 
   (lowest, highest) = (last_curve.score(0), last_curve.score(last_curve.full_marks()))
-  best_scores = never_falling(band.map(range => whole(range.best)), lowest, highest)
+  best_scores = never_falling(band.map(range => nearest_score(range.best)), lowest, highest)
   Advice { estimate, band, last_curve, best_scores }
 }
 
@@ -53,14 +53,18 @@ pub fn Advice.fair_score(self, mark: Mark) -> FairScore {
   claim never panics
 
   range = @band[mark]
-  FairScore { low: whole(range.low), best: @best_scores[mark], high: whole(range.high) }
+  FairScore {
+    low: nearest_score(range.low),
+    best: @best_scores[mark],
+    high: nearest_score(range.high),
+  }
 }
 
 pub fn Advice.fair_cut(self, level: Level) -> FairCut? {
   FairCut {
-    earliest: try @band.find_where(range => whole(range.high) >= level.from),
+    earliest: try @band.find_where(range => nearest_score(range.high) >= level.from),
     best: try @best_scores.find_where(score => score >= level.from),
-    latest: @band.find_where(range => whole(range.low) >= level.from),
+    latest: @band.find_where(range => nearest_score(range.low) >= level.from),
   }
 }
 
@@ -123,5 +127,4 @@ fn never_falling(scores: [Score], lowest: Score, highest: Score) -> List<Score> 
   found
 }
 
-// The hair that's added keeps an exact half from being rounded down by floating-point error.
-fn whole(score: F64) -> Score { (score + 1e-9).round().to_int_clamped(0, max_score) }
+fn nearest_score(score: F64) -> Score { rounded(score).to_int_clamped(0, max_score) }

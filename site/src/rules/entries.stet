@@ -70,10 +70,13 @@ pub fn read_cell(text: Str) -> Cell {
 
 pub fn is_number(text: Str) -> Bool { read_cell(text) is :number(_) }
 
-// Whether this is a number at all, even one such as 34.5 that can't be a mark.
-pub fn is_figure(text: Str) -> Bool {
-  text.bytes.any(byte => byte.is_digit()) and text.replace(",", ".").to_float() is not none
+// Reads any number, even one such as 34.5 or 34,5 that can't be a mark.
+pub fn figure_in(text: Str) -> F64? {
+  if not text.bytes.any(byte => byte.is_digit()) { return none }
+  text.replace(",", ".").to_float()
 }
+
+pub fn is_figure(text: Str) -> Bool { figure_in(text) is not none }
 
 pub fn read_entry(
   total: Cell,

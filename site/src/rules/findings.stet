@@ -2,16 +2,13 @@
 // that has leaked would.
 import ./questions { OutOf, Question }
 import ./roster { Learner }
-import ./statistics { median, variance_of_mean }
+import ./statistics { hair, median, rounded, variance_of_mean }
 import ./sums { Part }
 
 pub const least_marks = 10
 pub const least_judged = 3
 pub const least_points = 15
 const least_errors = 2.5
-
-// This keeps floating-point error from deciding a figure that's exactly on a limit.
-const hair = 1e-9
 
 // One term's proper marks on a question, from the learners who shape the estimate.
 pub data Sample { marks: List<Int>, out_of: OutOf }
@@ -59,10 +56,8 @@ pub fn Finding.change(self) -> F64? { (try @this) - (try @last) }
 
 pub fn Finding.stands_out(self) -> Bool { @standing is :easier | :harder }
 
-// A half is rounded away from 0.
-pub fn whole(percentage: F64) -> Int {
-  (percentage + if percentage < 0.0 { -hair } else { hair }).round().to_int_clamped(-100, 100)
-}
+// Rounds an average, or a change in one, for showing.
+pub fn whole_points(percentage: F64) -> Int { rounded(percentage).to_int_clamped(-100, 100) }
 
 fn Samples.standing(self, usual: F64?) -> Standing {
   claim (result != :unjudged) == (has_ten_marks(self) and usual is not none)

@@ -43,7 +43,7 @@ test "a question has to be more than 2.5 standard errors off, and not just that 
 }
 
 test "a half is rounded away from 0" {
-  expect [47.49, 47.5, -0.4, -7.5, 100.0 * 0.145].map(whole) == [47, 48, 0, -8, 15]
+  expect [47.49, 47.5, -0.4, -7.5, 100.0 * 0.145].map(whole_points) == [47, 48, 0, -8, 15]
 }
 
 // The ticket's words, with each learner's percentage worked out.

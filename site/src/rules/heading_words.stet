@@ -70,12 +70,12 @@ pub fn names_part(heading: Str) -> Bool {
 // Returns none if any word could make it something other than the learner's own name.
 pub fn naming(heading: Str) -> Naming? {
   words = words_in(heading.replace("name", " name ")).filter(word => not word.is_empty())
-  if words.is_empty() or is_digits(words[0]) or heading.has('#') { return none }
+  if words.is_empty() or has_digit(words[0]) or heading.has('#') { return none }
   names = words.count(word => word == "name")
   is_own = words.all(word => {
     learner_words.has(word)
       or name_part_words.has(word)
-      or (names > 0 and (word == "name" or name_fillers.has(word) or is_digits(word)))
+      or (names > 0 and (word == "name" or name_fillers.has(word) or has_digit(word)))
   })
 
   if not is_own { return none }
@@ -98,16 +98,16 @@ pub fn mentions(heading: Str, words: [Text]) -> Bool { words.any(word => heading
 
 pub fn is_plain(heading: Str, words: [Text]) -> Bool {
   allowed = words + total_words + filler_words
-  words_in(heading).all(word => allowed.has(word) or is_digits(word))
+  words_in(heading).all(word => allowed.has(word) or has_digit(word))
 }
 
 fn is_numbered(words: [Text]) -> Bool {
   words is [word, label, ..] and numbered_words.has(word) and is_label(label)
 }
 
-fn is_label(word: Str) -> Bool { word.size == 1 or is_digits(word) }
+fn is_label(word: Str) -> Bool { word.size == 1 or has_digit(word) }
 
-fn is_digits(word: Str) -> Bool { word.bytes.any(byte => byte.is_digit()) }
+fn has_digit(word: Str) -> Bool { word.bytes.any(byte => byte.is_digit()) }
 
 // A number is a word of its own, and a plural loses its "s". So "Q2a marks" is q, 2, a and mark.
 fn words_in(heading: Str) -> List<Text> {

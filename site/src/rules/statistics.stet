@@ -1,3 +1,11 @@
+// This keeps floating-point error from deciding a figure that's exactly on a limit, or a half.
+pub const hair = 1e-9
+
+// A half is rounded away from 0.
+pub fn rounded(figure: F64) -> F64 {
+  (figure + if figure < 0.0 { -hair } else { hair }).round()
+}
+
 pub fn mean(numbers: [Int]) -> F64 {
   require not numbers.is_empty()
 

@@ -1,6 +1,6 @@
 // Adds up a learner's subtotal from their marks on the questions in use.
 import unicode
-import ./entries { Cell, Subtotal, read_cell }
+import ./entries { Cell, Subtotal, figure_in, read_cell }
 import ./estimate { Term }
 import ./layout { Layout }
 import ./pasted { Row }
@@ -69,7 +69,7 @@ pub fn Part.mark_in(self, cells: [Text]) -> u32? {
 
 // Even a mark that isn't a proper one, such as 2.5, shows that the learner was there.
 pub fn has_marks(row: Row, columns: [Size]) -> Bool {
-  columns.any(column => row.cell(column).replace(",", ".").to_float() is some(mark) and mark > 0.0)
+  columns.any(column => figure_in(row.cell(column)) is some(mark) and mark > 0.0)
 }
 
 pub fn subtotal_in(row: Row, parts: [Part], total: Mark, is_ticked: Bool) -> Subtotal {

@@ -1,7 +1,7 @@
 // The list of shared questions, and what the page made of each line.
 import extra/data_table { Query }
 import ../desk
-import ../rules/findings { Finding, least_judged, least_marks, least_points, whole }
+import ../rules/findings { Finding, least_judged, least_marks, least_points, whole_points }
 import ../rules/questions { FaultyLine, LineFault, Question }
 
 pub view QuestionsCard() {
@@ -111,13 +111,13 @@ view QuestionTable() {
 
 view Average(percentage: F64?) {
   <b class="average">
-    if percentage is some(it) { " {whole(it)}%" } else { " no marks" }
+    if percentage is some(it) { " {whole_points(it)}%" } else { " no marks" }
   </b>
 }
 
 view Change(finding: Finding) {
   if finding.change() is some(change) {
-    points = whole(change)
+    points = whole_points(change)
     "{if points > 0 { "+" } else if points < 0 { "−" } else { "" }}{points.abs()} "
   }
   match finding.standing {
