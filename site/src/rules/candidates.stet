@@ -59,12 +59,13 @@ pub fn Candidates.of(row: Row, below: [Row], mode: Mode) -> Candidates {
 // The total: one that's just "Total" rules out the others, but only if they name parts of the exam.
 // A heading such as Overall is a rival if it has numbers under it, but is never taken by itself.
 fn totals_among(columns: [Size], words: [Text], below: [Row]) -> List<Size> {
-  if not columns.any(column => could_be_total(words[column])) { return [] }
+  likely = columns.filter(column => could_be_total(words[column]))
+  if likely.is_empty() { return [] }
   totals = columns.filter(column => {
-    could_be_total(words[column])
-      or (could_be_overall(words[column]) and has_figures(below, column))
+    likely.has(column) or (could_be_overall(words[column]) and has_figures(below, column))
   })
 
+  if totals.size == 1 { return totals }
   wholes = totals.filter(column => not names_part(words[column]))
   if wholes is [only] and words[only] == "total" { wholes } else { totals }
 }
@@ -96,15 +97,20 @@ fn Candidates.has_marks_first(self) -> Bool {
   @shared.has(0) or (@totals.has(0) and (@totals.size == 1 or is_plain(@words[0], total_words)))
 }
 
-pub fn learners_columns(words: [Text]) -> List<Size> {
-  // Without its partner, "Family" is more likely a question's topic.
-  has_partner = words.has("given") or words.has("first")
-  own = columns_where(words, it => naming(it) is not none and (it != "family" or has_partner))
+pub fn heads_names(words: [Text]) -> Bool { words.any(word => is_learners(word, words)) }
+
+fn learners_columns(words: [Text]) -> List<Size> {
+  own = columns_where(words, word => is_learners(word, words))
 
   // Where others have the whole name, "Student" may well be over the learners' numbers.
   named = own.filter(column => naming(words[column]) != :learner)
   is_complete = named.size > 1 or named.any(column => naming(words[column]) == :whole)
   if is_complete { named } else { own }
+}
+
+// Without its partner, "Family" is more likely a question's topic.
+fn is_learners(word: Str, words: [Text]) -> Bool {
+  naming(word) is not none and (word != "family" or words.has("given") or words.has("first"))
 }
 
 // The cells that are neither percentages nor likely totals.

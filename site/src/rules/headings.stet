@@ -1,7 +1,7 @@
 // Is this row headings, or a learner's? `kind_of` says for a term's first row, and
 // `is_later_headings` for the rows under it.
 import unicode
-import ./candidates { Candidates, learners_columns, lowered }
+import ./candidates { Candidates, heads_names, lowered }
 import ./entries { is_number, read_cell }
 import ./heading_words { is_percentage, is_plain, mentions, shared_words, total_words }
 import ./mode { Mode }
@@ -119,8 +119,6 @@ fn rules_out_position(found: Candidates) -> Bool {
   // The total or the subtotal may be in a column that wouldn't be read.
   found.words[end..].any(word => mentions(word, total_words) or mentions(word, shared_words))
 }
-
-fn heads_names(words: [Text]) -> Bool { not learners_columns(words).is_empty() }
 
 fn heads_totals(word: Str) -> Bool {
   (mentions(word, total_words) and is_plain(word, total_words)) or heads_percentages(word)
