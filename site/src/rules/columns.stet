@@ -19,10 +19,6 @@ pub type Basis = headings(Row, Columns) | position | doubt(List<Doubt>)
 // `names` has the columns of the learners' names, which a later row of headings mustn't move.
 pub fn Basis.of(rows: [Row], names: [Size], mode: Mode) -> Basis {
   claim if result.columns() is some(columns) { columns.total != columns.shared }
-  claim if result is :position {
-    result.columns() == Columns { total: 1, shared: 2, count: 3 }
-  }
-
   claim if result is :headings(row, _) { rows.first() == row }
   claim if mode == :one_subtotal and result.columns() is some(it) { it.shared is not none }
   claim if mode == :by_question { rows.is_empty() or result != :position }
@@ -56,6 +52,8 @@ pub fn Basis.of(rows: [Row], names: [Size], mode: Mode) -> Basis {
 
 // Nothing is read from a term while it's in doubt.
 pub fn Basis.columns(self) -> Columns? {
+  claim if self is :position { result == Columns { total: 1, shared: 2, count: 3 } }
+
   match self {
     :headings(_, columns) => columns
     :position => by_position

@@ -6,7 +6,7 @@ import ./layout { Layout }
 import ./mode { Mode }
 import ./questions { QuestionList }
 import ./roster { Learner }
-import ./sums { Recipe, adds_up, no_questions }
+import ./sums { Recipe, adds_up, has_every_mark, no_questions, sum_of }
 import ./ticks { inherits_tick }
 import ./units { FullMarks, max_mark }
 
@@ -110,7 +110,14 @@ pub fn Sheet.learners(
   }
 
   found = @layout(mode)
-  @read(found, Recipe.of(list, term, found), paper)
+  recipe = Recipe.of(list, term, found)
+  prove every row in found.learners {
+    if list.used() returns used and has_every_mark(row, recipe.used) {
+      adds_up(sum_of(row, recipe.used), used, term, found, row.cells)
+    }
+  }
+
+  @read(found, recipe, paper)
 }
 
 // Ticks are kept as if no question were listed, so that they don't depend on the list.
