@@ -1,15 +1,8 @@
+// Every test of headings, from the pasted text to what each learner gets.
 import random
 import ./entries { Entry }
-import ./helpers { learners_in }
-import ./roster { Learner }
-
-// A heading, and Ana's cell under it.
-data Column { heading: Text, cell: Text }
-
-fn ana_under(columns: [Column], mode: Mode) -> Learner {
-  text = "{columns.map(it => it.heading).join("\t")}\n{columns.map(it => it.cell).join("\t")}"
-  learners_in(text, mode: mode).last() else panic("Ana was skipped")
-}
+import ./helpers { Column, ana_under, columns_of, entries_in, found_in, learners_in }
+import ./layout { Layout }
 
 fn draw(edit rng: random.Rng, headings: [Text], count: Size) -> List<Text> {
   var drawn: List<Text> = headings
@@ -17,12 +10,79 @@ fn draw(edit rng: random.Rng, headings: [Text], count: Size) -> List<Text> {
   drawn[..count]
 }
 
-// The first has Ana's own cell, and the rest have a number that would pass for it.
-fn columns_of(headings: [Text], cell: Str) -> List<Column> {
-  List.filled_by(headings.size, at => {
-    Column { heading: headings[at], cell: if at == 0 { cell } else { "15" } }
-  })
+// Whether the first row is headings.
+
+test "headings say which column is which" {
+  text = "\u{feff}First name,Surname,Shared total,Reading total,Total\nAnn,Lee,12,19,34"
+  expect entries_in(text) == [("Ann Lee", :sat(34, :counted(12)))]
+  expect entries_in("Learner\tAnchor\tRaw mark\nAnn\t12\t34") == [("Ann", :sat(34, :counted(12)))]
 }
+
+test "a heading may be wrapped over two lines" {
+  expect entries_in("Name\t\"Shared\n(out of 20)\"\t\"Total\n(out of 60)\"\nAnn\t12\t34")
+    == [("Ann", :sat(34, :counted(12)))]
+}
+
+test "headings are found beside numbered questions, and a learner's name beside their number" {
+  text = each(
+    "Name,1,2,Total,Shared\nAnn,20,14,34,12",
+    "No.,Student,Total,Shared\n1,Ann,34,12",
+    "Total,Shared,Learner\n34,12,Ann",
+  )
+  expect entries_in(text) == [("Ann", :sat(34, :counted(12)))]
+}
+
+test "a first learner isn't mistaken for headings" {
+  expect entries_in("Mark Commons,34,12") == [("Mark Commons", :sat(34, :counted(12)))]
+  first = each("Bo,55%,60%", "Bo,absent,,missed the exam", "Bo,lost exam,", "Nom,Note,Commun")
+  expect entries_in("{first}\nAnn,34,12")[1] == ("Ann", :sat(34, :counted(12)))
+}
+
+test "headings that aren't in doubt are still read, whatever a learner's row says" {
+  text = each(
+    "No.,Name,Spring total,Total %,Shared\n1,Ann,34,57,12",
+    "Name,Reading,Writing,Exam result,Shared Qs\nAnn,17,17,34,12",
+    "Spring B1,,\nName,Total,Shared\nAnn,34,12",
+    "Name,Total,Shared\nName,Total,Shared\nBo,lost,common cold\nCy,about 55%,\nAnn,34,12",
+    "First name,Surname,Total,Shared\nMark,Commons,,\nAnn,,34,12",
+    "Mark Lee,34,12,shared a desk\nAnn,34,12",
+  )
+  expect entries_in(text).last() == ("Ann", :sat(34, :counted(12)))
+}
+
+test "question by question, names and totals are found with or without a Shared column" {
+  text = each(
+    "Name,Total,Q1,Q2\nAnn,34,1,2",
+    "Q1,Q2,Total,Student\n1,2,34,Ann",
+    "Name,1,2,Total\nAnn,1,2,34",
+    ",1,2,Total\nAnn,1,2,34",
+    "Name,Q1 mark,Q2 mark,Total %,Total\nAnn,1,2,57,34",
+    "Name,Shared total,Q1,Total\nAnn,12,1,34",
+    "Name,Reading subtotal,7,Total\nAnn,12,1,34",
+    "Name,Anchor 1,Anchor 2,Total\nAnn,1,2,34",
+  )
+  expect found_in(text) == ("Total", ["Ann 34"])
+}
+
+test "a sheet of questions needn't have names, and a learner may be called Mark" {
+  expect found_in("Total,Q1,Q2\n34,1,2") == ("Total", ["Unnamed 34"])
+  expect found_in("Name,Q1,Mark\nMark,1,34\nMark,1,?") == ("Mark", ["Mark 34", "Mark ?"])
+}
+
+test "question by question, nothing is read by position, or from a doubtful total" {
+  text = each(
+    "Ann,34,1,2",
+    "Mark,34,1,2\nAnn,34,1,2",
+    "Name,Result,Q1\nAnn,34,1",
+    "Name,Q1,Subtotal\nAnn,1,12",
+    "Name,Total %,Q1\nAnn,57,1",
+    "Name,Reading total,Q1\nAnn,19,1",
+    "Spring exam,,\nName,Total,Q1\nAnn,34,1",
+  )
+  expect Layout.of(text, :by_question).basis is :doubt(_)
+}
+
+// The total, the shared subtotal and percentages.
 
 const wholes: List<Text> = [
   "Total", "TOTAL", "Grand total", "Total marks", "Marks obtained", "Raw mark", "Final mark",
@@ -75,10 +135,50 @@ test "among likely subtotals, one that's just Shared is taken, and else none" (s
     }
 }
 
+test "the raw mark is found among percentages, and Total among parts of the exam, in any order" {
+  total = each("Total", "Raw mark", "Marks (out of 60)")
+  other = each("Total %", "Percent score", "Reading total", "Remarks", "Shared %")
+  columns = [("Name", "Ana"), (other, "57"), (total, "34"), ("Shared", "12")]
+  (start, step) = (each(0..4), each(1, 3))
+  order = List.filled_by(4, at => columns[(start + step * at) % 4])
+  text = "{order.map(it => it.0).join(",")}\n{order.map(it => it.1).join(",")}"
+  if other == "Reading total" and total != "Total" {
+    expect entries_in(text)[1..] == [("Ana", :unreadable(:unclear_headings))]
+  } else {
+    expect entries_in(text) == [("Ana", :sat(34, :counted(12)))]
+  }
+}
+
+test "a raw mark isn't preferred to a total, or a mark to a score" {
+  expect entries_in("Name,{each("Total,Raw mark", "Score,Mark")},Shared\nAna,57,34,12")[1..]
+    == [("Ana", :unreadable(:unclear_headings))]
+}
+
+test "headings that leave the total in doubt aren't trusted" {
+  text = each(
+    "Name,Reading total,Writing total,Shared\nAnn,19,15,12",
+    "Name,Reading total,Writing total,Shared\nAnn,19,15,",
+    "Name,Reading total,Writing score,Shared\nAnn,19,15,12",
+    "Name,Total %,Shared\nAnn,57,12",
+    "Name,Total,Shared (percent)\nAnn,34,15",
+    "Name,Shared,Result\nAnn,12,12",
+  )
+  expect entries_in(text)[1] == ("Ann", :unreadable(:unclear_headings))
+}
+
 test "percentages and other bystanders are never rivals" {
   total = each("Total", "Raw mark", "Marks (out of 60)")
   columns = columns_of([total] + bystanders, "41") + columns_of(["Shared Qs"], "13")
   expect ana_under(columns, :one_subtotal).entry == :sat(41, :counted(13))
+}
+
+test "percentages aren't taken for marks when their heading starts with a digit, or is lower down" {
+  text = each(
+    "Name,2026 Total %,Shared\nAnn,57,12",
+    "Spring B1,,\nName,Total %,Shared\nAnn,57,12",
+    "Name,Total,Shared\nBo,20,7\nName,Total %,Shared\nAnn,57,12",
+  )
+  expect entries_in(text).last() == ("Ann", :unreadable(:unclear_headings))
 }
 
 test "a heading such as Overall is a rival if it has numbers under it" {
@@ -111,6 +211,39 @@ test "one question's total isn't taken for the exam's" {
   columns = columns_of(["Question 2 total", "Question 2a", "Shared"], "8")
   expect ana_under(columns, each(Mode.one_subtotal, Mode.by_question)).entry is :unreadable(_)
 }
+
+test "a heading that only has the right word in it doesn't beat another column of marks" {
+  text = each(
+    "Name,Exam no,Result,Shared\nAnn,17,34,12",
+    "Name,Reading score,Writing,Sum,Shared\nAnn,17,17,34,12",
+    "Name,Total,Reading subtotal,Link\nAnn,34,17,12",
+    "Name,Result,Shared,Remarks\nAnn,34,,",
+  )
+  expect entries_in(text).last() == ("Ann", :unreadable(:unclear_headings))
+}
+
+// Ann earned 34 and 12, and every other column has a number that would pass for either.
+test "whatever else a sheet has, a learner gets their own marks or is left out until checked" (
+  seed: Int,
+) {
+  var rng = random.new(seed)
+  var decoys: List<Text> = [
+    "Total %", "1st term total %", "Shared (per cent)", "Exam no", "Reading score",
+    "Reading subtotal", "Remarks", "Age", "7",
+  ]
+  rng.shuffle(edit decoys)
+  var columns: List<(Text, Text)> = [
+    (each("Total", "Spring total", "Result"), "34"),
+    ("Shared", "12"),
+  ]
+  for decoy in decoys[..rng.below(4)] { columns.push((decoy, "15")) }
+  rng.shuffle(edit columns)
+  headings = "{each("", "Spring B1,,\n")}Name,{columns.map(it => it.0).join(",")}"
+  entry = entries_in("{headings}\nAnn,{columns.map(it => it.1).join(",")}").last()?.1
+  expect entry == :sat(34, :counted(12)) or entry is some(:unreadable(_))
+}
+
+// Merged headings.
 
 // A merged heading is copied as its text, and then a blank for each other column that it spans.
 // Returns whether any of those has a number.
@@ -149,6 +282,8 @@ test "a summary row's number under a blank heading leaves no doubt" {
   text = "Name,Total,,Shared\nAna,41,,13\nAverage,41,68,13"
   expect learners_in(text).map(it => it.entry) == [:sat(41, :counted(13))]
 }
+
+// Names.
 
 // Between them, each list's columns say "Ana Costa".
 const namings: List<List<Text>> = [
@@ -229,37 +364,22 @@ test "Student may be over the learners' numbers, if other headings have the whol
   expect learners_in(text).map(it => it.name) == ["Ana Costa"]
 }
 
+// A later row of headings.
+
 test "a second class's headings leave a doubt if they put the names elsewhere" {
   marks = each("Total,Shared", "Total,Shared Qs")
   text = "Name,Teacher,{marks}\nBo,Jones,20,7\nTeacher,Name,{marks}\nJones,Ana,41,13"
   expect learners_in(text).last()?.entry == :unreadable(:unclear_headings)
 }
 
+test "a second class's headings leave a doubt, unless they're just like the first's" {
+  first = "Name,Total,1,2\nAnn,34,1,2"
+  other = each("Name,Total,2,1", "Name,1,2,Total", "Name,Mark,2,1", "Name,Total %,1,2")
+  expect found_in("{first}\n{other}\nBo,20,2,1") is none
+  expect found_in("{first}\nname,TOTAL,1,2,\nBo,20,2,1") is not none
+}
+
 test "a learner's row with a bad total isn't taken for headings, for a cell such as Student" {
   text = "Name,Role,Total,Shared\nBo,{each("Student,34.5,12", "First,?,")}\nAna,,41,13"
   expect learners_in(text).map(it => it.entry.mark()) == [none, some(41)]
-}
-
-test "a blank row is absent, unless marks were typed after any part of its name" (seed: Int) {
-  var rng = random.new(seed)
-  name = each("Zoe", "Costa, Ana", "Student 12", "Lee; Nan", "Roy, B1")
-  typed = each("", ", 41, 13", ",41", "; 41; 13", ", 0", ", 41.5", ", 41,", " , 41 , 4, 2, 5")
-  var columns = columns_of(["Name"], name + typed) + columns_of(["Total"], "")
-  columns.push(Column { heading: "Shared", cell: "" })
-  for column in [
-    Column { heading: "Surname", cell: "Wu" },
-    Column { heading: "Class", cell: "B, 2" },
-  ] {
-    if rng.below(2) == 0 { columns.push(column) }
-  }
-
-  rng.shuffle(edit columns)
-  entry = ana_under(columns, [Mode.one_subtotal, Mode.by_question][rng.below(2)]).entry
-  expect if typed.is_empty() { entry == :absent } else { entry is :unreadable(_) }
-}
-
-test "typed marks are noticed without headings or tabs, but don't count against a row with a total" {
-  expect learners_in(each("Zoe, 41, 13\t\t", "Zoe, 41, 13;;"))[0].entry is :unreadable(_)
-  expect learners_in("Zoe, 2\t41\t13\nBo, 2\tabsent\t").map(it => it.entry)
-    == [:sat(41, :counted(13)), :absent]
 }

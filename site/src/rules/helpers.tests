@@ -1,10 +1,10 @@
 import random
 import ./advice { Advice }
 import ./curve { Curve, Handle }
-import ./entries { Paper }
+import ./entries { Entry, Paper }
 import ./equating { Group, Script }
 import ./evidence { Evidence }
-import ./layout { Layout }
+import ./layout { Layout, name_in }
 import ./mode { Mode }
 import ./obstacles { advice_from }
 import ./questions { QuestionList }
@@ -68,4 +68,31 @@ pub fn by_question(last: Str, this: Str, list: Str) -> Evidence {
 pub fn set_use(edit evidence: Evidence, line: Size, is_used: Bool) {
   question = copy evidence.questions.all()[line - 1]
   evidence.questions.set_use(question, is_used)
+}
+
+pub fn entries_in(text: Str) -> List<(Text, Entry)> {
+  learners_in(text).map(learner => (learner.name, learner.entry))
+}
+
+// The heading of the totals, and each learner's name and total, when read question by question.
+pub fn found_in(text: Str) -> (Text, List<Text>)? {
+  layout = Layout.of(text, :by_question)
+  :headings(headings, columns) = layout.basis else return none
+  rows = layout.learners.map(row => "{name_in(row, layout.names)} {row.cell(columns.total)}")
+  (Text(headings.cell(columns.total)), rows)
+}
+
+// A heading, and Ana's cell under it.
+pub data Column { heading: Text, cell: Text }
+
+pub fn ana_under(columns: [Column], mode: Mode) -> Learner {
+  text = "{columns.map(it => it.heading).join("\t")}\n{columns.map(it => it.cell).join("\t")}"
+  learners_in(text, mode: mode).last() else panic("Ana was skipped")
+}
+
+// The first has Ana's own cell, and the rest have a number that would pass for it.
+pub fn columns_of(headings: [Text], cell: Str) -> List<Column> {
+  List.filled_by(headings.size, at => {
+    Column { heading: headings[at], cell: if at == 0 { cell } else { "15" } }
+  })
 }

@@ -1,50 +1,45 @@
 import random
+import ./helpers { entries_in, found_in }
 
-// The heading of the totals, and each learner's name and total, when read question by question.
-fn found_in(text: Str) -> (Text, List<Text>)? {
-  layout = Layout.of(text, :by_question)
-  :headings(headings, columns) = layout.basis else return none
-  rows = layout.learners.map(row => "{name_in(row, layout.names)} {row.cell(columns.total)}")
-  (Text(headings.cell(columns.total)), rows)
-}
+const summary_labels: List<Text> = [
+  "Average", "Class average", "Mean", "Median", "Total", "Totals", "Sum", "Out of", "Full marks",
+  "Max marks", "Maximum", "Minimum", "Highest", "Lowest",
+]
 
-test "question by question, names and totals are found with or without a Shared column" {
-  text = each(
-    "Name,Total,Q1,Q2\nAnn,34,1,2",
-    "Q1,Q2,Total,Student\n1,2,34,Ann",
-    "Name,1,2,Total\nAnn,1,2,34",
-    ",1,2,Total\nAnn,1,2,34",
-    "Name,Q1 mark,Q2 mark,Total %,Total\nAnn,1,2,57,34",
-    "Name,Shared total,Q1,Total\nAnn,12,1,34",
-    "Name,Reading subtotal,7,Total\nAnn,12,1,34",
-    "Name,Anchor 1,Anchor 2,Total\nAnn,1,2,34",
-  )
-  expect found_in(text) == ("Total", ["Ann 34"])
-}
+// Each has its name in `name_column`. One is headless, and two need their own separator.
+data Sample { text: Text, name_column: Size = 0 }
 
-test "a sheet of questions needn't have names, and a learner may be called Mark" {
-  expect found_in("Total,Q1,Q2\n34,1,2") == ("Total", ["Unnamed 34"])
-  expect found_in("Name,Q1,Mark\nMark,1,34\nMark,1,?") == ("Mark", ["Mark 34", "Mark ?"])
-}
+const samples: List<Sample> = [
+  Sample { text: "Ann,34,12\nAnn,0,0\nBo,abs\nCy,99,1" },
+  Sample { text: "Name,Shared,Total\nAnn,12,34\nBo,7,20" },
+  Sample { text: "Name,Notes,Total,Shared\nAnn,Good; keep going,34,12" },
+  Sample { text: "Name;Total;Shared\nLee, Ann;34,0;12" },
+  Sample { text: "No.\tName\tSpring total\tShared\tNotes\n1\tAnn\t34\t12\t", name_column: 1 },
+  Sample { text: "Total,Shared,Learner\n34,12,Ann", name_column: 2 },
+  Sample { text: "Name,Total %,Shared\nAnn,57,12" },
+]
 
-test "question by question, nothing is read by position, or from a doubtful total" {
-  text = each(
-    "Ann,34,1,2",
-    "Mark,34,1,2\nAnn,34,1,2",
-    "Name,Result,Q1\nAnn,34,1",
-    "Name,Q1,Subtotal\nAnn,1,12",
-    "Name,Total %,Q1\nAnn,57,1",
-    "Name,Reading total,Q1\nAnn,19,1",
-    "Spring exam,,\nName,Total,Q1\nAnn,34,1",
-  )
-  expect Layout.of(text, :by_question).basis is :doubt(_)
-}
+test "summary rows change nothing that's read, wherever they are and whatever they hold" (
+  seed: Int,
+) {
+  var rng = random.new(seed)
+  sample = samples[each(0..samples.size)]
+  var lines = sample.text.lines().map(line => Text(line))
+  for _ in 0..=rng.below(3) {
+    at = rng.below(lines.size + 1)
+    var fillings: List<Text> = ["60", "20", "0", "25.5", "", "absent", "43%", "Total %", "#DIV/0!"]
 
-test "a second class's headings leave a doubt, unless they're just like the first's" {
-  first = "Name,Total,1,2\nAnn,34,1,2"
-  other = each("Name,Total,2,1", "Name,1,2,Total", "Name,Mark,2,1", "Name,Total %,1,2")
-  expect found_in("{first}\n{other}\nBo,20,2,1") is none
-  expect found_in("{first}\nname,TOTAL,1,2,\nBo,20,2,1") is not none
+    // Above the first row, this word could make it a row of headings.
+    if lines[..at].has(sample.text.lines()[0]) { fillings.push("Shared") }
+    var cells =
+      List.filled_by(sample.name_column + rng.below(5), _ => fillings[rng.below(fillings.size)])
+    label = summary_labels[rng.below(summary_labels.size)]
+    spelling = [label, label.upper_ascii(), label.lower_ascii()][rng.below(3)]
+    cells.insert(sample.name_column, spelling + ["", ":", "."][rng.below(3)])
+    lines.insert(at, cells.join([",", ";", "\t"][rng.below(3)]))
+  }
+
+  expect entries_in(lines.join("\n")) == entries_in(sample.text)
 }
 
 test "a summary row changes nothing that's read from a sheet of questions" (seed: Int) {
@@ -61,4 +56,20 @@ test "a summary row changes nothing that's read from a sheet of questions" (seed
   var lines = text.lines().map(line => Text(line))
   lines.insert(rng.below(3), cells.join([",", ";", "\t"][rng.below(3)]))
   expect found_in(text) is not none and found_in(lines.join("\n")) == found_in(text)
+}
+
+test "a summary row above the headings isn't taken for them, and needn't follow them" {
+  above = each("Out of, Shared 20, Total 60", "Out of, 60, 20", "Out of, 60, 20\nMean;;25,5;9,5")
+  expect entries_in("{above}\nNo.;Name;Total;Shared\n1;Lee, Ann;34;12")
+    == [("Lee, Ann", :sat(34, :counted(12)))]
+}
+
+test "a summary's name is its whole name, from the columns that have the learners' names" {
+  text = "First name,Surname,Total,Shared,Notes\nClass,average,26,10\n,Mean :,26,10\nJoy,Mean,25,9,Average"
+  expect entries_in(text) == [("Joy Mean", :sat(25, :counted(9)))]
+}
+
+test "a name that's only like a summary's is a learner's" {
+  name = each("Max", "Min", "Max.", "Joy Mean", "Sum Lee", "Averages", "Total::", ":Total")
+  expect entries_in("{name},28,12") == [(Text(name), :sat(28, :counted(12)))]
 }
