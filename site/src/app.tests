@@ -1,5 +1,5 @@
 import test_tabs { css, open_blank_tab, open_tab }
-import ./views/helpers { estimated_cuts, twelve_from }
+import ./views/helpers { estimated_cuts, tally, twelve_from }
 
 with test_tabs
 
@@ -58,7 +58,7 @@ test "the first version's saved work keeps its marks, its ticks and the table th
   tab.type("This term's name", "B2")
   tab.reload()
   tab.click("Marks")
-  expect tab.texts(css(".term-last .badge")) == ["2 sat", "0 absent"]
+  expect tally(tab, term: "last") == ["2 sat", "0 absent"]
   expect tab.value("Shared questions out of") == "15"
   expect tab.value("Last term's conversion").contains(expected)
 }

@@ -1,5 +1,5 @@
 import test_tabs { BrowserTab, css, open_tab }
-import ./views/helpers { begin_pull, point_at, pull, set_score, x_of, y_of }
+import ./views/helpers { begin_pull, point_at, pull, set_full_marks, set_score, x_of, y_of }
 
 with test_tabs
 
@@ -150,18 +150,14 @@ test "she's told of a curve that's set aside, and it outlasts a pull that's undo
   tab = open_tab("/")
   set_score(tab, 24, 50)
   set_full_marks(tab, 70)
+  tab.click("Curve")
   notices = tab.texts(css(".set-aside"))
   set_score(tab, 30, 50)
   tab.click("Undo")
   set_full_marks(tab, 60)
+  tab.click("Curve")
   expect bends(tab) == ["24:50"] and tab.count(css(".set-aside")) == 0
   expect notices.size == 1 and notices[0].starts_with("Your curve was for an exam out of 60")
-}
-
-fn set_full_marks(tab: BrowserTab, marks: Int) {
-  tab.click("Marks")
-  tab.type("This term's exam out of", "{marks}")
-  tab.click("Curve")
 }
 
 test "Undo and Redo put back exactly what was saved, after any kind of pull" {
@@ -169,7 +165,6 @@ test "Undo and Redo put back exactly what was saved, after any kind of pull" {
   tab = open_tab("/")
   if each(true, false) { set_score(tab, 24, 50) }
   set_full_marks(tab, each(60, 70))
-  tab.click("Marks")
   tab.type("This term's name", "B2")
   tab.click("Curve")
   before = tab.stored(:local, "workbook")

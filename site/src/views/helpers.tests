@@ -1,12 +1,18 @@
 import test_tabs { BrowserTab, css, open_tab }
+import ../rules/mode { Mode }
 
 const names = ["Ann", "Bo", "Cy", "Di", "Ed", "Flo", "Gus", "Hal", "Ida", "Jo", "Kim", "Lou"]
 
 pub const skipped = "This is skipped as a summary row. A learner of this name needs a fuller one."
 
+// `row` is given a learner's name and their place in the class, from 0.
+pub fn twelve(row: fn(Str, Int) -> Text) -> Text {
+  List.filled_by(12, at => row(names[at], at)).join("\n")
+}
+
 // Ann earns `lowest`, and each of the others one mark more than the one before.
 pub fn twelve_from(lowest: Int, lowest_subtotal: Int = 4) -> Text {
-  List.filled_by(12, at => "{names[at]},{lowest + at},{lowest_subtotal + at}\n").join("")
+  twelve((name, at) => "{name},{lowest + at},{lowest_subtotal + at}") + "\n"
 }
 
 pub fn class_from(lowest: Int) -> Text { twelve_from(lowest) + "Zed,absent\n" }
@@ -22,22 +28,62 @@ pub fn open_small_school() -> BrowserTab {
   tab
 }
 
-// This has the small school's marks, with nobody absent, and starts from empty terms.
-pub fn open_own_terms() -> BrowserTab {
+// Starts from empty terms, and ends on the Marks screen. Unless it's given others, it has the small
+// school's marks, with nobody absent. Last term's exam is always out of 60.
+pub fn open_own_terms(
+  last: Str = twelve_from(26),
+  this: Str = twelve_from(20),
+  mode: Mode = :one_subtotal,
+  full_marks: Int = 60,
+) -> BrowserTab {
   tab = open_tab("/")
   tab.click("Paste your own")
-  for (term, lowest) in [("Last term", 26), ("This term", 20)] {
-    tab.type("{term}'s exam out of", "60")
-    tab.paste("{term}'s marks", twelve_from(lowest))
+  if mode == :by_question { tab.click(mode.label) }
+  for (term, out_of, marks) in [("Last term", 60, last), ("This term", full_marks, this)] {
+    tab.type("{term}'s exam out of", "{out_of}")
+    if not marks.is_empty() { tab.paste("{term}'s marks", marks) }
   }
 
   tab
 }
 
-pub fn move_on(tab: BrowserTab) {
+// The commands in the Terms menu, each with the button that agrees to its question.
+pub table Command | label: Str                               | agreement: Str {
+  next_term       | "Move on to next term"                   | "Move on"
+  clear           | "Clear both terms"                       | "Erase"
+  example         | "Load the example"                       | "Erase"
+  leaked_example  | "Load an example with a leaked question" | "Erase"
+}
+
+pub fn choose_command(tab: BrowserTab, command: Command) {
   tab.click("Terms")
-  tab.click("Move on to next term")
-  tab.click("Move on")
+  tab.click(command.label)
+}
+
+pub fn carry_out(tab: BrowserTab, command: Command) {
+  choose_command(tab, command)
+  tab.click(command.agreement)
+}
+
+pub fn move_on(tab: BrowserTab) { carry_out(tab, :next_term) }
+
+// This is for this term's exam, and ends on the Marks screen.
+pub fn set_full_marks(tab: BrowserTab, marks: Int) {
+  tab.click("Marks")
+  tab.type("This term's exam out of", "{marks}")
+  tab.press("enter")
+}
+
+// The counts on a term's card. It doesn't go to the Marks screen, since a click would also commit
+// whatever was being typed.
+pub fn tally(tab: BrowserTab, term: Str = "this") -> List<Text> {
+  tab.texts(css(".term-{term} .badge"))
+}
+
+// Each learner's name, mark, score and level, from the download.
+pub fn results(tab: BrowserTab) -> List<Text> {
+  text = download_from(tab, "Learners")
+  text.lines()[1..].map(line => line.split(',').list()[..4].join(","))
 }
 
 // The marks at which the Curve screen estimates that Pass, Merit and Distinction begin.
@@ -124,20 +170,12 @@ pub const four_lines = "Q1, Q3, 5\nQ2, Q4, 5\nQ3, Q5, 5\nQ4, Q6, 5\n"
 pub const fifth_line = "Q5, Q1, 5"
 pub const use_fifth = "Use Q5, Q1"
 
-// Starts from empty terms, and ends on the Marks screen.
 pub fn open_questions(
   last: Str = last_questions,
   this: Str = this_questions,
   list: Str = four_lines + fifth_line,
 ) -> BrowserTab {
-  tab = open_tab("/")
-  tab.click("Paste your own")
-  tab.click("Question by question")
-  for (term, marks) in [("Last term", last), ("This term", this)] {
-    tab.type("{term}'s exam out of", "60")
-    tab.paste("{term}'s marks", marks)
-  }
-
+  tab = open_own_terms(last: last, this: this, mode: :by_question)
   if not list.is_empty() { set_list(tab, list) }
   tab
 }

@@ -34,11 +34,7 @@ const plain_scores = [33, 42, 48, 50, 67, 75, 80, 97]
 
 // Last term is empty, so there's no estimate.
 fn open_class(marks: Str = nine, full_marks: Int = 60) -> BrowserTab {
-  tab = open_tab("/")
-  tab.click("Paste your own")
-  tab.type("Last term's exam out of", "60")
-  tab.type("This term's exam out of", "{full_marks}")
-  tab.paste("This term's marks", marks)
+  tab = open_own_terms(last: "", this: marks, full_marks: full_marks)
   tab.click("Learners")
   tab
 }

@@ -1,5 +1,5 @@
 import test_tabs { css, open_tab }
-import ./helpers { open_small_school }
+import ./helpers { Command, carry_out, open_small_school }
 
 with test_tabs
 
@@ -46,18 +46,11 @@ test "Follow the estimate goes by the school's own levels" {
 }
 
 test "the school's levels outlast a change of terms" {
-  (choice, answer) = each(
-    ("Move on to next term", "Move on"),
-    ("Clear both terms", "Erase"),
-    ("Load the example", "Erase"),
-  )
   tab = open_small_school()
   tab.click("Edit levels")
   tab.type("Name of level 2", "Through")
   tab.click("Save")
-  tab.click("Terms")
-  tab.click(choice)
-  tab.click(answer)
+  carry_out(tab, each(Command.next_term, Command.clear, Command.example))
   tab.click("Curve")
   expect tab.texts(css(".cuts .level-chip")) == ["Distinction", "Merit", "Through", "Repeat"]
 }

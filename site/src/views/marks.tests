@@ -1,6 +1,6 @@
 import test_tabs { BrowserTab, css, open_tab }
 import ./helpers {
-  download_from, estimated_cuts, move_on, open_own_terms, replace_text, skipped, twelve_from,
+  download_from, estimated_cuts, move_on, open_own_terms, replace_text, skipped, tally, twelve_from,
 }
 
 with test_tabs
@@ -9,10 +9,6 @@ fn open_marks() -> BrowserTab {
   tab = open_tab("/")
   tab.click("Marks")
   tab
-}
-
-fn tally(tab: BrowserTab, term: Str = "this") -> List<Text> {
-  tab.texts(css(".term-{term} .badge"))
 }
 
 test "each term counts those who sat and those who were absent" {
@@ -154,8 +150,8 @@ test "summary rows are named as skipped, and aren't counted, scored or estimated
   replace_text(tab, "{term}'s marks", marks)
   expect estimated_cuts(tab) == [24, 36, 45]
   expect tab.count(css(".unchecked")) == 0
-  results = download_from(tab, "Learners")
-  expect results.lines()[1..].size == 12
+  rows = download_from(tab, "Learners")
+  expect rows.lines()[1..].size == 12
   tab.click("Marks")
   expect tally(tab, term: card) == ["12 sat", "0 absent"]
   expect tab.texts(css(".term-{card} .queries li"))
@@ -174,8 +170,8 @@ test "a summary row is known by its whole name, whatever its cells hold" {
     "Line 16, Total: {skipped}",
   ]
 
-  results = download_from(tab, "Learners")
-  expect results.lines()[13..] == ["Max,28,47,Repeat,", "Joy Mean,25,42,Repeat,"]
+  rows = download_from(tab, "Learners")
+  expect rows.lines()[13..] == ["Max,28,47,Repeat,", "Joy Mean,25,42,Repeat,"]
 }
 
 test "a summary row on line 1 doesn't hide the headings, or the lines that its quotes take in" {
@@ -198,8 +194,8 @@ test "a subtotal of 0 keeps its score, but waits for a tick before it shapes the
   replace_text(tab, "This term's marks", twelve_from(20) + "Nia, 28, 0\nNed, 29, 0")
   expect estimated_cuts(tab) == [24, 36, 45]
   expect tab.has_text(css(".unchecked"), "This term has 2 subtotals of 0 waiting for a tick.")
-  results = download_from(tab, "Learners")
-  expect results.lines()[13..] == ["Nia,28,47,Repeat,", "Ned,29,48,Repeat,"]
+  rows = download_from(tab, "Learners")
+  expect rows.lines()[13..] == ["Nia,28,47,Repeat,", "Ned,29,48,Repeat,"]
   tab.click("Marks")
   expect tally(tab) == ["14 sat", "0 absent", "2 subtotals waiting"]
   for name in ["Nia", "Ned"] { tab.click(subtotal_tick(name)) }

@@ -1,21 +1,10 @@
 import test_tabs { BrowserTab, css, open_tab }
 import ./helpers {
-  download_from, estimated_cuts, fifth_line, four_lines, last_questions, move_on, open_questions,
-  set_list, this_questions, use_fifth,
+  Command, choose_command, download_from, estimated_cuts, fifth_line, four_lines, last_questions,
+  move_on, open_questions, results, set_list, tally, this_questions, use_fifth,
 }
 
 with test_tabs
-
-fn tally(tab: BrowserTab, term: Str = "this") -> List<Text> {
-  tab.click("Marks")
-  tab.texts(css(".term-{term} .badge"))
-}
-
-// Each learner's name, mark, score and level.
-fn results(tab: BrowserTab) -> List<Text> {
-  text = download_from(tab, "Learners")
-  text.lines()[1..].map(line => line.split(',').list()[..4].join(" "))
-}
 
 fn toggle(tab: BrowserTab, tick: Str) {
   tab.click("Marks")
@@ -42,7 +31,7 @@ test "learners are scored before there's a list, and the list brings the estimat
   expect tab.count(css(".queries li")) == 0 and not tab.is_visible("Shared questions out of")
   expect tab.texts(css(".term-this .columns")) == ["Totals are read from “Total”."]
   expect tab.has_text(css(".obstacle"), "needs at least one shared question")
-  expect results(tab)[0] == "Ann 20 33 Repeat" and estimated_cuts(tab) == []
+  expect results(tab)[0] == "Ann,20,33,Repeat" and estimated_cuts(tab) == []
   set_list(tab, four_lines + fifth_line)
   expect tab.texts(css(".out-of")) == ["The shared questions are out of 25."]
   expect estimated_cuts(tab)[0] == 21
@@ -83,7 +72,7 @@ test "a faulty line is named, and there's no estimate until it's mended" {
     set_list(tab, four_lines + line)
     expect tab.texts(css(".faults li")) == ["Line 5: {fault}"]
     expect estimated_cuts(tab) == [] and tab.has_text(css(".verdict"), "is faulty")
-    expect results(tab)[0] == "Ann 20 33 Repeat"
+    expect results(tab)[0] == "Ann,20,33,Repeat"
   }
 
   set_list(tab, four_lines + " q5 , q1, 5")
@@ -104,7 +93,7 @@ test "a learner with a gap keeps their score, is named and counted, and doesn't 
   ]
 
   scored: List<Text> = [
-    "Nia 28 47 Repeat", "Ned 29 48 Repeat", "Oz   Absent", "Pia   Not checked", "Raj 25 42 Repeat",
+    "Nia,28,47,Repeat", "Ned,29,48,Repeat", "Oz,,,Absent", "Pia,,,Not checked", "Raj,25,42,Repeat",
   ]
   expect results(tab)[12..] == scored and estimated_cuts(tab)[0] == 24
   for screen in ["Curve", "Learners"] {
@@ -181,8 +170,7 @@ test "switching erases no marks, list or Use tick, and another tab follows it" {
 
 test "she's told that her list will go before a command erases it" {
   tab = open_questions()
-  tab.click("Terms")
-  tab.click(each("Move on to next term", "Clear both terms", "Load the example"))
+  choose_command(tab, each(Command.next_term, Command.clear, Command.example))
   expect tab.has_text(css("dialog"), "Your list of shared questions is erased too.")
 }
 

@@ -1,18 +1,11 @@
 import test_tabs { BrowserTab, css }
 import ../rules/mode { Mode }
 import ./helpers {
-  download_from, estimated_cuts, open_mixed_class, open_own_terms, replace_text, skipped,
+  download_from, estimated_cuts, open_mixed_class, open_own_terms, replace_text, results, skipped,
+  tally, twelve,
 }
 
 with test_tabs
-
-// Last term is the usual twelve.
-fn open_with(marks: Str, mode: Mode = :one_subtotal) -> BrowserTab {
-  tab = open_own_terms()
-  tab.click(mode.label)
-  set_marks(tab, marks)
-  tab
-}
 
 fn set_marks(tab: BrowserTab, marks: Str) {
   tab.click("Marks")
@@ -22,18 +15,6 @@ fn set_marks(tab: BrowserTab, marks: Str) {
 fn shown(tab: BrowserTab, part: Literal) -> List<Text> {
   tab.click("Marks")
   tab.texts(css(".term-this {part}"))
-}
-
-// Each row of the download, without its note.
-fn results(tab: BrowserTab) -> List<Text> {
-  text = download_from(tab, "Learners")
-  text.lines()[1..].map(line => line.split(',').list()[..4].join(","))
-}
-
-// `row` is given a learner's name and their place in the class, from 0.
-fn twelve(row: fn(Str, Int) -> Text) -> Text {
-  names = "Ann Bo Cy Di Ed Flo Gus Hal Ida Jo Kim Lou".words().list()
-  List.filled_by(12, at => row(names[at], at)).join("\n")
 }
 
 test "where two headings could be the total, both are named and nobody gets a score" {
@@ -55,7 +36,7 @@ test "where two headings could be the total, both are named and nobody gets a sc
       "“Question 2 total” and “Final mark”",
     ),
   )
-  tab = open_with(marks, mode: mode)
+  tab = open_own_terms(this: marks, mode: mode)
   expect results(tab).last() == "Ana,,,Not checked"
   expect tab.texts(css("tbody tr")).any(row => row.starts_with("Ana – – Not checked"))
   expect shown(tab, ".doubt") == [
@@ -72,14 +53,14 @@ test "parts of the exam and percentages leave no doubt about the total" {
     (",Name,Total,Shared\n1,Ana,41,13", Mode.one_subtotal),
     ("Name,Question 2a,Question 2b,Question 2 total,Total\nAna,3,5,8,41", Mode.by_question),
   )
-  tab = open_with(marks, mode: mode)
+  tab = open_own_terms(this: marks, mode: mode)
   expect results(tab) == ["Ana,41,68,Pass"]
   expect shown(tab, ".doubt").is_empty() and shown(tab, ".queries li").is_empty()
 }
 
 test "where two headings could be the subtotal, there's no estimate until one is just Shared" {
   rows = twelve((name, at) => "{name},{8 + at},{20 + at},{4 + at}")
-  tab = open_with("Name,Subtotal,Total,Shared Qs\n{rows}")
+  tab = open_own_terms(this: "Name,Subtotal,Total,Shared Qs\n{rows}")
   expect estimated_cuts(tab) == []
   expect shown(tab, ".doubt") == [
     "“Subtotal” and “Shared Qs” could each be the shared subtotal. Head only the right one “Shared”.",
@@ -108,7 +89,7 @@ test "merged headings leave a doubt, until each column has its own" {
 test "names are read from under Learners, so a summary row there is skipped" {
   set_time_limit(120s)
   rows = twelve((name, at) => "{at + 1},{name},{20 + at},{4 + at}")
-  tab = open_with("No,Learners,Total,Shared\n,Out of,60,20\n{rows}")
+  tab = open_own_terms(this: "No,Learners,Total,Shared\n,Out of,60,20\n{rows}")
   expect results(tab).map(row => Text(row.cut(',').0)).join("\n") == twelve((name, _) => name)
   expect estimated_cuts(tab) == [24, 36, 45]
   expect shown(tab, ".queries li") == ["Line 2, Out of: {skipped}"]
@@ -132,7 +113,7 @@ test "a result goes to the learner's own name" {
 
 test "a question's heading isn't a name's" {
   marks = "Name,Q1 (name the parts),Q2,Total\nAna,3,5,41\nAverage,3,5,41"
-  tab = open_with(marks, mode: :by_question)
+  tab = open_own_terms(this: marks, mode: :by_question)
   expect results(tab) == ["Ana,41,68,Pass"]
   expect shown(tab, ".queries li") == ["Line 3, Average: {skipped}"]
   expect shown(tab, ".names") == ["Names are read from “Name”."]
@@ -158,7 +139,7 @@ test "the page always says where the names are read from" {
 test "marks that are typed after a pasted name are named and left out, until the tabs go" {
   set_time_limit(120s)
   marks = "Name\tTotal\tShared\nZoe, 41, 13\t\t\nCosta, Ana\t\t\nStudent 12\t\t"
-  tab = open_with(marks)
+  tab = open_own_terms(this: marks)
   rows = download_from(tab, "Learners")
   expect rows.lines()[1].starts_with(`"Zoe, 41, 13",,,Not checked,`)
   expect rows.lines()[2..] == [`"Costa, Ana",,,Absent,`, "Student 12,,,Absent,"]
@@ -183,7 +164,7 @@ fn choose_mode(tab: BrowserTab, mode: Mode) {
 
 test "a second row of headings that's only worded differently leaves a doubt question by question" {
   set_time_limit(120s)
-  tab = open_with("Name,Total,Shared\nAna,41,13\nStudent,Total,Shared\nBo,30,10")
+  tab = open_own_terms(this: "Name,Total,Shared\nAna,41,13\nStudent,Total,Shared\nBo,30,10")
   expect scored(tab) == ["Ana 68", "Bo 50"]
   expect shown(tab, ".queries li")
     == ["Line 3, Student: The total has to be a whole number, or “absent”."]
@@ -197,7 +178,7 @@ test "a second row of headings that's only worded differently leaves a doubt que
 test "a row may leave off its subtotal's cell only question by question" {
   set_time_limit(120s)
   too_few = "There are too few columns. Give this row a cell for each heading."
-  tab = open_with("Name,Q1,Total,Q2,Shared\nAna,3,41,2,13\nBo,3,30,2\nCy,3,30")
+  tab = open_own_terms(this: "Name,Q1,Total,Q2,Shared\nAna,3,41,2,13\nBo,3,30,2\nCy,3,30")
   expect scored(tab) == ["Ana 68"]
   expect shown(tab, ".queries li") == ["Line 3, Bo: {too_few}", "Line 4, Cy: {too_few}"]
 
@@ -208,7 +189,7 @@ test "a row may leave off its subtotal's cell only question by question" {
 
 test "a row with too many cells is left out, with advice that suits the way it's read" {
   set_time_limit(120s)
-  tab = open_with("Name,Total,Shared\nAna,41,13,7")
+  tab = open_own_terms(this: "Name,Total,Shared\nAna,41,13,7")
   expect scored(tab).is_empty()
   expect shown(tab, ".queries li")
     == ["Line 2, Ana: There are too many columns. Keep three, or head them Name, Total and Shared."]
@@ -222,7 +203,7 @@ test "rival subtotals are asked about only while the page reads a subtotal" {
   set_time_limit(120s)
   question =
     "“Subtotal” and “Anchor” could each be the shared subtotal. Head only the right one “Shared”."
-  tab = open_with("Name,Total,Subtotal,Anchor\nAna,41,8,13")
+  tab = open_own_terms(this: "Name,Total,Subtotal,Anchor\nAna,41,8,13")
   expect shown(tab, ".doubt") == [question] and scored(tab).is_empty()
   choose_mode(tab, :by_question)
   expect shown(tab, ".doubt").is_empty() and scored(tab) == ["Ana 68"]
@@ -231,7 +212,9 @@ test "rival subtotals are asked about only while the page reads a subtotal" {
 }
 
 test "names and summary rows are still found while the total is in doubt" {
-  tab = open_with("No,Learner,Total,Grand total,Shared\n1,Ana,26,41,13\n,Average,26,41,13")
+  tab = open_own_terms(
+    this: "No,Learner,Total,Grand total,Shared\n1,Ana,26,41,13\n,Average,26,41,13"
+  )
   expect shown(tab, ".doubt") is [question]
     and question.starts_with("“Total” and “Grand total” could each be the total.")
   expect shown(tab, ".names") == ["Names are read from “Learner”."]

@@ -1,7 +1,8 @@
 import test_tabs { BrowserTab, css, open_tab }
 import ./helpers {
-  class_from, download_from, estimated_cuts, move_on, open_mixed_class, open_own_terms,
-  open_small_school, pull, replace_text, set_score, twelve_from,
+  Command, carry_out, choose_command, class_from, download_from, estimated_cuts, move_on,
+  open_mixed_class, open_own_terms, open_small_school, pull, replace_text, set_full_marks,
+  set_score, tally, twelve_from,
 }
 
 with test_tabs
@@ -25,23 +26,20 @@ test "the example makes way for a teacher's own marks, and every screen copes wi
 }
 
 test "a teacher's own marks are only erased if she agrees" {
-  (choice, afterward) = each(("Clear both terms", "0 sat"), ("Load the example", "84 sat"))
+  (command, afterward) = each((Command.clear, "0 sat"), (Command.example, "84 sat"))
   tab = open_small_school()
-  for (answer, tally) in [("Cancel", "12 sat"), ("Erase", afterward)] {
-    tab.click("Terms")
-    tab.click(choice)
+  for (answer, sat) in [("Cancel", "12 sat"), ("Erase", afterward)] {
+    choose_command(tab, command)
     tab.click(answer)
     tab.click("Marks")
-    expect tab.texts(css(".term-this .badge"))[0] == tally
+    expect tally(tab)[0] == sat
   }
 }
 
 test "a pass means the same next term" {
   tab = open_small_school()
   pull(tab, (24, 40), (24, 50))
-  tab.click("Terms")
-  tab.click("Move on to next term")
-  tab.click("Move on")
+  move_on(tab)
   expect tab.value("Last term's marks") == class_from(20)
 
   // The next exam is nine marks easier, so the pass mark should go from 24 to 33.
@@ -61,9 +59,7 @@ test "next term starts from the table that was printed, even one with a flat str
     tab.texts(css("tbody tr")).map(row => row.replace("† ", "").words().list()[..2].join(", "))
   expect printed.size == 61 and printed[20..22] == ["20, 49", "21, 50"]
   tab.click("Download CSV")
-  tab.click("Terms")
-  tab.click("Move on to next term")
-  tab.click("Move on")
+  move_on(tab)
   tab.reload()
   tab.click("Marks")
   expect tab.value("Last term's conversion") == printed.join("\n")
@@ -123,45 +119,28 @@ test "a curve that was drawn before there were marks isn't erased unasked" {
   tab.click("Paste your own")
   tab.click("Curve")
   set_score(tab, 40, 50)
-  tab.click("Terms")
-  tab.click("Load the example")
+  choose_command(tab, :example)
   expect tab.count(css("dialog")) == 1
 }
 
 test "moving on in two tabs at once doesn't erase both terms" {
   (tab, other) = (open_small_school(), open_tab("/"))
-  tab.click("Terms")
-  tab.click("Move on to next term")
-  other.click("Terms")
-  other.click("Move on to next term")
-  other.click("Move on")
+  choose_command(tab, :next_term)
+  move_on(other)
   tab.click("Move on")
   expect other.value("Last term's marks") == class_from(20)
 }
 
-// The first four ways are the commands in the menu, and the last is a file.
-test "no command or file erases work, unless she agrees to lose the work that's now there" {
-  set_time_limit(240s)
-  (tab, other) = (open_tab("/"), open_tab("/"))
-  way = each(0, 1, 2, 3, 4)
-  if way < 4 and each(true, false) {
-    set_score(tab, 24, 50)
-  } else {
-    tab.click("Marks")
-    replace_text(tab, "This term's marks", "Al,9,1")
-  }
+test "the Terms menu has just the commands that these tests try" {
+  tab = open_tab("/")
+  tab.click("Terms")
+  expect tab.texts(css("[role=menuitem]")) == Command.all.map(command => Text(command.label))
+}
 
+// `ask` brings up a question. She then cancels, or agrees only after another tab has saved.
+fn expect_nothing_erased(tab: BrowserTab, other: BrowserTab, agreement: Str, ask: fn()) {
   var saved = tab.stored(:local, "workbook")
-  if way < 4 {
-    tab.click("Terms")
-    commands = tab.texts(css("[role=menuitem]"))
-    expect commands.size == 4
-    tab.click(commands[way])
-  } else {
-    tab.add_file("class.csv", "text/csv", "Bo,8,1".bytes)
-    tab.drop_files(css(".term-this"), ["class.csv"])
-  }
-
+  ask()
   expect tab.stored(:local, "workbook") == saved
   if each(true, false) {
     tab.click("Cancel")
@@ -169,11 +148,36 @@ test "no command or file erases work, unless she agrees to lose the work that's 
     other.click("Marks")
     replace_text(other, "This term's marks", "Cy,7,1")
     saved = tab.stored(:local, "workbook")
-    tab.click(["Move on", "Erase", "Erase", "Erase", "Replace"][way])
+    tab.click(agreement)
     expect tab.has_text(css(".toast"), "nothing was erased")
   }
 
   expect tab.stored(:local, "workbook") == saved
+}
+
+test "no command erases work, unless she agrees to lose the work that's now there" {
+  set_time_limit(240s)
+  (tab, other) = (open_tab("/"), open_tab("/"))
+  command = Command.all[each(0..Command.all.size)]
+  if each(true, false) {
+    set_score(tab, 24, 50)
+  } else {
+    tab.click("Marks")
+    replace_text(tab, "This term's marks", "Al,9,1")
+  }
+
+  expect_nothing_erased(tab, other, command.agreement, () => choose_command(tab, command))
+}
+
+test "no file erases marks, unless she agrees to lose the work that's now there" {
+  set_time_limit(120s)
+  (tab, other) = (open_tab("/"), open_tab("/"))
+  tab.click("Marks")
+  replace_text(tab, "This term's marks", "Al,9,1")
+  tab.add_file("class.csv", "text/csv", "Bo,8,1".bytes)
+  expect_nothing_erased(tab, other, "Replace", () => tab.drop_files(css(".term-this"), [
+    "class.csv",
+  ]))
 }
 
 test "after moving on, there's no estimate until last term's subtotals are confirmed" {
@@ -257,9 +261,7 @@ test "her own curve works while the subtotals wait, and fresh terms aren't asked
   set_score(tab, 20, 50)
   expect download_from(tab, "Learners").lines()[1]
     == "Ann,20,50,Pass,No estimate to check it against"
-  tab.click("Terms")
-  tab.click(each("Clear both terms", "Load the example"))
-  tab.click("Erase")
+  carry_out(tab, each(Command.clear, Command.example))
   tab.click("Marks")
   expect not tab.is_visible(same_questions)
 }
@@ -317,8 +319,7 @@ test "after moving on, last term's marks change no result on any screen, however
 test "the second example has one leaked question, which holds the pass mark down" {
   set_time_limit(120s)
   tab = open_tab("/")
-  tab.click("Terms")
-  tab.click("Load an example with a leaked question")
+  choose_command(tab, :leaked_example)
   expect tab.is_visible("Example marks") and tab.count(css(".unchecked")) == 0
   expect tab.count(css(".stands-out")) == 1
   expect tab.has_text(css(".stands-out"), "last term's Q7 (this term's Q8) stands out as easier")
@@ -330,20 +331,9 @@ test "the second example has one leaked question, which holds the pass mark down
 
 test "the second example makes way for a teacher's own marks without a question" {
   tab = open_tab("/")
-  tab.click("Terms")
-  tab.click("Load an example with a leaked question")
+  choose_command(tab, :leaked_example)
   tab.click("Paste your own")
   expect tab.value("This term's marks") == ""
-}
-
-fn choose_command(tab: BrowserTab, command: Str) {
-  tab.click("Terms")
-  tab.click(command)
-}
-
-fn set_full_marks(tab: BrowserTab, marks: Int) {
-  tab.type("This term's exam out of", "{marks}")
-  tab.press("enter")
 }
 
 test "she's told of a curve that's set aside before Move on erases it, and can go back for it" {
@@ -351,10 +341,9 @@ test "she's told of a curve that's set aside before Move on erases it, and can g
   tab = open_own_terms()
   tab.click("Curve")
   tab.click("Follow the estimate")
-  tab.click("Marks")
   set_full_marks(tab, 80)
   saved = tab.stored(:local, "workbook")
-  choose_command(tab, "Move on to next term")
+  choose_command(tab, :next_term)
   expect tab.has_text(
     css("dialog"),
     "Your curve for an exam out of 60 will be erased, and plain percentages will become the standard.",
@@ -365,7 +354,7 @@ test "she's told of a curve that's set aside before Move on erases it, and can g
 
   set_full_marks(tab, 60)
   expect tab.count(css(".set-aside")) == 0
-  choose_command(tab, "Move on to next term")
+  choose_command(tab, :next_term)
   expect not tab.has_text(css("dialog"), "curve")
   tab.click("Move on")
   expect tab.texts(css(".last-cuts"))
@@ -381,16 +370,12 @@ test "a command's question speaks of her curve exactly if the command erases it"
   set_time_limit(240s)
   tab = open_tab("/")
   set_score(tab, 24, 57)
-  tab.click("Marks")
   set_full_marks(tab, each(60, 80))
   expect has_her_curve(tab)
-  tab.click("Terms")
-  commands = tab.texts(css("[role=menuitem]"))
-  expect commands.size == 4
-  way = each(0..4)
-  tab.click(commands[way])
+  command = Command.all[each(0..Command.all.size)]
+  choose_command(tab, command)
   is_told = tab.texts(css("dialog"))[0].lower_ascii().contains("your curve")
-  tab.click(if way == 0 { "Move on" } else { "Erase" })
+  tab.click(command.agreement)
   expect is_told == not has_her_curve(tab)
 }
 
@@ -399,7 +384,6 @@ test "every screen says that a curve is set aside, and what would erase it" {
   tab = open_own_terms()
   tab.click("Curve")
   set_score(tab, 24, 57)
-  tab.click("Marks")
   set_full_marks(tab, 80)
   for screen in ["Marks", "Curve", "Learners", "Table"] {
     tab.click(screen)
@@ -424,9 +408,8 @@ test "Move on's one question speaks of both a curve that's set aside and the lis
   tab = open_mixed_class()
   tab.click("Curve")
   set_score(tab, 24, 50)
-  tab.click("Marks")
   set_full_marks(tab, 80)
-  choose_command(tab, "Move on to next term")
+  choose_command(tab, :next_term)
   expect tab.has_text(css("dialog"), "Your curve for an exam out of 60 will be erased")
   expect tab.has_text(css("dialog"), "Your list of shared questions is erased too.")
   tab.click("Move on")
