@@ -3,8 +3,6 @@ import ../rules/mode { Mode }
 
 const names = ["Ann", "Bo", "Cy", "Di", "Ed", "Flo", "Gus", "Hal", "Ida", "Jo", "Kim", "Lou"]
 
-pub const skipped = "This is skipped as a summary row. A learner of this name needs a fuller one."
-
 // `row` is given a learner's name and their place in the class, from 0.
 pub fn twelve(row: fn(Str, Int) -> Text) -> Text {
   List.filled_by(12, at => row(names[at], at)).join("\n")
@@ -194,4 +192,10 @@ pub fn open_mixed_class() -> BrowserTab {
     this: "Name,Total,Q1,Q2\nAna,41,3,4\nBo,30,0,0\nCy,35,,4\nDi,61,3,3\nEd,0,0,0\nFlo,absent",
     list: "Q1, Q1, 5\nQ2, Q2, 5",
   )
+}
+
+pub fn open_marks() -> BrowserTab {
+  tab = open_tab("/")
+  tab.click("Marks")
+  tab
 }

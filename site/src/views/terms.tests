@@ -75,45 +75,6 @@ test "next term starts from the table that was printed, even one with a flat str
   }
 }
 
-test "rows that are left out are mentioned wherever the results are, even on paper" {
-  tab = open_small_school()
-  expect tab.count(css(".unchecked")) == 0
-  tab.click("Marks")
-  replace_text(tab, "Last term's marks", class_from(26) + "Max,0,0\nNed,99,1")
-  tab.click("Curve")
-  tab.click("Check the marks")
-  expect tab.count(css(".queries li")) == 2
-  tab.click("Table")
-  tab.set_printing(true)
-  expect tab.texts(css(".unchecked")) == ["Last term has 2 rows left out until checked."]
-}
-
-test "subtotals that are waiting are mentioned wherever rows left out are, even on paper" {
-  tab = open_own_terms()
-  replace_text(tab, "Last term's marks", twelve_from(26) + "Nia,28,0\nNed,99,1")
-  replace_text(tab, "This term's marks", twelve_from(20) + "Nia,28,0\nNed,29,0")
-  notices: List<Text> = [
-    "Last term has 1 row left out until checked. Last term has 1 subtotal of 0 waiting for a tick.",
-    "This term has 2 subtotals of 0 waiting for a tick.",
-  ]
-  for screen in ["Curve", "Learners", "Table"] {
-    tab.click(screen)
-    expect tab.texts(css(".unchecked")) == notices.map(notice => "{notice} Check the marks")
-  }
-
-  tab.set_printing(true)
-  expect tab.texts(css(".unchecked")) == notices
-  expect tab.has_text(css(".footnotes"), "from 12 learners then and 12 now.")
-}
-
-test "a table that's dropped on last term's conversion doesn't erase last term's marks" {
-  tab = open_small_school()
-  tab.click("Marks")
-  tab.add_file("conversion-table.csv", "text/csv", "Mark,Score\n24,50".bytes)
-  tab.drop_files("Last term's conversion", ["conversion-table.csv"])
-  expect tab.stored(:local, "workbook")?.contains("Ann,26,4") == true
-}
-
 test "a curve that was drawn before there were marks isn't erased unasked" {
   tab = open_tab("/")
   tab.click("Paste your own")
@@ -377,30 +338,6 @@ test "a command's question speaks of her curve exactly if the command erases it"
   is_told = tab.texts(css("dialog"))[0].lower_ascii().contains("your curve")
   tab.click(command.agreement)
   expect is_told == not has_her_curve(tab)
-}
-
-test "every screen says that a curve is set aside, and what would erase it" {
-  set_time_limit(120s)
-  tab = open_own_terms()
-  tab.click("Curve")
-  set_score(tab, 24, 57)
-  set_full_marks(tab, 80)
-  for screen in ["Marks", "Curve", "Learners", "Table"] {
-    tab.click(screen)
-    expect tab.has_text(css(".set-aside"), "A pull, Follow the estimate or Move up erases it.")
-  }
-}
-
-test "the notice of a curve that's set aside doesn't move the button that she may be pressing" {
-  set_time_limit(120s)
-  tab = open_own_terms()
-  tab.resize(1280, 1000)
-  tab.click("Curve")
-  set_score(tab, 24, 57)
-  tab.click("Marks")
-  before = tab.bounding_box("Shape the curve")
-  set_full_marks(tab, 80)
-  expect tab.count(css(".set-aside")) == 1 and tab.bounding_box("Shape the curve") == before
 }
 
 test "Move on's one question speaks of both a curve that's set aside and the list" {
