@@ -1,7 +1,43 @@
 import test_tabs { css, open_blank_tab, open_tab }
-import ./views/helpers { estimated_cuts, tally, twelve_from }
+import ./views/helpers {
+  download_from, estimated_cuts, open_own_terms, results, tally, twelve_from,
+}
 
 with test_tabs
+
+const readme_class = """
+  Name,Total,Shared
+  Mia,20,4
+  Ned,21,5
+  Oz,22,6
+  Pia,23,7
+  Raj,24,8
+  Sam,25,9
+  Tia,26,10
+  Uma,27,11
+  Vic,28,12
+  Wei,29,13
+  Yan,30,14
+  Zoe,31,15
+  Abe,absent
+  """
+
+test "README.md's example runs as it's shown" {
+  set_time_limit(120s)
+  tab = open_own_terms(last: "Name,Total,Shared\n" + twelve_from(26), this: readme_class)
+  expect tab.value("Shared questions out of") == "20" and tally(tab) == ["12 sat", "1 absent"]
+  tab.click("Shape the curve")
+  expect tab.is_visible("This term had a harder exam than last term")
+  expect tab.texts(css(".cuts b"))[2] == "from mark 30"
+  expect tab.texts(css(".cuts .count"))[2] == "2 learners"
+  tab.click("Follow the estimate")
+  expect tab.texts(css(".cuts b"))[..3] == ["from mark 45", "from mark 36", "from mark 24"]
+  expect tab.count(css(".change .who")) == 6
+  expect results(tab).has("Raj,24,50,Pass") and results(tab).last() == "Abe,,,Absent"
+  table = download_from(tab, "Table")
+  expect table.lines()[25] == "24,50,Pass," and tab.is_visible("Print")
+  expect tab.count(css(".flag")) > 30
+}
 
 test "every screen fits a phone, where a finger can pull the curve" {
   tab = open_tab("/")
