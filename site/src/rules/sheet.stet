@@ -51,17 +51,19 @@ pub fn Sheet.edit_marks(edit self, text: Str, mode: Mode) {
   // No change to the marks makes a 0 count, unless the same row of the same class was ticked.
   spec ticked_before = if mode == :by_question { old @real_zero_subtotals } else { [] }
   claim every paper: Paper {
-    every recipe: Recipe {
-      if (old self).for_ticks(mode) returns before
-          and Sheet("", @full_marks, text).for_ticks(mode) returns unticked
-          and @read(@layout(mode), recipe, paper) returns after {
-        every at, learner in after {
-          (if learner.entry is :sat(0, _) {
-            inherits_tick(:total, unticked[at], before, unticked, [])
-          })
-            and if learner.entry is :sat(mark, :counted(0)) and mark > 0 {
-              inherits_tick(:subtotal, unticked[at], before, unticked, ticked_before)
-            }
+    every list: QuestionList {
+      every term: Term {
+        if (old self).for_ticks(mode) returns before
+            and Sheet("", @full_marks, text).for_ticks(mode) returns unticked
+            and @learners(paper, mode, list, term) returns after {
+          every at, learner in after {
+            (if learner.entry is :sat(0, _) {
+              inherits_tick(:total, unticked[at], before, unticked, [])
+            })
+              and if learner.entry is :sat(mark, :counted(0)) and mark > 0 {
+                inherits_tick(:subtotal, unticked[at], before, unticked, ticked_before)
+              }
+          }
         }
       }
     }
