@@ -54,8 +54,8 @@ pub fn Layout.of(text: Str, mode: Mode) -> Layout {
   }
 
   above = rows[..top].filter_map(row => summary_above(row, names))
-  summaries = above + rows[top..].filter_map(row => summary_in(row, names))
-  others = rows[top..].filter(row => summary_in(row, names) is none)
+  (below, others) = sorted_out(rows[top..], names)
+  summaries = above + below
   basis = Basis.of(others, names, mode)
   learners: List<Row> = if basis is :headings(_, _) { others[1..] } else { others }
   Layout { mode, basis, names, name_headings, learners, summaries }
@@ -73,6 +73,19 @@ pub fn is_summary_name(name: Str) -> Bool {
 
 fn rows_in(text: Str, mode: Mode) -> List<Row> {
   pasted.rows(text, is_aside: row => may_be_summary(row, mode))
+}
+
+// Returns the summaries, and the other rows.
+fn sorted_out(rows: [Row], names: [Size]) -> (List<Summary>, List<Row>) {
+  claim result.0 == rows.filter_map(row => summary_in(row, names))
+  claim result.1 == rows.filter(row => summary_in(row, names) is none)
+
+  var summaries = List<Summary>(), others = List<Row>()
+  for row in rows {
+    if summary_in(row, names) is some(summary) { summaries.push(summary) } else { others.push(row) }
+  }
+
+  (summaries, others)
 }
 
 // Returns the place of the headings and their columns of names, if only summaries are above them.
